@@ -1,0 +1,20 @@
+# Notes
+
+## Open questions
+- **When are two layouts compatible?** SPEC.md doesn't say. Here they are if they round up to the
+  same slot size, and agree on every word that both of them have.
+- **What is the cost of separation measured against?** Here it's this same allocator with one group
+  for each slot size, given the same calls. An allocator that also moved empty pages from one slot
+  size to another could need less than that.
+- **Which types are rare?** Here it's those whose group has never outgrown its first run of pages.
+- **Does constant time include zeroing?** It can't for objects of any size. Here an allocation's
+  work is limited by the size of its type, and doesn't grow with the heap or with what's in it.
+
+## Rules that always hold
+1. A word of memory that has been a link is never plain data, or the reverse.
+2. A page that has been given to a group stays with it, and holds only that group's objects.
+3. A private type never shares a page with another type.
+4. Freeing under the wrong group is refused, as is freeing a free slot, and neither changes anything.
+5. Every new object starts zeroed, and overlaps no live object.
+6. Nothing that's written to an object can change which slots are free.
+7. Allocating takes no more work in a large, full or fragmented heap than in a new one.
