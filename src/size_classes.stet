@@ -1,0 +1,43 @@
+// Rounds the sizes of objects up to a few sizes of slot, and decides how slots are cut from pages.
+
+pub const word_bytes = 8
+pub const page_words = 512
+pub const page_bytes = page_words * word_bytes
+
+// Every slot is a whole number of granules, so objects are aligned to 16 bytes.
+pub const granule_words = 2
+pub const page_granules = page_words / granule_words
+
+// This is 4 TiB, which is as much as the 32-bit indexes in the slot records can reach.
+pub const max_pages = 1 << 30
+
+pub type PageCount = Int where 0 <= it <= max_pages
+pub type WordCount = Int where 1 <= it <= max_pages * page_words
+
+// A group takes memory one run of adjacent pages at a time, and cuts the run into equal slots.
+pub data SizeClass { slot_words: WordCount, run_pages: PageCount, run_slots: Size }
+
+pub fn SizeClass.for_words(words: WordCount) -> SizeClass {
+  claim result.slot_words >= words
+
+  slot_words = slot_words_for(words)
+  run_pages = run_pages_for(slot_words)
+  SizeClass { slot_words, run_pages, run_slots: run_pages * page_words / slot_words }
+}
+
+// There are four sizes to each doubling, but they're at least a granule and at most a page apart.
+fn slot_words_for(words: WordCount) -> WordCount {
+  claim result >= words
+
+  var step = granule_words
+  while step < page_words and words > 8 * step { step *= 2 }
+  words.round_up(step)
+}
+
+// Returns the shortest run that leaves at most an eighth of itself over. Longer runs would pack
+// better, but every rare type would pay for one.
+fn run_pages_for(slot_words: WordCount) -> PageCount {
+  var pages = slot_words.ceil_div(page_words)
+  while (pages * page_words) % slot_words > pages * page_words / 8 { pages += 1 }
+  pages
+}

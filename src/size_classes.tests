@@ -1,0 +1,16 @@
+expect SizeClass.for_words(1) == SizeClass { slot_words: 2, run_pages: 1, run_slots: 256 }
+expect SizeClass.for_words(5) == SizeClass { slot_words: 6, run_pages: 1, run_slots: 85 }
+expect SizeClass.for_words(17) == SizeClass { slot_words: 20, run_pages: 1, run_slots: 25 }
+expect SizeClass.for_words(384) == SizeClass { slot_words: 384, run_pages: 3, run_slots: 4 }
+expect SizeClass.for_words(10_000) == SizeClass { slot_words: 10_240, run_pages: 20, run_slots: 1 }
+expect SizeClass.for_words(max_pages * page_words).run_pages == max_pages
+
+test "a slot is aligned, holds its object and wastes little, and so does a run" {
+  for words in 1..=10_000 {
+    SizeClass { slot_words, run_pages, run_slots } = SizeClass.for_words(words)
+    expect slot_words % 2 == 0
+    expect words <= slot_words <= words + max(1, words / 4)
+    expect 1 <= run_slots <= 256
+    expect 0 <= run_pages * 512 - run_slots * slot_words <= run_pages * 64
+  }
+}
