@@ -1,0 +1,79 @@
+// Keeps the registered types, and sorts them into groups whose members can safely share slots.
+
+import ./layouts { Kind, Layout, are_compatible, covers }
+import ./size_classes { SizeClass, WordCount, word_bytes }
+
+pub type TypeId = index of Registry.types
+pub type GroupId = index of Registry.groups
+
+pub data ObjectType { name: Text, layout: Layout, is_private: Bool, group: GroupId }
+
+// A group's layout is that of its longest member.
+pub data Group { layout: Layout, is_private: Bool, size_class: SizeClass }
+
+pub type Registry {
+  pub readonly types: List<ObjectType> = [],
+  pub readonly groups: List<Group> = [],
+}
+  // A type agrees with its group about each of its words.
+  claim every member in @types {
+    Int(member.group) < @groups.size
+      and covers(@groups[member.group].layout, member.layout)
+      and @groups[member.group].is_private == member.is_private
+  }
+
+  // A private type has its group to itself.
+  claim every i, a in @types {
+    every j, b in @types {
+      if a.is_private and i != j { a.group != b.group }
+    }
+  }
+
+  claim every group in @groups { group.layout.size <= group.size_class.slot_words }
+
+pub fn Registry.new() -> Registry { Registry {} }
+
+// Puts a type in the first group that it fits, or in a new one. A group only ever holds layouts
+// that begin one another, so this makes the fewest groups possible, in any order of registration.
+pub fn Registry.add(edit self, name: Str, layout: [Kind], is_private: Bool) -> TypeId {
+  require WordCount.of(layout.size) is not none
+
+  claim Int(result) == old @types.size and @types.size == old @types.size + 1
+  claim @types[..old @types.size] == old @types
+  claim @types[result].layout == layout and @types[result].is_private == is_private
+  claim keeps_kinds(old @groups, @groups)
+
+  own_group = Group { layout, is_private, size_class: SizeClass.for_words(layout.size) }
+  at = @groups.find_where(group => can_merge(group, own_group)) else @groups.size
+  if at == @groups.size {
+    @groups.push(own_group)
+  } else if layout.size > @groups[at].layout.size {
+    @groups[at] = own_group
+  }
+
+  @types.push(ObjectType { name, layout, is_private, group: GroupId(at) })
+  TypeId(@types.size - 1)
+}
+
+fn can_merge(a: Group, b: Group) -> Bool {
+  a.size_class == b.size_class
+    and not a.is_private
+    and not b.is_private
+    and are_compatible(a.layout, b.layout)
+}
+
+// Whether each group still has the same slots, and every word of them that had a kind has kept it.
+pub spec fn keeps_kinds(before: [Group], after: [Group]) -> Bool {
+  before.size <= after.size and every i, group in before {
+    after[i].size_class == group.size_class and covers(after[i].layout, group.layout)
+  }
+}
+
+// No two types that can be given the same slot disagree about a word of it.
+pub proof fn members_agree(registry: Registry, a: TypeId, b: TypeId, word: Size) {
+  require Int(a) < registry.types.size, Int(b) < registry.types.size
+  require registry.types[a].group == registry.types[b].group
+  require word < registry.types[a].layout.size, word < registry.types[b].layout.size
+
+  claim registry.types[a].layout[word] == registry.types[b].layout[word]
+}
