@@ -47,13 +47,15 @@ OutOfMemory is Shown {
   }
 }
 
-pub type Refusal = wrong_group | not_live
+pub type Refusal = wrong_group | not_live | no_such_word | wrong_kind
 
 Refusal is Shown {
   fn text(self) -> Text {
     match self {
       :wrong_group => "the address doesn't belong to that group"
       :not_live => "there's no live object at the address"
+      :no_such_word => "the object's layout has no such word"
+      :wrong_kind => "a link can't be used as plain data, or plain data as a link"
     }
   }
 }
@@ -67,6 +69,15 @@ pub unique type Heap {
   // A word's kind follows from its page's group and that group's layout, and neither can change.
   claim every pub method { keeps_owners(old @slots.owners, @slots.owners) }
   claim every pub method { keeps_kinds(old @registry.groups, @registry.groups) }
+
+  // So however stale an address is, each of its words is still of the kind that it always was.
+  claim every pub method {
+    every address: Address {
+      every word: Int {
+        if (old self).kind_at(address, word) is some(kind) { @kind_at(address, word) == kind }
+      }
+    }
+  }
 
 // Reserves all of the heap's memory at once, since growing it would make some allocations slow.
 pub fn Heap.new(pages: PageCount) -> Heap {
@@ -108,6 +119,11 @@ pub fn Heap.group_of(self, id: TypeId) -> GroupId { @registry.types[id].group }
 // Returns a new object, whose links are none and whose data is 0.
 pub fn Heap.allocate(edit self, id: TypeId) -> Address fails OutOfMemory {
   claim never allocates
+  claim if succeeds {
+    every word in 0..@registry.groups[@group_of(id)].size_class.slot_words {
+      @words[result.first_word() + word] == 0
+    }
+  }
 
   group = @group_of(id)
   size_class = @registry.groups[group].size_class
@@ -132,6 +148,63 @@ pub fn Heap.group_at(self, address: Address) -> GroupId? { @slots.owner(address.
 
 // Whether some object is at an address. It may not be the one that the address was returned for.
 pub fn Heap.is_live(self, address: Address) -> Bool { @slots.is_live(address.slot) }
+
+pub fn Heap.read_link(self, address: Address, word: Int) -> Address? fails Refusal {
+  claim succeeds == @allows(address, word, :link)
+
+  decode_link(@words[@locate(address, word, :link)])
+}
+
+pub fn Heap.write_link(edit self, address: Address, word: Int, target: Address?) fails Refusal {
+  claim succeeds == (old self).allows(address, word, :link)
+  claim if fails { identical(self, old self) }
+
+  at = @locate(address, word, :link)
+  @words[at] = encode_link(target)
+}
+
+pub fn Heap.read_data(self, address: Address, word: Int) -> u64 fails Refusal {
+  claim succeeds == @allows(address, word, :plain)
+
+  @words[@locate(address, word, :plain)]
+}
+
+pub fn Heap.write_data(edit self, address: Address, word: Int, value: u64) fails Refusal {
+  claim succeeds == (old self).allows(address, word, :plain)
+  claim if fails { identical(self, old self) }
+
+  at = @locate(address, word, :plain)
+  @words[at] = value
+}
+
+// Finds a word of an object. The page says what kind it is, so nothing here trusts the caller.
+fn Heap.locate(self, address: Address, word: Int, kind: Kind) -> Size fails Refusal {
+  group = @group_at(address) else fail :not_live
+  if not @is_live(address) { fail :not_live }
+  actual_kind = @registry.groups[group].layout.get(word) else fail :no_such_word
+  if actual_kind != kind { fail :wrong_kind }
+  address.first_word() + word
+}
+
+// A link is stored as one more than its slot, so that a zeroed word is none.
+fn encode_link(target: Address?) -> u64 {
+  claim decode_link(result) == target
+
+  if target is some(address) { u64(address.slot) + 1 } else { 0 }
+}
+
+fn decode_link(bits: u64) -> Address? {
+  if bits == 0 { none } else { Address { slot: Int(bits - 1) } }
+}
+
+spec fn Heap.kind_at(self, address: Address, word: Int) -> Kind? {
+  group = try @registry.groups.get(Int(try @group_at(address)))
+  try group.layout.get(word)
+}
+
+spec fn Heap.allows(self, address: Address, word: Int, kind: Kind) -> Bool {
+  @is_live(address) and @kind_at(address, word) == kind
+}
 
 spec fn is_layout_of(description: TypeSpec, layout: [Kind]) -> Bool {
   8 * layout.size - 8 < description.size <= 8 * layout.size

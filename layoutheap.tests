@@ -55,3 +55,62 @@ test "one object can fill the heap" {
   expect heap.allocate(id).offset() == 0
   expect heap.allocate(id) fails OutOfMemory {}
 }
+
+test "a word can only be used as the kind that it was registered as" {
+  var heap = Heap.new(1)
+  comments = heap.register(comment)
+  address = heap.allocate(comments)
+  heap.write_link(address, 1, address)
+  heap.write_data(address, 2, u64.max_value())
+
+  expect heap.read_data(address, 1) fails :wrong_kind
+  expect heap.write_data(address, 1, 7) fails :wrong_kind
+  expect heap.read_link(address, 2) fails :wrong_kind
+  expect heap.write_link(address, 2, none) fails :wrong_kind
+  expect heap.write_data(address, each(-1, 3, 4, Int.max_value()), 7) fails :no_such_word
+  expect heap.read_link(address, 1) == address and heap.read_data(address, 2) == u64.max_value()
+}
+
+test "a reused slot is zeroed, even past the end of a shorter type" {
+  var heap = Heap.new(1)
+  nodes = heap.register(node)
+  comments = heap.register(comment)
+  stale = heap.allocate(nodes)
+  for word in 0..2 { heap.write_link(stale, word, stale) }
+  for word in 2..4 { heap.write_data(stale, word, 0xdead) }
+  heap.free(stale, heap.group_of(nodes))
+  expect heap.read_link(stale, 0) fails :not_live
+  expect heap.write_data(stale, 2, 7) fails :not_live
+
+  expect heap.allocate(comments) == stale
+  expect heap.read_link(stale, each(0, 1)) is none
+  expect heap.read_data(stale, each(2, 3)) == 0
+}
+
+// No caller can do this, but it shows that the allocator keeps nothing of its own among the
+// objects.
+test "overwriting every word of the heap changes neither where objects go nor how they start" {
+  var heap = Heap.new(1)
+  nodes = heap.register(node)
+  addresses = List.filled_by(4, _ => heap.allocate(nodes))
+  for at in [1, 3] { heap.free(addresses[at], heap.group_of(nodes)) }
+  heap.words.fill(each(1, u64.max_value()))
+
+  for offset in [32, 96, 128] {
+    address = heap.allocate(nodes)
+    expect address.offset() == offset
+    expect heap.read_link(address, 0) is none and heap.read_data(address, 3) == 0
+  }
+}
+
+test "another heap's address can't reach the middle of an object, or past the last page" {
+  var heap = Heap.new(1), other_heap = Heap.new(2)
+  nodes = heap.register(node)
+  _ = heap.allocate(nodes)
+  points = other_heap.register(TypeSpec { name: "Point", size: 16 })
+  foreign = List.filled_by(257, _ => other_heap.allocate(points))
+
+  expect heap.write_data(foreign[each(1, 256)], 2, 7) fails :not_live
+  expect heap.free(foreign[1], heap.group_of(nodes)) fails :not_live
+  expect heap.free(foreign[256], heap.group_of(nodes)) fails :wrong_group
+}
