@@ -7,6 +7,7 @@ import ./src/layouts { Kind }
 import ./src/registry { Registry, keeps_kinds }
 import ./src/size_classes { SizeClass, granule_words, page_words, word_bytes }
 import ./src/slots { FreeList, Granule, Slots, keeps_owners }
+import ./src/usage { Usage }
 
 pub type TypeId = registry.TypeId
 pub type GroupId = registry.GroupId
@@ -64,6 +65,7 @@ pub unique type Heap {
   registry: Registry,
   slots: Slots,
   free_lists: SideTable<GroupId, FreeList>,
+  usage: Usage,
   words: List<u64>,
 }
   // A word's kind follows from its page's group and that group's layout, and neither can change.
@@ -85,6 +87,7 @@ pub fn Heap.new(pages: PageCount) -> Heap {
     registry: Registry.new(),
     slots: Slots.new(pages),
     free_lists: SideTable.new(),
+    usage: Usage.new(),
     words: List.filled(pages * page_words, 0),
   }
 }
@@ -109,7 +112,13 @@ pub fn Heap.register(edit self, description: TypeSpec) -> TypeId fails BadType {
   }
 
   id = @registry.add(description.name, layout, description.is_private)
-  if @free_lists.get(@group_of(id)) is none { @free_lists.push(FreeList.new()) }
+  @usage.add_type()
+  group = @group_of(id)
+  if @free_lists.get(group) is none {
+    @free_lists.push(FreeList.new())
+    @usage.add_group(@registry.groups[group].size_class)
+  }
+
   id
 }
 
@@ -128,6 +137,8 @@ pub fn Heap.allocate(edit self, id: TypeId) -> Address fails OutOfMemory {
   group = @group_of(id)
   size_class = @registry.groups[group].size_class
   slot = @slots.acquire(edit @free_lists[group], group, size_class) else fail OutOfMemory {}
+  @usage.count_allocation(id, group)
+
   address = Address { slot }
   @words[address.first_word()..address.first_word() + size_class.slot_words].fill(0)
   address
@@ -141,6 +152,7 @@ pub fn Heap.free(edit self, address: Address, group: GroupId) fails Refusal {
   if @group_at(address) != group { fail :wrong_group }
   if not @is_live(address) { fail :not_live }
   @slots.release(edit @free_lists[group], address.slot)
+  @usage.count_free(group)
 }
 
 // Returns the group that owns an address's page, whether or not an object is there now.

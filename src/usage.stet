@@ -1,0 +1,69 @@
+// Counts objects as they come and go, so that a report can tell what separating them has cost.
+//
+// Without separation, a size class would need just enough slots for its peak. So what matters about
+// a group is how many objects it had when its class first reached that peak.
+
+import ./registry { GroupId, TypeId }
+import ./size_classes { SizeClass }
+
+pub data ClassUsage {
+  size_class: SizeClass,
+  groups: List<GroupId> = [],
+  live: Int = 0,
+  peak: Int = 0,
+}
+
+// Visiting every group at each new peak wouldn't take constant time. Instead a group notices that
+// the peak has risen just before its own count next changes, and saves the count then.
+type GroupUsage { class_index: Size, live: Int = 0, peak_seen: Int = 0, live_at_peak_seen: Int = 0 }
+
+pub type Usage {
+  pub readonly allocations: SideTable<TypeId, Int> = SideTable.new(),
+  pub readonly classes: List<ClassUsage> = [],
+  groups: SideTable<GroupId, GroupUsage> = SideTable.new(),
+}
+
+pub fn Usage.new() -> Usage { Usage {} }
+
+// Types and groups have to be added in the order of their ids.
+pub fn Usage.add_type(edit self) { @allocations.push(0) }
+
+pub fn Usage.add_group(edit self, size_class: SizeClass) {
+  class_index = @classes.find_where(class => class.size_class == size_class) else @classes.size
+  if class_index == @classes.size { @classes.push(ClassUsage { size_class }) }
+  @classes[class_index].groups.push(GroupId(@groups.items.size))
+  @groups.push(GroupUsage { class_index })
+}
+
+pub fn Usage.count_allocation(edit self, id: TypeId, group: GroupId) {
+  @allocations[id] += 1
+  edit counts = @groups[group]
+  edit class = @classes[counts.class_index]
+  counts.notice_peak(class.peak)
+  counts.live += 1
+  class.live += 1
+  class.peak = max(class.peak, class.live)
+}
+
+pub fn Usage.count_free(edit self, group: GroupId) {
+  edit counts = @groups[group]
+  edit class = @classes[counts.class_index]
+  counts.notice_peak(class.peak)
+  counts.live -= 1
+  class.live -= 1
+}
+
+pub fn Usage.live(self, group: GroupId) -> Int { @groups[group].live }
+
+pub fn Usage.live_at_peak(self, group: GroupId) -> Int {
+  counts = @groups[group]
+  is_saved = counts.peak_seen == @classes[counts.class_index].peak
+  if is_saved { counts.live_at_peak_seen } else { counts.live }
+}
+
+fn GroupUsage.notice_peak(edit self, peak: Int) {
+  if @peak_seen != peak {
+    @peak_seen = peak
+    @live_at_peak_seen = @live
+  }
+}
