@@ -5,6 +5,7 @@ pub module
 
 import ./src/layouts { Kind }
 import ./src/registry { Registry, keeps_kinds }
+import ./src/reports
 import ./src/size_classes { SizeClass, granule_words, page_words, word_bytes }
 import ./src/slots { FreeList, Granule, Slots, keeps_owners }
 import ./src/usage { Usage }
@@ -12,6 +13,9 @@ import ./src/usage { Usage }
 pub type TypeId = registry.TypeId
 pub type GroupId = registry.GroupId
 pub type PageCount = size_classes.PageCount
+pub type Report = reports.Report
+pub type GroupReport = reports.GroupReport
+pub type TypeReport = reports.TypeReport
 
 pub const page_bytes = size_classes.page_bytes
 
@@ -188,6 +192,9 @@ pub fn Heap.write_data(edit self, address: Address, word: Int, value: u64) fails
   at = @locate(address, word, :plain)
   @words[at] = value
 }
+
+// Says what separation has cost so far.
+pub fn Heap.report(self) -> Report { reports.build(@registry, @slots, @usage) }
 
 // Finds a word of an object. The page says what kind it is, so nothing here trusts the caller.
 fn Heap.locate(self, address: Address, word: Int, kind: Kind) -> Size fails Refusal {

@@ -1,0 +1,95 @@
+import layoutheap { Address, Heap, TypeId, TypeSpec }
+
+// 128 of any of these fill a page.
+const node = TypeSpec { name: "Node", size: 32, links: [0, 1] }
+const comment = TypeSpec { name: "Comment", size: 24, links: [0, 1] }
+const rectangle = TypeSpec { name: "Rectangle", size: 32 }
+const origin = TypeSpec { ..node, name: "Origin", is_private: true }
+
+fn populate(edit heap: Heap, description: TypeSpec, count: Size) -> List<Address> {
+  id = heap.register(description)
+  List.filled_by(count, _ => heap.allocate(id))
+}
+
+fn free_all(edit heap: Heap, addresses: [Address]) {
+  for address in addresses {
+    heap.free(address, heap.group_at(address) else panic("the address came from this heap"))
+  }
+}
+
+test "a type that's never allocated costs nothing" {
+  var heap = Heap.new(4)
+  _ = heap.register(origin)
+  report = heap.report()
+  expect report.held_bytes == 0 and report.cost_bytes() == 0 and not report.groups[0].is_rare
+}
+
+test "rare types are blamed for their pages, even after the common ones are freed" {
+  var heap = Heap.new(16)
+  nodes = populate(edit heap, node, 1023)
+  _ = populate(edit heap, comment, 1)
+  _ = populate(edit heap, rectangle, 8)
+  _ = populate(edit heap, origin, 1)
+  if each(false, true) { free_all(edit heap, nodes) }
+
+  // The rectangles would have needed a ninth page anyway, and the origin could have shared it.
+  report = heap.report()
+  expect report.held_bytes == 10 * 4096 and report.unseparated_bytes == 9 * 4096
+  expect report.costly_rare_groups().map(group => group.types[0].name) == ["Origin"]
+  expect report.rare_cost_bytes() == 4096
+  expect report.groups[1].types.map(member => member.allocations) == [1023, 1]
+}
+
+test "pages that a common type has left empty are a cost, but not a rare type's" {
+  var heap = Heap.new(16)
+  nodes = populate(edit heap, node, 3 * 128)
+  free_all(edit heap, nodes)
+  _ = populate(edit heap, rectangle, 5 * 128)
+
+  report = heap.report()
+  expect report.cost_bytes() == 3 * 4096 and report.rare_cost_bytes() == 0
+  expect report.groups[0].types[0].name == "Node" and report.groups[0].cost_bytes == 3 * 4096
+  expect report.groups.map(group => group.live_objects) == [0, 5 * 128]
+}
+
+const mixed_types: List<TypeSpec> = [
+  node,
+  comment,
+  rectangle,
+  origin,
+  TypeSpec { name: "Style", size: 1500, links: [3] },
+  TypeSpec { name: "Path", size: 1500 },
+  TypeSpec { name: "Table", size: 9000, links: [0] },
+  TypeSpec { name: "Bitmap", size: 9000 },
+]
+
+type TypeNumber = Int where 0 <= it < 8
+type Step = allocate(TypeNumber, u8) | free(TypeNumber, u8)
+
+fn heap_after(descriptions: [TypeSpec], steps: [Step]) -> Heap {
+  most_objects = steps.sum(step => if step is :allocate(_, count) { Int(count) } else { 0 })
+  var heap = Heap.new(3 * most_objects + 16)
+  ids = descriptions.map(description => heap.register(description))
+  var live = List.filled(ids.size, List<Address>())
+  for step in steps {
+    match step {
+      :allocate(at, count) => for _ in 0..count { live[at].push(heap.allocate(ids[at])) }
+      :free(at, count) => free_all(edit heap, live[at].split_off(max(0, live[at].size - count)))
+    }
+  }
+
+  heap
+}
+
+test "the cost is what a heap without separation really saves" (steps: List<Step>) {
+  alike = mixed_types.map(description => TypeSpec { name: "Plain", size: description.size })
+  unseparated = heap_after(alike, steps).report()
+  expect unseparated.cost_bytes() == 0
+
+  report = heap_after(mixed_types, steps).report()
+  expect report.unseparated_bytes == unseparated.held_bytes
+  expect report.groups.sum(group => group.held_bytes) == report.held_bytes
+  expect report.groups.sum(group => group.cost_bytes) == report.cost_bytes()
+  expect report.groups.all(group => 0 <= group.cost_bytes <= group.held_bytes)
+  expect report.groups.map(group => -group.cost_bytes).is_sorted()
+}
