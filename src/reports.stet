@@ -1,5 +1,6 @@
 // Works out how much memory separation costs, and which groups and types account for it.
 
+import unicode
 import ./registry { GroupId, Registry, TypeId }
 import ./size_classes { SizeClass, page_bytes, word_bytes }
 import ./slots { Slots }
@@ -39,6 +40,47 @@ pub fn Report.costly_rare_groups(self) -> List<GroupReport> {
 }
 
 pub fn Report.rare_cost_bytes(self) -> Int { @costly_rare_groups().sum(group => group.cost_bytes) }
+
+// Prints the totals, and then a row for each group that costs something.
+pub Report is Shown {
+  fn text(self) -> Text {
+    totals = unicode.format_table(
+      [
+        ["Held by groups", kibibytes(@held_bytes)],
+        ["Needed without separation", kibibytes(@unseparated_bytes)],
+        ["Cost of separation", kibibytes(@cost_bytes())],
+        ["Of that, due to rare types", kibibytes(@rare_cost_bytes())],
+      ],
+      [:left, :right],
+    )
+
+    if @cost_bytes() == 0 { return totals }
+
+    var rows: List<List<Text>> = [
+      ["Cost", "Held", "Slot", "At peak", "Rare", "Types (allocations)"],
+    ]
+    for group in @groups {
+      if group.cost_bytes > 0 { rows.push(group.row()) }
+    }
+
+    "{totals}\n{unicode.format_table(rows, [:right, :right, :right, :right])}"
+  }
+}
+
+fn GroupReport.row(self) -> List<Text> {
+  names = @types.map(member => "{member.name} ({member.allocations.with_commas()})").join(", ")
+  [
+    kibibytes(@cost_bytes),
+    kibibytes(@held_bytes),
+    "{@slot_bytes.with_commas()} B",
+    @objects_at_peak.with_commas(),
+    if @is_rare { "yes" } else { "no" },
+    if @is_private { "private {names}" } else { names },
+  ]
+}
+
+// Every amount that's printed is a whole number of pages, so this loses nothing.
+fn kibibytes(bytes: Int) -> Text { "{(bytes / 1024).with_commas()} KiB" }
 
 pub fn build(registered: Registry, pages: Slots, counts: Usage) -> Report {
   var held_pages = SideTable<GroupId, Int>.filled(registered.groups, 0)

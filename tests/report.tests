@@ -22,6 +22,7 @@ test "a type that's never allocated costs nothing" {
   _ = heap.register(origin)
   report = heap.report()
   expect report.held_bytes == 0 and report.cost_bytes() == 0 and not report.groups[0].is_rare
+  expect "{report}".lines().last() == "Of that, due to rare types  0 KiB"
 }
 
 test "rare types are blamed for their pages, even after the common ones are freed" {
