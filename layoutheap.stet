@@ -144,7 +144,7 @@ pub fn Heap.allocate(edit self, id: TypeId) -> Address fails OutOfMemory {
   @usage.count_allocation(id, group)
 
   address = Address { slot }
-  @words[address.first_word()..address.first_word() + size_class.slot_words].fill(0)
+  zero_slot(edit @words[address.first_word()..address.first_word() + size_class.slot_words])
   address
 }
 
@@ -203,6 +203,21 @@ fn Heap.locate(self, address: Address, word: Int, kind: Kind) -> Size fails Refu
   actual_kind = @registry.groups[group].layout.get(word) else fail :no_such_word
   if actual_kind != kind { fail :wrong_kind }
   address.first_word() + word
+}
+
+// Most slots are small, and the size of the next one is hard to predict. So they all get the same
+// eight stores, which overlap as needed, since that's faster than a branch on the size.
+fn zero_slot(edit words: [u64]) {
+  claim every word in words { word == 0 }
+
+  if 2 <= words.size <= 16 {
+    for pair in 0..8 {
+      at = min(2 * pair, words.size - 2)
+      words[at..at + 2].copy_from([0, 0])
+    }
+  } else {
+    words.fill(0)
+  }
 }
 
 // A link is stored as one more than its slot, so that a zeroed word is none.

@@ -114,3 +114,12 @@ test "another heap's address can't reach the middle of an object, or past the la
   expect heap.free(foreign[1], heap.group_of(nodes)) fails :not_live
   expect heap.free(foreign[256], heap.group_of(nodes)) fails :wrong_group
 }
+
+test "zeroing a slot of any size clears all of it, and nothing beside it" {
+  size = each(2..=20)
+  var words = [u64(7); 22]
+  zero_slot(edit words[1..=size])
+  for at, word in words {
+    expect word == if 1 <= at <= size { 0 } else { 7 }
+  }
+}
