@@ -3,6 +3,7 @@
 
 pub module
 
+import cost
 import ./src/layouts { Kind }
 import ./src/registry { Registry, keeps_kinds }
 import ./src/reports
@@ -131,6 +132,8 @@ pub fn Heap.group_of(self, id: TypeId) -> GroupId { @registry.types[id].group }
 
 // Returns a new object, whose links are none and whose data is 0.
 pub fn Heap.allocate(edit self, id: TypeId) -> Address fails OutOfMemory {
+  // The work is to zero one slot, and at worst to cut one run into at most 256.
+  claim cost.steps() <= 300 + 2 * @registry.types[id].layout.size
   claim never allocates
   claim if succeeds {
     every word in 0..@registry.groups[@group_of(id)].size_class.slot_words {

@@ -29,7 +29,11 @@ pub type Registry {
     }
   }
 
+  // A slot holds its group's layout, and isn't much larger than any member needs.
   claim every group in @groups { group.layout.size <= group.size_class.slot_words }
+  claim every member in @types {
+    @groups[member.group].size_class.slot_words <= 2 * member.layout.size
+  }
 
 pub fn Registry.new() -> Registry { Registry {} }
 

@@ -15,10 +15,20 @@ pub type PageCount = Int where 0 <= it <= max_pages
 pub type WordCount = Int where 1 <= it <= max_pages * page_words
 
 // A group takes memory one run of adjacent pages at a time, and cuts the run into equal slots.
-pub data SizeClass { slot_words: WordCount, run_pages: PageCount, run_slots: Size }
+pub type SizeClass {
+  pub readonly slot_words: WordCount,
+  pub readonly run_pages: PageCount,
+  pub readonly run_slots: Size,
+}
+  claim @slot_words % granule_words == 0
+  claim @run_slots * @slot_words <= @run_pages * page_words
+
+  // These limit the work of starting a run.
+  claim 1 <= @run_slots <= page_granules
+  claim @run_pages <= @slot_words.ceil_div(64)
 
 pub fn SizeClass.for_words(words: WordCount) -> SizeClass {
-  claim result.slot_words >= words
+  claim words <= result.slot_words <= 2 * words
 
   slot_words = slot_words_for(words)
   run_pages = run_pages_for(slot_words)
@@ -27,16 +37,23 @@ pub fn SizeClass.for_words(words: WordCount) -> SizeClass {
 
 // There are four sizes to each doubling, but they're at least a granule and at most a page apart.
 fn slot_words_for(words: WordCount) -> WordCount {
-  claim result >= words
+  claim words <= result <= 2 * words and result % granule_words == 0
 
   var step = granule_words
-  while step < page_words and words > 8 * step { step *= 2 }
+  while step < page_words and words > 8 * step {
+    invariant step % granule_words == 0 and step <= words + 1
+
+    step *= 2
+  }
+
   words.round_up(step)
 }
 
 // Returns the shortest run that leaves at most an eighth of itself over. Longer runs would pack
 // better, but every rare type would pay for one.
 fn run_pages_for(slot_words: WordCount) -> PageCount {
+  claim slot_words.ceil_div(page_words) <= result <= slot_words.ceil_div(64)
+
   var pages = slot_words.ceil_div(page_words)
   while (pages * page_words) % slot_words > pages * page_words / 8 { pages += 1 }
   pages
