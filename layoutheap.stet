@@ -8,7 +8,7 @@ import ./src/layouts { Kind }
 import ./src/registry { Registry, keeps_kinds }
 import ./src/reports
 import ./src/size_classes { SizeClass, granule_words, page_words, word_bytes }
-import ./src/slots { FreeList, Granule, Slots, keeps_owners }
+import ./src/slots { Granule, Slots, keeps_owners }
 import ./src/usage { Usage }
 
 pub type TypeId = registry.TypeId
@@ -66,13 +66,12 @@ Refusal is Shown {
   }
 }
 
-pub unique type Heap {
-  registry: Registry,
-  slots: Slots,
-  free_lists: SideTable<GroupId, FreeList>,
-  usage: Usage,
-  words: List<u64>,
-}
+pub unique type Heap { registry: Registry, slots: Slots, usage: Usage, words: List<u64> }
+  claim @slots.pools.items.size == @registry.groups.size
+  claim every id, group in @registry.groups {
+    @slots.pools.items[id].size_class == group.size_class
+  }
+
   // A word's kind follows from its page's group and that group's layout, and neither can change.
   claim every pub method { keeps_owners(old @slots.owners, @slots.owners) }
   claim every pub method { keeps_kinds(old @registry.groups, @registry.groups) }
@@ -91,7 +90,6 @@ pub fn Heap.new(pages: PageCount) -> Heap {
   Heap {
     registry: Registry.new(),
     slots: Slots.new(pages),
-    free_lists: SideTable.new(),
     usage: Usage.new(),
     words: List.filled(pages * page_words, 0),
   }
@@ -118,9 +116,9 @@ pub fn Heap.register(edit self, description: TypeSpec) -> TypeId fails BadType {
 
   id = @registry.add(description.name, layout, description.is_private)
   @usage.add_type()
-  group = @group_of(id)
-  if @free_lists.get(group) is none {
-    @free_lists.push(FreeList.new())
+  group = @registry.types[id].group
+  if @slots.pools.get(group) is none {
+    @slots.add_group(@registry.groups[group].size_class)
     @usage.add_group(@registry.groups[group].size_class)
   }
 
@@ -135,6 +133,13 @@ pub fn Heap.allocate(edit self, id: TypeId) -> Address fails OutOfMemory {
   // The work is to zero one slot, and at worst to cut one run into at most 256.
   claim cost.steps() <= 300 + 2 * @registry.types[id].layout.size
   claim never allocates
+
+  claim if succeeds { @group_at(result) == @group_of(id) }
+  claim if succeeds { not (old self).is_live(result) and @is_live(result) }
+  claim if succeeds {
+    every word, kind in @registry.types[id].layout { @kind_at(result, word) == kind }
+  }
+
   claim if succeeds {
     every word in 0..@registry.groups[@group_of(id)].size_class.slot_words {
       @words[result.first_word() + word] == 0
@@ -142,8 +147,8 @@ pub fn Heap.allocate(edit self, id: TypeId) -> Address fails OutOfMemory {
   }
 
   group = @group_of(id)
-  size_class = @registry.groups[group].size_class
-  slot = @slots.acquire(edit @free_lists[group], group, size_class) else fail OutOfMemory {}
+  size_class = @slots.pools[group].size_class
+  slot = @slots.acquire(group) else fail OutOfMemory {}
   @usage.count_allocation(id, group)
 
   address = Address { slot }
@@ -158,7 +163,7 @@ pub fn Heap.free(edit self, address: Address, group: GroupId) fails Refusal {
 
   if @group_at(address) != group { fail :wrong_group }
   if not @is_live(address) { fail :not_live }
-  @slots.release(edit @free_lists[group], address.slot)
+  @slots.release(group, address.slot)
   @usage.count_free(group)
 }
 

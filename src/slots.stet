@@ -13,78 +13,83 @@ const page_blocks = page_granules / block_granules
 // A position in the heap, counted in granules. A slot is known by the one that it starts at.
 pub type Granule = Int where 0 <= it < max_pages * page_granules
 
+type Bit = Int where 0 <= it < block_granules
+
 // Each mask has a bit for each granule of the block, which is set if such a slot starts there.
 type Block { free: u64 = 0, live: u64 = 0, next: u32? = none }
+  claim (@free & @live) == 0
 
-// A stack, linked by `next`, of just those blocks of one group that have a free slot. A block
-// leaves it as soon as it's full, so allocation never has to search.
-pub type FreeList { first: u32? }
-
-pub fn FreeList.new() -> FreeList { FreeList { first: none } }
+// The slots of one group. Just those of its blocks that have a free slot are on a stack, linked by
+// `next`. A block leaves it as soon as it's full, so allocation never has to search.
+pub type Pool { pub readonly size_class: SizeClass, top: u32? = none }
 
 pub type Slots {
   pub readonly owners: List<GroupId?>,
-  pub readonly assigned_pages: Size,
+  pub readonly assigned_pages: Size = 0,
+  pub readonly pools: SideTable<GroupId, Pool> = SideTable.new(),
   blocks: List<Block>,
 }
-  claim @assigned_pages <= @owners.size
+  claim @assigned_pages <= @owners.size and @blocks.size == @owners.size * page_blocks
   claim every page in @assigned_pages..@owners.size { @owners[page] is none }
+  claim every index in @assigned_pages * page_blocks..@blocks.size { @blocks[index] == Block {} }
+  claim has_sound_stacks(@blocks, @owners, @pools.items)
 
 pub fn Slots.new(pages: PageCount) -> Slots {
-  Slots {
-    owners: List.filled(pages, none),
-    assigned_pages: 0,
-    blocks: List.filled(pages * page_blocks, Block {}),
-  }
+  Slots { owners: List.filled(pages, none), blocks: List.filled(pages * page_blocks, Block {}) }
 }
+
+// Groups have to be added in the order of their ids.
+pub fn Slots.add_group(edit self, size_class: SizeClass) { @pools.push(Pool { size_class }) }
 
 pub fn Slots.owner(self, slot: Granule) -> GroupId? { try @owners.get(slot / page_granules) }
 
 pub fn Slots.is_live(self, slot: Granule) -> Bool {
-  @blocks.get(slot / block_granules) is some(block) and (block.live & bit_of(slot)) != 0
+  @blocks.get(slot / block_granules) is some(block) and block.is_live(slot % block_granules)
 }
 
-// Takes a slot from a group's list. Returns none if that's empty, and too few pages are left to
-// refill it.
-pub fn Slots.acquire(
-  edit self,
-  edit list: FreeList,
-  group: GroupId,
-  size_class: SizeClass,
-) -> Granule? {
+// Takes one of a group's free slots. Returns none if it has none, and too few pages are left to
+// make more.
+pub fn Slots.acquire(edit self, group: GroupId) -> Granule? {
+  claim if result is some(slot) {
+    @owner(slot) == group and not (old self).is_live(slot) and @is_live(slot)
+  }
+
+  claim every other: Granule {
+    result == other or @is_live(other) == (old self).is_live(other)
+  }
+
   claim keeps_owners(old @owners, @owners)
 
-  if list.first is none { @assign_run(edit list, group, size_class) }
-  first = try list.first
+  if @pools[group].top is none { @assign_run(group) }
+  edit pool = @pools[group]
+  top = try pool.top
 
-  edit block = @blocks[first]
-  slot = Int(first) * block_granules + block.free.trailing_zeros()
-  lowest_bit = block.free & (0 -% block.free)
-  block.free ^= lowest_bit
-  block.live |= lowest_bit
-  if block.free == 0 { list.first = block.next }
+  edit block = @blocks[top]
+  slot = Int(top) * block_granules + block.acquire()
+  if block.free == 0 { pool.top = block.next }
   slot
 }
 
-// Puts a slot on the list of the group that owns it.
-pub fn Slots.release(edit self, edit list: FreeList, slot: Granule) {
-  claim not @is_live(slot)
+// Marks one of a group's slots as free.
+pub fn Slots.release(edit self, group: GroupId, slot: Granule) {
+  proved require @owner(slot) == group
+
+  claim every other: Granule {
+    @is_live(other) == (other != slot and (old self).is_live(other))
+  }
 
   index = slot / block_granules
   edit block = @blocks[index]
-  if block.free == 0 {
-    block.next = list.first
-    list.first = u32(index)
-  }
-
-  block.free |= bit_of(slot)
-  block.live &= ~bit_of(slot)
+  if block.free == 0 { block.next = replace(edit @pools[group].top, u32(index)) }
+  block.release(slot % block_granules)
 }
 
 // Gives the next run of pages to a group for good, if there's room for one.
-fn Slots.assign_run(edit self, edit list: FreeList, group: GroupId, size_class: SizeClass) {
+fn Slots.assign_run(edit self, group: GroupId) {
   claim keeps_owners(old @owners, @owners)
+  claim every slot: Granule { @is_live(slot) == (old self).is_live(slot) }
 
+  size_class = @pools[group].size_class
   first_page = @assigned_pages
   if size_class.run_pages > @owners.size - first_page { return }
   @assigned_pages += size_class.run_pages
@@ -93,11 +98,63 @@ fn Slots.assign_run(edit self, edit list: FreeList, group: GroupId, size_class: 
   // Going backward leaves the lowest address on top of the stack.
   slot_granules = size_class.slot_words / granule_words
   for index in reverse 0..size_class.run_slots {
-    @release(edit list, first_page * page_granules + index * slot_granules)
+    invariant every slot: Granule { @is_live(slot) == (old self).is_live(slot) }
+
+    @release(group, first_page * page_granules + index * slot_granules)
   }
 }
 
-fn bit_of(slot: Granule) -> u64 { u64(1) << (slot % block_granules) }
+fn Block.is_live(self, bit: Bit) -> Bool { ((@live >> bit) & 1) == 1 }
+
+fn Block.acquire(edit self) -> Bit {
+  proved require @free != 0
+
+  claim not (old self).is_live(result)
+  claim every bit: Bit { @is_live(bit) == (bit == result or (old self).is_live(bit)) }
+
+  lowest = @free.trailing_zeros()
+  @free &= ~(u64(1) << lowest)
+  @live |= u64(1) << lowest
+  lowest
+}
+
+fn Block.release(edit self, bit: Bit) {
+  claim @free != 0
+  claim every other: Bit {
+    @is_live(other) == (other != bit and (old self).is_live(other))
+  }
+
+  @free |= u64(1) << bit
+  @live &= ~(u64(1) << bit)
+}
+
+// Whether each stack leads only to blocks of its own group that have a free slot, and to none
+// twice.
+spec fn has_sound_stacks(blocks: [Block], owners: [GroupId?], pools: [Pool]) -> Bool {
+  (every group, pool in pools {
+    if pool.top is some(top) {
+      has_free_slot(blocks, top)
+        and block_owner(owners, top) is some(owner)
+        and Int(owner) == group
+        and every block in blocks { block.free == 0 or block.next != top }
+    }
+  })
+    and every index, block in blocks {
+      if block.free != 0 and block.next is some(next) {
+        has_free_slot(blocks, next)
+          and block_owner(owners, next) == block_owner(owners, index)
+          and every other in 0..index { blocks[other].free == 0 or blocks[other].next != next }
+      }
+    }
+}
+
+spec fn has_free_slot(blocks: [Block], index: Int) -> Bool {
+  0 <= index < blocks.size and blocks[index].free != 0
+}
+
+spec fn block_owner(owners: [GroupId?], index: Int) -> GroupId? {
+  try owners.get(index / page_blocks)
+}
 
 // Whether each page that had an owner still has the same one.
 pub spec fn keeps_owners(before: [GroupId?], after: [GroupId?]) -> Bool {
