@@ -8,7 +8,7 @@ import ./src/layouts { Kind }
 import ./src/registry { Registry, keeps_kinds }
 import ./src/reports
 import ./src/size_classes { SizeClass, granule_words, page_words, word_bytes }
-import ./src/slots { Granule, Slots, keeps_owners }
+import ./src/slots { Granule, Slots, keeps_owners, keeps_slots }
 import ./src/usage { Usage }
 
 pub type TypeId = registry.TypeId
@@ -72,8 +72,10 @@ pub unique type Heap { registry: Registry, slots: Slots, usage: Usage, words: Li
     @slots.pools.items[id].size_class == group.size_class
   }
 
-  // A word's kind follows from its page's group and that group's layout, and neither can change.
+  // A word's kind follows from its page's group, its place in a slot and the group's layout. None
+  // of those can change.
   claim every pub method { keeps_owners(old @slots.owners, @slots.owners) }
+  claim every pub method { keeps_slots(old @slots, @slots) }
   claim every pub method { keeps_kinds(old @registry.groups, @registry.groups) }
 
   // So however stale an address is, each of its words is still of the kind that it always was.
@@ -237,6 +239,14 @@ fn encode_link(target: Address?) -> u64 {
 
 fn decode_link(bits: u64) -> Address? {
   if bits == 0 { none } else { Address { slot: Int(bits - 1) } }
+}
+
+// A word of memory can be reached through only one address, so it has only that address's kind.
+pub proof fn addresses_share_no_word(heap: Heap, a: Address, a_word: Int, b: Address, b_word: Int) {
+  require heap.slots.is_slot(a.slot), heap.kind_at(a, a_word) is not none
+  require heap.slots.is_slot(b.slot), heap.kind_at(b, b_word) is not none
+
+  claim a == b or a.first_word() + a_word != b.first_word() + b_word
 }
 
 spec fn Heap.kind_at(self, address: Address, word: Int) -> Kind? {

@@ -34,6 +34,11 @@ pub type Slots {
   claim every index in @assigned_pages * page_blocks..@blocks.size { @blocks[index] == Block {} }
   claim has_sound_stacks(@blocks, @owners, @pools.items)
 
+  // Every slot lies wholly on its group's pages, and ends before the next one starts.
+  claim every slot: Granule {
+    if @is_slot(slot) { @has_room(slot) }
+  }
+
 pub fn Slots.new(pages: PageCount) -> Slots {
   Slots { owners: List.filled(pages, none), blocks: List.filled(pages * page_blocks, Block {}) }
 }
@@ -59,6 +64,7 @@ pub fn Slots.acquire(edit self, group: GroupId) -> Granule? {
   }
 
   claim keeps_owners(old @owners, @owners)
+  claim keeps_slots(old self, self)
 
   if @pools[group].top is none { @assign_run(group) }
   edit pool = @pools[group]
@@ -73,6 +79,11 @@ pub fn Slots.acquire(edit self, group: GroupId) -> Granule? {
 // Marks one of a group's slots as free.
 pub fn Slots.release(edit self, group: GroupId, slot: Granule) {
   proved require @owner(slot) == group
+  proved require @is_slot(slot) or (@has_room(slot) and @is_past_lower_slots(slot))
+
+  claim every other: Granule {
+    @is_slot(other) == (other == slot or (old self).is_slot(other))
+  }
 
   claim every other: Granule {
     @is_live(other) == (other != slot and (old self).is_live(other))
@@ -87,6 +98,7 @@ pub fn Slots.release(edit self, group: GroupId, slot: Granule) {
 // Gives the next run of pages to a group for good, if there's room for one.
 fn Slots.assign_run(edit self, group: GroupId) {
   claim keeps_owners(old @owners, @owners)
+  claim keeps_slots(old self, self)
   claim every slot: Granule { @is_live(slot) == (old self).is_live(slot) }
 
   size_class = @pools[group].size_class
@@ -98,6 +110,13 @@ fn Slots.assign_run(edit self, group: GroupId) {
   // Going backward leaves the lowest address on top of the stack.
   slot_granules = size_class.slot_words / granule_words
   for index in reverse 0..size_class.run_slots {
+    invariant keeps_slots(old self, self)
+    invariant every slot: Granule {
+      if slot < first_page * page_granules + index * slot_granules {
+        @is_slot(slot) == (old self).is_slot(slot)
+      }
+    }
+
     invariant every slot: Granule { @is_live(slot) == (old self).is_live(slot) }
 
     @release(group, first_page * page_granules + index * slot_granules)
@@ -110,6 +129,7 @@ fn Block.acquire(edit self) -> Bit {
   proved require @free != 0
 
   claim not (old self).is_live(result)
+  claim every bit: Bit { @is_slot(bit) == (old self).is_slot(bit) }
   claim every bit: Bit { @is_live(bit) == (bit == result or (old self).is_live(bit)) }
 
   lowest = @free.trailing_zeros()
@@ -121,11 +141,52 @@ fn Block.acquire(edit self) -> Bit {
 fn Block.release(edit self, bit: Bit) {
   claim @free != 0
   claim every other: Bit {
+    @is_slot(other) == (other == bit or (old self).is_slot(other))
+  }
+
+  claim every other: Bit {
     @is_live(other) == (other != bit and (old self).is_live(other))
   }
 
   @free |= u64(1) << bit
   @live &= ~(u64(1) << bit)
+}
+
+spec fn Block.is_slot(self, bit: Int) -> Bool { has_bit(@free, bit) or has_bit(@live, bit) }
+
+// Whether a slot, free or live, starts at a granule.
+pub spec fn Slots.is_slot(self, slot: Granule) -> Bool {
+  @blocks.get(slot / block_granules) is some(block) and block.is_slot(slot % block_granules)
+}
+
+// Where a slot that starts at a granule would end, or none if no group owns that granule.
+pub spec fn Slots.end_of(self, slot: Granule) -> Int? {
+  pool = try @pools.items.get(Int(try @owner(slot)))
+  slot + pool.size_class.slot_words / granule_words
+}
+
+spec fn Slots.has_room(self, slot: Granule) -> Bool {
+  end = @end_of(slot) else return false
+  end <= @assigned_pages * page_granules
+    and (every page, owner in @owners {
+      if slot < page * page_granules < end { owner == @owner(slot) }
+    })
+    and every other: Granule {
+      if slot < other < end { not @is_slot(other) }
+    }
+}
+
+spec fn Slots.is_past_lower_slots(self, slot: Granule) -> Bool {
+  every other: Granule {
+    if other < slot and @is_slot(other) and @end_of(other) is some(end) { end <= slot }
+  }
+}
+
+// Whether each slot still starts where it did.
+pub spec fn keeps_slots(before: Slots, after: Slots) -> Bool {
+  every slot: Granule {
+    if before.is_slot(slot) { after.is_slot(slot) }
+  }
 }
 
 // Whether each stack leads only to blocks of its own group that have a free slot, and to none
