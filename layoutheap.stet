@@ -136,6 +136,12 @@ pub fn Heap.allocate(edit self, id: TypeId) -> Address fails OutOfMemory {
   claim cost.steps() <= 300 + 2 * @registry.types[id].layout.size
   claim never allocates
 
+  claim if fails { identical(self, old self) }
+  claim if fails {
+    @slots.assigned_pages + @registry.groups[@group_of(id)].size_class.run_pages
+      > @slots.owners.size
+  }
+
   claim if succeeds { @group_at(result) == @group_of(id) }
   claim if succeeds { not (old self).is_live(result) and @is_live(result) }
   claim if succeeds {
@@ -160,6 +166,7 @@ pub fn Heap.allocate(edit self, id: TypeId) -> Address fails OutOfMemory {
 
 // Frees an object, so that any type in its group can reuse the slot.
 pub fn Heap.free(edit self, address: Address, group: GroupId) fails Refusal {
+  claim cost.steps() <= 1
   claim succeeds == ((old self).group_at(address) == group and (old self).is_live(address))
   claim if fails { identical(self, old self) } else { not @is_live(address) }
 
@@ -177,12 +184,17 @@ pub fn Heap.is_live(self, address: Address) -> Bool { @slots.is_live(address.slo
 
 pub fn Heap.read_link(self, address: Address, word: Int) -> Address? fails Refusal {
   claim succeeds == @allows(address, word, :link)
+  claim if succeeds { encode_link(result) == @words[address.first_word() + word] }
 
   decode_link(@words[@locate(address, word, :link)])
 }
 
 pub fn Heap.write_link(edit self, address: Address, word: Int, target: Address?) fails Refusal {
   claim succeeds == (old self).allows(address, word, :link)
+  claim if succeeds {
+    @words == (old @words).with_item_at(address.first_word() + word, encode_link(target))
+  }
+
   claim if fails { identical(self, old self) }
 
   at = @locate(address, word, :link)
@@ -191,12 +203,17 @@ pub fn Heap.write_link(edit self, address: Address, word: Int, target: Address?)
 
 pub fn Heap.read_data(self, address: Address, word: Int) -> u64 fails Refusal {
   claim succeeds == @allows(address, word, :plain)
+  claim if succeeds { result == @words[address.first_word() + word] }
 
   @words[@locate(address, word, :plain)]
 }
 
 pub fn Heap.write_data(edit self, address: Address, word: Int, value: u64) fails Refusal {
   claim succeeds == (old self).allows(address, word, :plain)
+  claim if succeeds {
+    @words == (old @words).with_item_at(address.first_word() + word, value)
+  }
+
   claim if fails { identical(self, old self) }
 
   at = @locate(address, word, :plain)

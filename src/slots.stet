@@ -55,6 +55,7 @@ pub fn Slots.is_live(self, slot: Granule) -> Bool {
 // Takes one of a group's free slots. Returns none if it has none, and too few pages are left to
 // make more.
 pub fn Slots.acquire(edit self, group: GroupId) -> Granule? {
+  claim if result is none { identical(self, old self) and not @has_pages_for(group) }
   claim if result is some(slot) {
     @owner(slot) == group and not (old self).is_live(slot) and @is_live(slot)
   }
@@ -66,9 +67,13 @@ pub fn Slots.acquire(edit self, group: GroupId) -> Granule? {
   claim keeps_owners(old @owners, @owners)
   claim keeps_slots(old self, self)
 
-  if @pools[group].top is none { @assign_run(group) }
+  if @pools[group].top is none {
+    if not @has_pages_for(group) { return none }
+    @assign_run(group)
+  }
+
   edit pool = @pools[group]
-  top = try pool.top
+  top = pool.top else panic("a new run has at least one slot")
 
   edit block = @blocks[top]
   slot = Int(top) * block_granules + block.acquire()
@@ -95,21 +100,29 @@ pub fn Slots.release(edit self, group: GroupId, slot: Granule) {
   block.release(slot % block_granules)
 }
 
-// Gives the next run of pages to a group for good, if there's room for one.
+fn Slots.has_pages_for(self, group: GroupId) -> Bool {
+  @pools[group].size_class.run_pages <= @owners.size - @assigned_pages
+}
+
+// Gives the next run of pages to a group for good.
 fn Slots.assign_run(edit self, group: GroupId) {
+  proved require Int(group) < @pools.items.size and @has_pages_for(group)
+
+  claim @pools[group].top is not none
   claim keeps_owners(old @owners, @owners)
   claim keeps_slots(old self, self)
   claim every slot: Granule { @is_live(slot) == (old self).is_live(slot) }
 
   size_class = @pools[group].size_class
   first_page = @assigned_pages
-  if size_class.run_pages > @owners.size - first_page { return }
   @assigned_pages += size_class.run_pages
   @owners[first_page..@assigned_pages].fill(group)
 
   // Going backward leaves the lowest address on top of the stack.
   slot_granules = size_class.slot_words / granule_words
   for index in reverse 0..size_class.run_slots {
+    invariant @pools[group].top is not none
+      or (index == size_class.run_slots and @blocks == old @blocks)
     invariant keeps_slots(old self, self)
     invariant every slot: Granule {
       if slot < first_page * page_granules + index * slot_granules {
