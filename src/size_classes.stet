@@ -55,6 +55,11 @@ fn run_pages_for(slot_words: WordCount) -> PageCount {
   claim slot_words.ceil_div(page_words) <= result <= slot_words.ceil_div(64)
 
   var pages = slot_words.ceil_div(page_words)
-  while (pages * page_words) % slot_words > pages * page_words / 8 { pages += 1 }
+  while (pages * page_words) % slot_words > pages * page_words / 8 {
+    decreases 8 * slot_words - pages * page_words
+
+    pages += 1
+  }
+
   pages
 }
