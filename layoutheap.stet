@@ -7,7 +7,7 @@ import cost
 import ./src/layouts { Kind }
 import ./src/registry { Registry, keeps_kinds }
 import ./src/reports
-import ./src/size_classes { SizeClass, granule_words, page_words, word_bytes }
+import ./src/size_classes { granule_words, page_words, word_bytes }
 import ./src/slots { Granule, Slots, keeps_owners, keeps_slots }
 import ./src/usage { Usage }
 
@@ -27,6 +27,8 @@ pub data TypeSpec { name: Text, size: Int, links: List<Int> = [], is_private: Bo
 // Refers to an object. Like a pointer it's only a position, so once its object is freed it may come
 // to refer to another of the same group. There's no way to make one from a number.
 pub type Address { slot: Granule }
+
+pub Address is Equal
 
 // How many bytes from the start of the heap the object is.
 pub fn Address.offset(self) -> Int { @first_word() * word_bytes }
