@@ -74,6 +74,9 @@ pub unique type Heap { registry: Registry, slots: Slots, usage: Usage, words: Li
     @slots.pools.items[id].size_class == group.size_class
   }
 
+  // A type never changes its layout, its privacy or its group.
+  claim every pub method { (old @registry.types).is_prefix_of(@registry.types) }
+
   // A word's kind follows from its page's group, its place in a slot and the group's layout. None
   // of those can change.
   claim every pub method { keeps_owners(old @slots.owners, @slots.owners) }

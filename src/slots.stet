@@ -49,6 +49,8 @@ pub fn Slots.add_group(edit self, size_class: SizeClass) { @pools.push(Pool { si
 pub fn Slots.owner(self, slot: Granule) -> GroupId? { try @owners.get(slot / page_granules) }
 
 pub fn Slots.is_live(self, slot: Granule) -> Bool {
+  claim if result { @is_slot(slot) }
+
   @blocks.get(slot / block_granules) is some(block) and block.is_live(slot % block_granules)
 }
 
