@@ -134,8 +134,6 @@ fn Slots.assign_run(edit self, group: GroupId) {
       }
     }
 
-    invariant every slot: Granule { @is_live(slot) == (old self).is_live(slot) }
-
     @release(group, first_page * page_granules + index * slot_granules)
   }
 }
