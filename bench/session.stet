@@ -1,7 +1,8 @@
 // Times a browser engine's long session. Each page load builds a tree of objects, walks it, makes
 // short-lived objects, replaces part of the tree, closes the oldest page and asks for the report.
 //
-// With the argument `scattered`, an object's parent is anywhere in the tree, and not a recent one.
+// Trees are built in document order, as a parser would. The argument `nearby` or `scattered` gives
+// them another shape.
 
 import layoutheap { Address, GroupId, Heap, TypeId, TypeSpec }
 import random
@@ -13,17 +14,25 @@ const open_pages = 4
 const tree_size = 500_000
 const short_lived_count = 1_000_000
 const replacement_count = 100_000
+const max_depth = 24
+
+// A new object hangs from one of the last `reach` links that are still open.
+table Shape | reach: Int {
+  in_order  | 1
+  nearby    | 64
+  scattered | 1 << 30
+}
 
 // An object's first word is the number of its class. `fields` lists its other words of data.
 type Class { id: TypeId, group: GroupId, links: List<Int>, fields: List<Int> }
 
 // A link of one of a tree's nodes.
-type Edge { node: u32, word: u32 }
+type Edge { node: u32, word: u16, depth: u16 }
 
 type Node { address: Address, class: u32, parent: Edge? }
 type Object { address: Address, group: GroupId }
 
-type Engine { heap: Heap, classes: List<Class> = [], rng: random.Rng, is_scattered: Bool }
+type Engine { heap: Heap, classes: List<Class> = [], rng: random.Rng, shape: Shape }
 
 fn Engine.register_class(edit self) {
   number = @classes.size
@@ -75,13 +84,18 @@ fn Engine.build_tree(edit self, mix: [u32]) -> List<Node> {
     address = @create(class, u64(at))
     var parent: Edge? = none
     if at > 0 {
-      reach = if @is_scattered { open.size } else { min(open.size, 64) }
-      edge = open.swap_remove(open.size - 1 - @rng.below(reach))
+      edge = open.swap_remove(open.size - 1 - @rng.below(min(open.size, @shape.reach)))
       @heap.write_link(nodes[edge.node].address, edge.word, address)
       parent = edge
     }
 
-    for word in @classes[class].links { open.push(Edge { node: u32(at), word: u32(word) }) }
+    depth = if @shape is :in_order { (parent?.depth else 0) + 1 } else { 0 }
+    if depth < max_depth or open.is_empty() {
+      for word in @classes[class].links {
+        open.push(Edge { node: u32(at), word: u16(word), depth })
+      }
+    }
+
     nodes.push(Node { address, class, parent })
   }
 
@@ -151,10 +165,11 @@ fn Stopwatch.lap(edit self, name: Str) {
 }
 
 fn main() {
-  is_scattered = Env.args().any(arg => arg == "scattered")
+  shape = Shape.all.first_where(each_shape => Env.args().any(arg => arg == each_shape.name))
+    else :in_order
   start = Clock.monotonic()
   var watch = Stopwatch { last: start }
-  var engine = Engine { heap: Heap.new(pages: 1 << 18), rng: random.new(1), is_scattered }
+  var engine = Engine { heap: Heap.new(pages: 1 << 18), rng: random.new(1), shape }
   for _ in 0..type_count { engine.register_class() }
   watch.lap("register")
 
