@@ -3,6 +3,7 @@
 
 pub module
 
+import hint
 import ./src/layouts { Kind }
 import ./src/registry { Registry, keeps_kinds }
 import ./src/reports
@@ -18,6 +19,8 @@ pub type GroupReport = reports.GroupReport
 pub type TypeReport = reports.TypeReport
 
 pub const page_bytes = size_classes.page_bytes
+
+const cache_line_words = 8
 
 // Describes a type of object. Its size is in bytes, and `links` lists the 8-byte words that hold
 // links, counting from 0. Every other word holds plain data. The name is only for reports.
@@ -67,6 +70,7 @@ Refusal is Shown {
   }
 }
 
+// `words` holds the pages that have been assigned, and has the capacity for the rest.
 pub unique type Heap { registry: Registry, slots: Slots, usage: Usage, words: List<u64> }
   claim @slots.pools.items.size == @registry.groups.size
   claim every id, group in @registry.groups {
@@ -78,7 +82,7 @@ pub unique type Heap { registry: Registry, slots: Slots, usage: Usage, words: Li
 
   // A word's kind follows from its page's group, its place in a slot and the group's layout. None
   // of those can change.
-  claim every pub method { keeps_owners(old @slots.owners, @slots.owners) }
+  claim every pub method { keeps_owners(old @slots, @slots) }
   claim every pub method { keeps_slots(old @slots, @slots) }
   claim every pub method { keeps_kinds(old @registry.groups, @registry.groups) }
 
@@ -93,18 +97,16 @@ pub unique type Heap { registry: Registry, slots: Slots, usage: Usage, words: Li
 
 // Reserves all of the heap's memory at once, since growing it would make some allocations slow.
 pub fn Heap.new(pages: PageCount) -> Heap {
-  Heap {
-    registry: Registry.new(),
-    slots: Slots.new(pages),
-    usage: Usage.new(),
-    words: List.filled(pages * page_words, 0),
-  }
+  // Spare capacity gets huge pages where the system has them, and a large list of zeros doesn't.
+  var words = List<u64>()
+  words.reserve_exact(pages * page_words)
+  Heap { registry: Registry.new(), slots: Slots.new(pages), usage: Usage.new(), words }
 }
 
 // Adds a type, and puts it in a group. Types can be added at any time.
 pub fn Heap.register(edit self, description: TypeSpec) -> TypeId fails BadType {
   claim fails
-    == (not 1 <= description.size <= 8 * @words.size
+    == (not 1 <= description.size <= 4096 * @slots.page_count
       or any word in description.links { word < 0 or 8 * word + 8 > description.size })
 
   claim if fails { identical(self, old self) }
@@ -112,7 +114,7 @@ pub fn Heap.register(edit self, description: TypeSpec) -> TypeId fails BadType {
   claim if succeeds { is_layout_of(description, @registry.types[result].layout) }
 
   if description.size < 1 { fail :empty }
-  if description.size > @words.size * word_bytes { fail :larger_than_heap }
+  if description.size > @slots.page_count * page_bytes { fail :larger_than_heap }
 
   var layout = List.filled(description.size.ceil_div(word_bytes), Kind.plain)
   for word in description.links {
@@ -137,12 +139,9 @@ pub fn Heap.group_of(self, id: TypeId) -> GroupId { @registry.types[id].group }
 // Returns a new object, whose links are none and whose data is 0. The work is to zero one slot,
 // and at worst to cut one run into at most 256.
 pub fn Heap.allocate(edit self, id: TypeId) -> Address fails OutOfMemory {
-  claim never allocates
-
   claim if fails { identical(self, old self) }
   claim if fails {
-    @slots.assigned_pages + @registry.groups[@group_of(id)].size_class.run_pages
-      > @slots.owners.size
+    @slots.assigned_pages + @registry.groups[@group_of(id)].size_class.run_pages > @slots.page_count
   }
 
   claim if succeeds { @group_at(result) == @group_of(id) }
@@ -158,12 +157,21 @@ pub fn Heap.allocate(edit self, id: TypeId) -> Address fails OutOfMemory {
   }
 
   group = @group_of(id)
-  size_class = @slots.pools[group].size_class
-  slot = @slots.acquire(group) else fail OutOfMemory {}
+  if not @slots.has_vacancy(group) {
+    if not @slots.has_pages_for(group) { fail OutOfMemory {} }
+    @add_run(group)
+  }
+
+  slot = @slots.acquire(group)
   @usage.count_allocation(id, group)
 
   address = Address { slot }
-  zero_slot(edit @words[address.first_word()..address.first_word() + size_class.slot_words])
+  start = address.first_word()
+  end = start + @slots.pools[group].size_class.slot_words
+
+  // The group's next objects will probably go just after this one.
+  for line in 3..5 { @words.prefetch(start + line * cache_line_words) }
+  zero_slot(edit @words[start..end])
   address
 }
 
@@ -189,7 +197,9 @@ pub fn Heap.read_link(self, address: Address, word: Int) -> Address? fails Refus
   claim succeeds == @allows(address, word, :link)
   claim if succeeds { encode_link(result) == @words[address.first_word() + word] }
 
-  decode_link(@words[@locate(address, word, :link)])
+  target = decode_link(@words[@locate(address, word, :link)])
+  if target is some(next) { @prefetch(next) }
+  target
 }
 
 pub fn Heap.write_link(edit self, address: Address, word: Int, target: Address?) fails Refusal {
@@ -226,28 +236,58 @@ pub fn Heap.write_data(edit self, address: Address, word: Int, value: u64) fails
 // Says what separation has cost so far.
 pub fn Heap.report(self) -> Report { reports.build(@registry, @slots, @usage) }
 
+fn Heap.add_run(edit self, group: GroupId) {
+  proved require Int(group) < @slots.pools.items.size and @slots.has_pages_for(group)
+
+  hint.no_inline()
+  @slots.assign_run(group)
+  @words.grow_to(@slots.assigned_pages * page_words, 0)
+}
+
 // Finds a word of an object. The page says what kind it is, so nothing here trusts the caller.
 fn Heap.locate(self, address: Address, word: Int, kind: Kind) -> Size fails Refusal {
-  group = @group_at(address) else fail :not_live
-  if not @is_live(address) { fail :not_live }
+  group = @slots.live_owner(address.slot) else fail :not_live
   actual_kind = @registry.groups[group].layout.get(word) else fail :no_such_word
   if actual_kind != kind { fail :wrong_kind }
   address.first_word() + word
 }
 
-// Most slots are small, and the size of the next one is hard to predict. So they all get the same
-// eight stores, which overlap as needed, since that's faster than a branch on the size.
+// A link that's read is usually followed, and the object's neighbors were probably made just after
+// it, so they'll be wanted soon too. The address may be stale or foreign, as this is only a hint.
+fn Heap.prefetch(self, address: Address) {
+  @slots.prefetch(address.slot)
+  for line in 0..6 {
+    @words.prefetch(address.first_word() + line * cache_line_words)
+  }
+}
+
+// The size of the next slot is hard to predict. So all the small ones get the same stores, which
+// overlap as needed, and so do all the medium ones. That's faster than a loop up to the size.
 fn zero_slot(edit words: [u64]) {
   claim every word in words { word == 0 }
 
   if 2 <= words.size <= 16 {
-    for pair in 0..8 {
-      at = min(2 * pair, words.size - 2)
-      words[at..at + 2].copy_from([0, 0])
+    // The sums of any of these three steps reach every pair of words.
+    short = min(2, words.size - 2)
+    middle = min(4, words.size - 2 - short)
+    long = words.size - 2 - short - middle
+    zero_two_pairs(edit words, 0, short)
+    zero_two_pairs(edit words, middle, short)
+    zero_two_pairs(edit words, long, short)
+    zero_two_pairs(edit words, long + middle, short)
+  } else if 16 <= words.size <= 64 {
+    for part in 0..4 {
+      at = min(16 * part, words.size - 16)
+      words[at..][..16].fill(0)
     }
   } else {
     words.fill(0)
   }
+}
+
+inline fn zero_two_pairs(edit words: [u64], at: Int, gap: Int) {
+  words[at..][..2].fill(0)
+  words[at + gap..][..2].fill(0)
 }
 
 // A link is stored as one more than its slot, so that a zeroed word is none.

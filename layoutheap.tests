@@ -1,3 +1,5 @@
+import sim
+
 const node = TypeSpec { name: "Node", size: 32, links: [0, 1] }
 const comment = TypeSpec { name: "Comment", size: 24, links: [1, 0] }
 const rectangle = TypeSpec { name: "Rectangle", size: 32 }
@@ -116,10 +118,25 @@ test "another heap's address can't reach the middle of an object, or past the la
 }
 
 test "zeroing a slot of any size clears all of it, and nothing beside it" {
-  size = each(2..=20)
-  var words = [u64(7); 22]
+  size = each(1..=70)
+  var words = [u64(7); 72]
   zero_slot(edit words[1..=size])
   for at, word in words {
     expect word == if 1 <= at <= size { 0 } else { 7 }
   }
+}
+
+test "filling the heap and emptying it again never calls the system's allocator" {
+  var heap = Heap.new(300), addresses = List<Address>()
+  id = heap.register(TypeSpec { ..node, size: each(16, 3000, 3 * 4096) })
+  addresses.reserve(300 * 256)
+  expect sim.bytes_allocated(() => {
+    loop {
+      addresses.push(heap.allocate(id) catch _ { break })
+    }
+
+    for address in addresses { heap.free(address, heap.group_of(id)) }
+  }) == 0
+
+  expect heap.report().held_bytes == 300 * 4096
 }

@@ -83,11 +83,6 @@ fn GroupReport.row(self) -> List<Text> {
 fn kibibytes(bytes: Int) -> Text { "{(bytes / 1024).with_commas()} KiB" }
 
 pub fn build(registered: Registry, pages: Slots, counts: Usage) -> Report {
-  var held_pages = SideTable<GroupId, Int>.filled(registered.groups, 0)
-  for owner in pages.owners[..pages.assigned_pages] {
-    held_pages[owner else panic("every assigned page has an owner")] += 1
-  }
-
   var groups = SideTable<GroupId, GroupReport>.new()
   for id: GroupId, group in registered.groups {
     groups.push(GroupReport {
@@ -97,9 +92,9 @@ pub fn build(registered: Registry, pages: Slots, counts: Usage) -> Report {
       types: [],
       live_objects: counts.live(id),
       objects_at_peak: counts.live_at_peak(id),
-      held_bytes: held_pages[id] * page_bytes,
+      held_bytes: pages.pools[id].pages * page_bytes,
       cost_bytes: 0,
-      is_rare: held_pages[id] == group.size_class.run_pages,
+      is_rare: pages.pools[id].pages == group.size_class.run_pages,
     })
   }
 

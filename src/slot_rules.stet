@@ -18,8 +18,8 @@ pub spec fn Slots.end_of(self, slot: Granule) -> Int? {
 spec fn Slots.has_room(self, slot: Granule) -> Bool {
   end = @end_of(slot) else return false
   end <= @assigned_pages * page_granules
-    and (every page, owner in @owners {
-      if slot < page * page_granules < end { owner == @owner(slot) }
+    and (every index, block in @blocks {
+      if slot < index * block_granules < end { block.owner == @owner(slot) }
     })
     and every other: Granule {
       if slot < other < end { not @is_slot(other) }
@@ -39,36 +39,9 @@ pub spec fn keeps_slots(before: Slots, after: Slots) -> Bool {
   }
 }
 
-// Whether each stack leads only to blocks of its own group that have a free slot, and to none
-// twice.
-spec fn has_sound_stacks(blocks: [Block], owners: [GroupId?], pools: [Pool]) -> Bool {
-  (every group, pool in pools {
-    if pool.top is some(top) {
-      has_free_slot(blocks, top)
-        and block_owner(owners, top) is some(owner)
-        and Int(owner) == group
-        and every block in blocks { block.free == 0 or block.next != top }
-    }
-  })
-    and every index, block in blocks {
-      if block.free != 0 and block.next is some(next) {
-        has_free_slot(blocks, next)
-          and block_owner(owners, next) == block_owner(owners, index)
-          and every other in 0..index { blocks[other].free == 0 or blocks[other].next != next }
-      }
-    }
-}
-
-spec fn has_free_slot(blocks: [Block], index: Int) -> Bool {
-  0 <= index < blocks.size and blocks[index].free != 0
-}
-
-spec fn block_owner(owners: [GroupId?], index: Int) -> GroupId? {
-  try owners.get(index / page_blocks)
-}
-
-// Whether each page that had an owner still has the same one.
-pub spec fn keeps_owners(before: [GroupId?], after: [GroupId?]) -> Bool {
-  before.size == after.size
-    and every page, owner in before { owner is none or after[page] == owner }
+// Whether each position that had an owner still has the same one.
+pub spec fn keeps_owners(before: Slots, after: Slots) -> Bool {
+  before.page_count == after.page_count and every slot: Granule {
+    before.owner(slot) is none or after.owner(slot) == before.owner(slot)
+  }
 }

@@ -5,6 +5,7 @@
 
 part slot_rules
 
+import masks
 import ./registry { GroupId }
 import ./size_classes { PageCount, SizeClass, granule_words, max_pages, page_granules }
 
@@ -17,24 +18,29 @@ pub type Granule = Int where 0 <= it < max_pages * page_granules
 
 type Bit = Int where 0 <= it < block_granules
 
-// Each mask has a bit for each granule of the block, which is set if such a slot starts there.
-type Block { free: u64 = 0, live: u64 = 0, next: u32? = none }
+// Each mask has a bit for each granule of the block, which is set if such a slot starts there. The
+// owner is repeated in each block of a page, so that any call finds all it needs in one record.
+type Block { free: u64 = 0, live: u64 = 0, next: u32 = 0, owner: GroupId }
   claim (@free & @live) == 0
 
 // The slots of one group. Just those of its blocks that have a free slot are on a stack, linked by
 // `next`. A block leaves it as soon as it's full, so allocation never has to search.
-pub type Pool { pub readonly size_class: SizeClass, top: u32? = none }
+//
+// Nothing marks the bottom of the stack. Below it is whatever was on top when it was last empty,
+// which is a block that's full again by the time it's reached, or else another group's.
+pub type Pool { pub readonly size_class: SizeClass, pub readonly pages: Size = 0, top: u32 = 0 }
 
 pub type Slots {
-  pub readonly owners: List<GroupId?>,
-  pub readonly assigned_pages: Size = 0,
+  pub readonly page_count: PageCount,
+  pub readonly assigned_pages: PageCount = 0,
   pub readonly pools: SideTable<GroupId, Pool> = SideTable.new(),
+  // This has the capacity for every page.
   blocks: List<Block>,
 }
-  claim @assigned_pages <= @owners.size and @blocks.size == @owners.size * page_blocks
-  claim every page in @assigned_pages..@owners.size { @owners[page] is none }
-  claim every index in @assigned_pages * page_blocks..@blocks.size { @blocks[index] == Block {} }
-  claim has_sound_stacks(@blocks, @owners, @pools.items)
+  claim @assigned_pages <= @page_count and @blocks.size == @assigned_pages * page_blocks
+
+  // A page belongs to one group.
+  claim every index, block in @blocks { block.owner == @blocks[index - index % page_blocks].owner }
 
   // Every slot lies wholly on its group's pages, and ends before the next one starts.
   claim every slot: Granule {
@@ -42,13 +48,15 @@ pub type Slots {
   }
 
 pub fn Slots.new(pages: PageCount) -> Slots {
-  Slots { owners: List.filled(pages, none), blocks: List.filled(pages * page_blocks, Block {}) }
+  var blocks = List<Block>()
+  blocks.reserve_exact(pages * page_blocks)
+  Slots { page_count: pages, blocks }
 }
 
 // Groups have to be added in the order of their ids.
 pub fn Slots.add_group(edit self, size_class: SizeClass) { @pools.push(Pool { size_class }) }
 
-pub fn Slots.owner(self, slot: Granule) -> GroupId? { try @owners.get(slot / page_granules) }
+pub fn Slots.owner(self, slot: Granule) -> GroupId? { @blocks.get(slot / block_granules)?.owner }
 
 pub fn Slots.is_live(self, slot: Granule) -> Bool {
   claim if result { @is_slot(slot) }
@@ -56,32 +64,36 @@ pub fn Slots.is_live(self, slot: Granule) -> Bool {
   @blocks.get(slot / block_granules) is some(block) and block.is_live(slot % block_granules)
 }
 
-// Takes one of a group's free slots. Returns none if it has none, and too few pages are left to
-// make more.
-pub fn Slots.acquire(edit self, group: GroupId) -> Granule? {
-  claim if result is none { identical(self, old self) and not @has_pages_for(group) }
-  claim if result is some(slot) {
-    @owner(slot) == group and not (old self).is_live(slot) and @is_live(slot)
-  }
+// Starts loading a slot's record into the cache.
+pub fn Slots.prefetch(self, slot: Granule) { @blocks.prefetch(slot / block_granules) }
 
+// Returns the group of the object at a slot, or none if no object is there.
+pub fn Slots.live_owner(self, slot: Granule) -> GroupId? {
+  claim result == if @is_live(slot) { @owner(slot) } else { none }
+
+  block = try @blocks.get(slot / block_granules)
+  if block.is_live(slot % block_granules) { block.owner } else { none }
+}
+
+// Takes one of a group's free slots.
+pub inline fn Slots.acquire(edit self, group: GroupId) -> Granule {
+  proved require @has_vacancy(group)
+
+  claim @owner(result) == group and not (old self).is_live(result)
   claim every other: Granule {
-    result == other or @is_live(other) == (old self).is_live(other)
+    @is_live(other) == (other == result or (old self).is_live(other))
   }
 
-  claim keeps_owners(old @owners, @owners)
+  claim keeps_owners(old self, self)
   claim keeps_slots(old self, self)
 
-  if @pools[group].top is none {
-    if not @has_pages_for(group) { return none }
-    @assign_run(group)
-  }
-
   edit pool = @pools[group]
-  top = pool.top else panic("a new run has at least one slot")
-
+  top = pool.top
   edit block = @blocks[top]
   slot = Int(top) * block_granules + block.acquire()
-  if block.free == 0 { pool.top = block.next }
+  next = block.next
+  pool.top = choose(block.free == 0, next, top)
+  @blocks.prefetch(next)
   slot
 }
 
@@ -98,35 +110,41 @@ pub fn Slots.release(edit self, group: GroupId, slot: Granule) {
     @is_live(other) == (other != slot and (old self).is_live(other))
   }
 
-  index = slot / block_granules
+  index = u32(slot / block_granules)
   edit block = @blocks[index]
-  if block.free == 0 { block.next = replace(edit @pools[group].top, u32(index)) }
+  edit pool = @pools[group]
+  block.next = choose(block.free == 0, pool.top, block.next)
+  pool.top = choose(block.free == 0, index, pool.top)
   block.release(slot % block_granules)
 }
 
-fn Slots.has_pages_for(self, group: GroupId) -> Bool {
-  @pools[group].size_class.run_pages <= @owners.size - @assigned_pages
+pub fn Slots.has_vacancy(self, group: GroupId) -> Bool {
+  @blocks.get(@pools[group].top) is some(block) and block.free != 0 and block.owner == group
+}
+
+pub fn Slots.has_pages_for(self, group: GroupId) -> Bool {
+  @pools[group].size_class.run_pages <= @page_count - @assigned_pages
 }
 
 // Gives the next run of pages to a group for good.
-fn Slots.assign_run(edit self, group: GroupId) {
+pub fn Slots.assign_run(edit self, group: GroupId) {
   proved require Int(group) < @pools.items.size and @has_pages_for(group)
 
-  claim @pools[group].top is not none
-  claim keeps_owners(old @owners, @owners)
+  claim @has_vacancy(group)
+  claim keeps_owners(old self, self)
   claim keeps_slots(old self, self)
   claim every slot: Granule { @is_live(slot) == (old self).is_live(slot) }
 
   size_class = @pools[group].size_class
   first_page = @assigned_pages
   @assigned_pages += size_class.run_pages
-  @owners[first_page..@assigned_pages].fill(group)
+  @pools[group].pages += size_class.run_pages
+  @blocks.grow_to(@assigned_pages * page_blocks, Block { owner: group })
 
   // Going backward leaves the lowest address on top of the stack.
   slot_granules = size_class.slot_words / granule_words
   for index in reverse 0..size_class.run_slots {
-    invariant @pools[group].top is not none
-      or (index == size_class.run_slots and @blocks == old @blocks)
+    invariant @has_vacancy(group) or index == size_class.run_slots
     invariant keeps_slots(old self, self)
     invariant every slot: Granule {
       if slot < first_page * page_granules + index * slot_granules {
@@ -136,6 +154,13 @@ fn Slots.assign_run(edit self, group: GroupId) {
 
     @release(group, first_page * page_granules + index * slot_granules)
   }
+}
+
+// An `if` without the branch. Whether a block is full is too hard for the processor to predict.
+fn choose(condition: Bool, if_true: u32, if_false: u32) -> u32 {
+  claim result == if condition { if_true } else { if_false }
+
+  if_false ^ ((if_true ^ if_false) & (0 -% u32(Int(condition))))
 }
 
 fn Block.is_live(self, bit: Bit) -> Bool { ((@live >> bit) & 1) == 1 }
@@ -148,8 +173,8 @@ fn Block.acquire(edit self) -> Bit {
   claim every bit: Bit { @is_live(bit) == (bit == result or (old self).is_live(bit)) }
 
   lowest = @free.trailing_zeros()
-  @free &= ~(u64(1) << lowest)
-  @live |= u64(1) << lowest
+  @live |= @free & (0 -% @free)
+  @free = masks.clear_first_set_bit(@free)
   lowest
 }
 

@@ -3,6 +3,7 @@
 // Without separation, a size class would need just enough slots for its peak. So what matters about
 // a group is how many objects it had when its class first reached that peak.
 
+import hint
 import ./registry { GroupId, TypeId }
 import ./size_classes { SizeClass }
 
@@ -42,7 +43,10 @@ pub fn Usage.count_allocation(edit self, id: TypeId, group: GroupId) {
   counts.notice_peak(class.peak)
   counts.live += 1
   class.live += 1
-  class.peak = max(class.peak, class.live)
+  if class.live > class.peak {
+    hint.cold_path()
+    class.peak = class.live
+  }
 }
 
 pub fn Usage.count_free(edit self, group: GroupId) {
@@ -63,6 +67,7 @@ pub fn Usage.live_at_peak(self, group: GroupId) -> Int {
 
 fn GroupUsage.notice_peak(edit self, peak: Int) {
   if @peak_seen != peak {
+    hint.cold_path()
     @peak_seen = peak
     @live_at_peak_seen = @live
   }
