@@ -79,6 +79,9 @@ pub unique type Heap { registry: Registry, slots: Slots, usage: Usage, words: Li
 
   // A type never changes its layout, its privacy or its group.
   claim every pub method { (old @registry.types).is_prefix_of(@registry.types) }
+  claim every pub method {
+    (old @registry.group_of.items).is_prefix_of(@registry.group_of.items)
+  }
 
   // A word's kind follows from its page's group, its place in a slot and the group's layout. None
   // of those can change.
@@ -124,7 +127,7 @@ pub fn Heap.register(edit self, description: TypeSpec) -> TypeId fails BadType {
 
   id = @registry.add(description.name, layout, description.is_private)
   @usage.add_type()
-  group = @registry.types[id].group
+  group = @registry.group_of[id]
   if @slots.pools.get(group) is none {
     @slots.add_group(@registry.groups[group].size_class)
     @usage.add_group(@registry.groups[group].size_class)
@@ -134,7 +137,7 @@ pub fn Heap.register(edit self, description: TypeSpec) -> TypeId fails BadType {
 }
 
 // A type's group never changes, so the answer can be kept.
-pub fn Heap.group_of(self, id: TypeId) -> GroupId { @registry.types[id].group }
+pub fn Heap.group_of(self, id: TypeId) -> GroupId { @registry.group_of[id] }
 
 // Returns a new object, whose links are none and whose data is 0. The work is to zero one slot,
 // and at worst to cut one run into at most 256.

@@ -6,7 +6,7 @@ import ./size_classes { SizeClass, WordCount, word_bytes }
 pub type TypeId = index of Registry.types
 pub type GroupId = index of Registry.groups
 
-pub data ObjectType { name: Text, layout: Layout, is_private: Bool, group: GroupId }
+pub data ObjectType { name: Text, layout: Layout, is_private: Bool }
 
 // A group's layout is that of its longest member.
 pub data Group { layout: Layout, is_private: Bool, size_class: SizeClass }
@@ -14,25 +14,30 @@ pub data Group { layout: Layout, is_private: Bool, size_class: SizeClass }
 pub type Registry {
   pub readonly types: List<ObjectType> = [],
   pub readonly groups: List<Group> = [],
+  // This is apart from `types` so that allocation, which reads nothing else here, stays in the
+  // cache.
+  pub readonly group_of: SideTable<TypeId, GroupId> = SideTable.new(),
 }
+  claim @group_of.items.size == @types.size
+
   // A type agrees with its group about each of its words.
-  claim every member in @types {
-    Int(member.group) < @groups.size
-      and covers(@groups[member.group].layout, member.layout)
-      and @groups[member.group].is_private == member.is_private
+  claim every i, member in @types {
+    Int(@group_of.items[i]) < @groups.size
+      and covers(@groups[@group_of.items[i]].layout, member.layout)
+      and @groups[@group_of.items[i]].is_private == member.is_private
   }
 
   // A private type has its group to itself.
   claim every i, a in @types {
-    every j, b in @types {
-      if a.is_private and i != j { a.group != b.group }
+    every j in 0..@types.size {
+      if a.is_private and i != j { @group_of.items[i] != @group_of.items[j] }
     }
   }
 
   // A slot holds its group's layout, and isn't much larger than any member needs.
   claim every group in @groups { group.layout.size <= group.size_class.slot_words }
-  claim every member in @types {
-    @groups[member.group].size_class.slot_words <= 2 * member.layout.size
+  claim every i, member in @types {
+    @groups[@group_of.items[i]].size_class.slot_words <= 2 * member.layout.size
   }
 
 pub fn Registry.new() -> Registry { Registry {} }
@@ -44,6 +49,7 @@ pub fn Registry.add(edit self, name: Str, layout: [Kind], is_private: Bool) -> T
 
   claim Int(result) == old @types.size and @types.size == old @types.size + 1
   claim @types[..old @types.size] == old @types
+  claim @group_of.items[..old @types.size] == old @group_of.items
   claim @types[result].layout == layout and @types[result].is_private == is_private
   claim keeps_kinds(old @groups, @groups)
 
@@ -55,7 +61,8 @@ pub fn Registry.add(edit self, name: Str, layout: [Kind], is_private: Bool) -> T
     @groups[at] = own_group
   }
 
-  @types.push(ObjectType { name, layout, is_private, group: GroupId(at) })
+  @types.push(ObjectType { name, layout, is_private })
+  @group_of.push(GroupId(at))
   TypeId(@types.size - 1)
 }
 
@@ -76,7 +83,7 @@ pub spec fn keeps_kinds(before: [Group], after: [Group]) -> Bool {
 // No two types that can be given the same slot disagree about a word of it.
 pub proof fn members_agree(registry: Registry, a: TypeId, b: TypeId, word: Size) {
   require Int(a) < registry.types.size, Int(b) < registry.types.size
-  require registry.types[a].group == registry.types[b].group
+  require registry.group_of[a] == registry.group_of[b]
   require word < registry.types[a].layout.size, word < registry.types[b].layout.size
 
   claim registry.types[a].layout[word] == registry.types[b].layout[word]

@@ -1,6 +1,6 @@
 fn Registry.group_for(edit self, layout: [Kind], is_private: Bool = false) -> GroupId {
   id = @add("Example", layout, is_private)
-  @types[id].group
+  @group_of[id]
 }
 
 test "types share a group if they have the same slot size, and agree on their words" {

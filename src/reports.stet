@@ -99,7 +99,7 @@ pub fn build(registered: Registry, pages: Slots, counts: Usage) -> Report {
   }
 
   for id: TypeId, member in registered.types {
-    groups[member.group].types.push(TypeReport {
+    groups[registered.group_of[id]].types.push(TypeReport {
       id,
       name: member.name,
       allocations: counts.allocations[id],
