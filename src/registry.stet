@@ -1,7 +1,7 @@
 // Keeps the registered types, and sorts them into groups whose members can safely share slots.
 
 import ./layouts { Kind, Layout, are_compatible, covers }
-import ./size_classes { SizeClass, WordCount, word_bytes }
+import ./size_classes { SizeClass, WordCount, next_smaller_slot }
 
 pub type TypeId = index of Registry.types
 pub type GroupId = index of Registry.groups
@@ -17,6 +17,9 @@ pub type Registry {
   // This is apart from `types` so that allocation, which reads nothing else here, stays in the
   // cache.
   pub readonly group_of: SideTable<TypeId, GroupId> = SideTable.new(),
+  // The groups that aren't private, oldest first, by the words that every type of their slot size
+  // has. A new type has to match those exactly, so it needs comparing with only a few groups.
+  by_prefix: Map<Layout, List<GroupId>> = Map(),
 }
   claim @group_of.items.size == @types.size
 
@@ -54,15 +57,24 @@ pub fn Registry.add(edit self, name: Str, layout: [Kind], is_private: Bool) -> T
   claim keeps_kinds(old @groups, @groups)
 
   own_group = Group { layout, is_private, size_class: SizeClass.for_words(layout.size) }
-  at = @groups.find_where(group => can_merge(group, own_group)) else @groups.size
-  if at == @groups.size {
+  var group = GroupId(@groups.size)
+  if not is_private {
+    edit candidates = @by_prefix.get_or_insert(copy layout[..next_smaller_slot(layout.size)], [])
+    if candidates.first_where(id => can_merge(@groups[id], own_group)) is some(id) {
+      group = id
+    } else {
+      candidates.push(group)
+    }
+  }
+
+  if Int(group) == @groups.size {
     @groups.push(own_group)
-  } else if layout.size > @groups[at].layout.size {
-    @groups[at] = own_group
+  } else if layout.size > @groups[group].layout.size {
+    @groups[group] = own_group
   }
 
   @types.push(ObjectType { name, layout, is_private })
-  @group_of.push(GroupId(at))
+  @group_of.push(group)
   TypeId(@types.size - 1)
 }
 

@@ -35,9 +35,23 @@ pub fn SizeClass.for_words(words: WordCount) -> SizeClass {
   SizeClass { slot_words, run_pages, run_slots: run_pages * page_words / slot_words }
 }
 
-// There are four sizes to each doubling, but they're at least a granule and at most a page apart.
+// Returns the size of the next smaller slot, or 0 if there's none. Every type with the same slot
+// size as one of this many words is longer than that.
+pub fn next_smaller_slot(words: WordCount) -> Size {
+  claim result < words
+
+  slot_words_for(words) - step_for(words)
+}
+
 fn slot_words_for(words: WordCount) -> WordCount {
   claim words <= result <= 2 * words and result % granule_words == 0
+
+  words.round_up(step_for(words))
+}
+
+// There are four sizes to each doubling, but they're at least a granule and at most a page apart.
+fn step_for(words: WordCount) -> Size {
+  claim granule_words <= result <= words + 1 and result % granule_words == 0
 
   var step = granule_words
   while step < page_words and words > 8 * step {
@@ -46,7 +60,7 @@ fn slot_words_for(words: WordCount) -> WordCount {
     step *= 2
   }
 
-  words.round_up(step)
+  step
 }
 
 // Returns the shortest run that leaves at most an eighth of itself over. Longer runs would pack

@@ -14,3 +14,11 @@ test "a slot is aligned, holds its object and wastes little, and so does a run" 
     expect 0 <= run_pages * 512 - run_slots * slot_words <= run_pages * 64
   }
 }
+
+test "the next smaller slot is where the previous size class ended" {
+  var previous = 0
+  for words in 1..=10_000 {
+    expect next_smaller_slot(words) == previous
+    if SizeClass.for_words(words).slot_words == words { previous = words }
+  }
+}
