@@ -77,7 +77,7 @@ pub fn Slots.live_owner(self, slot: Granule) -> GroupId? {
 
 // Takes one of a group's free slots.
 pub inline fn Slots.acquire(edit self, group: GroupId) -> Granule {
-  proved require @has_vacancy(group)
+  proved require Int(group) < @pools.items.size and @has_vacancy(group)
 
   claim @owner(result) == group and not (old self).is_live(result)
   claim every other: Granule {
@@ -144,7 +144,10 @@ pub fn Slots.assign_run(edit self, group: GroupId) {
   // Going backward leaves the lowest address on top of the stack.
   slot_granules = size_class.slot_words / granule_words
   for index in reverse 0..size_class.run_slots {
-    invariant @has_vacancy(group) or index == size_class.run_slots
+    invariant @has_vacancy(group)
+      or (index == size_class.run_slots
+        and every block in @blocks[first_page * page_blocks..] { block.free == 0 })
+    invariant every slot: Granule { @is_live(slot) == (old self).is_live(slot) }
     invariant keeps_slots(old self, self)
     invariant every slot: Granule {
       if slot < first_page * page_granules + index * slot_granules {
