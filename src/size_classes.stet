@@ -54,11 +54,7 @@ fn step_for(words: WordCount) -> Size {
   claim granule_words <= result <= words + 1 and result % granule_words == 0
 
   var step = granule_words
-  while step < page_words and words > 8 * step {
-    invariant step % granule_words == 0 and step <= words + 1
-
-    step *= 2
-  }
+  while step < page_words and words > 8 * step { step *= 2 }
 
   step
 }

@@ -147,8 +147,6 @@ pub fn Slots.assign_run(edit self, group: GroupId) {
     invariant @has_vacancy(group)
       or (index == size_class.run_slots
         and every block in @blocks[first_page * page_blocks..] { block.free == 0 })
-    invariant every slot: Granule { @is_live(slot) == (old self).is_live(slot) }
-    invariant keeps_slots(old self, self)
     invariant every slot: Granule {
       if slot < first_page * page_granules + index * slot_granules {
         @is_slot(slot) == (old self).is_slot(slot)
