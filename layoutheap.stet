@@ -3,7 +3,6 @@
 
 pub module
 
-import hint
 import ./src/layouts { Kind }
 import ./src/registry { Registry, keeps_kinds }
 import ./src/reports
@@ -239,10 +238,10 @@ pub fn Heap.write_data(edit self, address: Address, word: Int, value: u64) fails
 // Says what separation has cost so far.
 pub fn Heap.report(self) -> Report { reports.build(@registry, @slots, @usage) }
 
+// Gives a group more pages. They fit in the capacity that `new` reserved, so nothing is moved.
 fn Heap.add_run(edit self, group: GroupId) {
   proved require Int(group) < @slots.pools.items.size and @slots.has_pages_for(group)
 
-  hint.no_inline()
   @slots.assign_run(group)
   @words.grow_to(@slots.assigned_pages * page_words, 0)
 }

@@ -3,7 +3,6 @@
 // Without separation, a size class would need just enough slots for its peak. So what matters about
 // a group is how many objects it had when its class first reached that peak.
 
-import hint
 import ./registry { GroupId, TypeId }
 import ./size_classes { SizeClass }
 
@@ -43,10 +42,7 @@ pub fn Usage.count_allocation(edit self, id: TypeId, group: GroupId) {
   counts.notice_peak(class.peak)
   counts.live += 1
   class.live += 1
-  if class.live > class.peak {
-    hint.cold_path()
-    class.peak = class.live
-  }
+  class.peak = max(class.peak, class.live)
 }
 
 pub fn Usage.count_free(edit self, group: GroupId) {
@@ -65,10 +61,9 @@ pub fn Usage.live_at_peak(self, group: GroupId) -> Int {
   if is_saved { counts.live_at_peak_seen } else { counts.live }
 }
 
+// Always stores both fields, since a branch would be hard to predict while a class is growing.
 fn GroupUsage.notice_peak(edit self, peak: Int) {
-  if @peak_seen != peak {
-    hint.cold_path()
-    @peak_seen = peak
-    @live_at_peak_seen = @live
-  }
+  (live, saved) = (@live, @live_at_peak_seen)
+  @live_at_peak_seen = if @peak_seen == peak { saved } else { live }
+  @peak_seen = peak
 }
