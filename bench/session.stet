@@ -193,7 +193,8 @@ fn main() {
     report = engine.heap.report()
     Console.print(
       "Page {load}: checksum {checksum.hex(16)}, {report.held_bytes / 1024} KiB held, "
-        + "{report.cost_bytes() / 1024} for separation, {report.rare_cost_bytes() / 1024} for rare types"
+        + "{report.cost_bytes() / 1024} for separation, "
+        + "{report.rare_cost_bytes() / 1024} for rare types"
     )
     watch.lap("report")
   }
