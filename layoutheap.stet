@@ -71,6 +71,7 @@ Refusal is Shown {
 
 // `words` holds the pages that have been assigned, and has the capacity for the rest.
 pub unique type Heap { registry: Registry, slots: Slots, usage: Usage, words: List<u64> }
+  claim @words.size == @slots.assigned_pages * page_words
   claim @slots.pools.items.size == @registry.groups.size
   claim every id, group in @registry.groups {
     @slots.pools.items[id].size_class == group.size_class
@@ -114,6 +115,8 @@ pub fn Heap.register(edit self, description: TypeSpec) -> TypeId fails BadType {
   claim if fails { identical(self, old self) }
   claim if succeeds { @registry.types[result].is_private == description.is_private }
   claim if succeeds { is_layout_of(description, @registry.types[result].layout) }
+  claim @words == old @words
+  claim every address: Address { @is_live(address) == (old self).is_live(address) }
 
   if description.size < 1 { fail :empty }
   if description.size > @slots.page_count * page_bytes { fail :larger_than_heap }
@@ -158,6 +161,8 @@ pub fn Heap.allocate(edit self, id: TypeId) -> Address fails OutOfMemory {
     }
   }
 
+  claim if succeeds { changes_only(result, old self, self) }
+
   group = @group_of(id)
   if not @slots.has_vacancy(group) {
     if not @slots.has_pages_for(group) { fail OutOfMemory {} }
@@ -182,6 +187,7 @@ pub fn Heap.free(edit self, address: Address, group: GroupId) fails Refusal {
   claim never allocates
   claim succeeds == ((old self).group_at(address) == group and (old self).is_live(address))
   claim if fails { identical(self, old self) } else { not @is_live(address) }
+  claim changes_only(address, old self, self)
 
   if @group_at(address) != group { fail :wrong_group }
   if not @is_live(address) { fail :not_live }
@@ -211,6 +217,7 @@ pub fn Heap.write_link(edit self, address: Address, word: Int, target: Address?)
   }
 
   claim if fails { identical(self, old self) }
+  claim changes_only(address, old self, self)
 
   at = @locate(address, word, :link)
   @words[at] = encode_link(target)
@@ -230,6 +237,7 @@ pub fn Heap.write_data(edit self, address: Address, word: Int, value: u64) fails
   }
 
   claim if fails { identical(self, old self) }
+  claim changes_only(address, old self, self)
 
   at = @locate(address, word, :plain)
   @words[at] = value
@@ -318,6 +326,25 @@ spec fn Heap.kind_at(self, address: Address, word: Int) -> Kind? {
 
 spec fn Heap.allows(self, address: Address, word: Int, kind: Kind) -> Bool {
   @is_live(address) and @kind_at(address, word) == kind
+}
+
+// Whether every object but the one at an address is as it was, down to the padding in its slot.
+spec fn changes_only(address: Address, before: Heap, after: Heap) -> Bool {
+  every other: Address {
+    if other != address {
+      after.is_live(other) == before.is_live(other)
+        and if before.is_live(other) {
+          every at in other.first_word()..before.end_of(other) {
+            after.words.get(at) == before.words.get(at)
+          }
+        }
+    }
+  }
+}
+
+// The first word after the slot at an address.
+spec fn Heap.end_of(self, address: Address) -> Int {
+  (@slots.end_of(address.slot) else 0) * granule_words
 }
 
 spec fn is_layout_of(description: TypeSpec, layout: [Kind]) -> Bool {
