@@ -145,8 +145,12 @@ pub fn Heap.group_of(self, id: TypeId) -> GroupId { @registry.group_of[id] }
 // and at worst to cut one run into at most 256.
 pub fn Heap.allocate(edit self, id: TypeId) -> Address fails OutOfMemory {
   claim if fails { identical(self, old self) }
-  claim if fails {
-    @slots.assigned_pages + @registry.groups[@group_of(id)].size_class.run_pages > @slots.page_count
+
+  // A group takes one run of pages, or runs out of memory, just when it has no free slot.
+  spec new_pages = (old self).pages_needed(id)
+  claim fails == (old @slots.assigned_pages + new_pages > @slots.page_count)
+  claim if succeeds {
+    @slots.assigned_pages == old @slots.assigned_pages + new_pages
   }
 
   claim if succeeds { @group_at(result) == @group_of(id) }
@@ -187,6 +191,7 @@ pub fn Heap.free(edit self, address: Address, group: GroupId) fails Refusal {
   claim never allocates
   claim succeeds == ((old self).group_at(address) == group and (old self).is_live(address))
   claim if fails { identical(self, old self) } else { not @is_live(address) }
+  claim if succeeds { @slots.has_free_slot(group) }
   claim changes_only(address, old self, self)
 
   if @group_at(address) != group { fail :wrong_group }
@@ -326,6 +331,12 @@ spec fn Heap.kind_at(self, address: Address, word: Int) -> Kind? {
 
 spec fn Heap.allows(self, address: Address, word: Int, kind: Kind) -> Bool {
   @is_live(address) and @kind_at(address, word) == kind
+}
+
+// How many more pages a type's group needs before it can hold one more object.
+spec fn Heap.pages_needed(self, id: TypeId) -> Int {
+  group = @group_of(id)
+  if @slots.has_free_slot(group) { 0 } else { @registry.groups[group].size_class.run_pages }
 }
 
 // Whether every object but the one at an address is as it was, down to the padding in its slot.

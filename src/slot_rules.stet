@@ -32,6 +32,28 @@ spec fn Slots.is_past_lower_slots(self, slot: Granule) -> Bool {
   }
 }
 
+// Whether one of a group's slots starts at a granule, and has no object in it.
+pub spec fn Slots.is_free(self, slot: Granule, group: GroupId) -> Bool {
+  @owner(slot) == group and @is_slot(slot) and not @is_live(slot)
+}
+
+pub spec fn Slots.has_free_slot(self, group: GroupId) -> Bool {
+  any slot: Granule { @is_free(slot, group) }
+}
+
+// Whether `top` and `next` lead down a group's stack, which has only blocks of its own that have a
+// free slot, and has none twice.
+spec fn is_sound_stack(pool: Pool, group: Int, blocks: [Block]) -> Bool {
+  stack = pool.stack
+  (stack.is_empty() or pool.top == stack[stack.size - 1]) and every depth, index in stack {
+    blocks.get(Int(index)) is some(block)
+      and Int(block.owner) == group
+      and block.free != 0
+      and (depth == 0 or block.next == stack[depth - 1])
+      and every below in 0..depth { stack[below] != index }
+  }
+}
+
 // Whether each slot still starts where it did.
 pub spec fn keeps_slots(before: Slots, after: Slots) -> Bool {
   every slot: Granule {

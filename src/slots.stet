@@ -28,7 +28,13 @@ type Block { free: u64 = 0, live: u64 = 0, next: u32 = 0, owner: GroupId }
 //
 // Nothing marks the bottom of the stack. Below it is whatever was on top when it was last empty,
 // which is a block that's full again by the time it's reached, or else another group's.
-pub type Pool { pub readonly size_class: SizeClass, pub readonly pages: Size = 0, top: u32 = 0 }
+pub type Pool {
+  pub readonly size_class: SizeClass,
+  pub readonly pages: Size = 0,
+  top: u32 = 0,
+  // The blocks on the stack, from the bottom up.
+  stack: ProofOnly<List<u32>> = proof_only([]),
+}
 
 pub type Slots {
   pub readonly page_count: PageCount,
@@ -45,6 +51,13 @@ pub type Slots {
   // Every slot lies wholly on its group's pages, and ends before the next one starts.
   claim every slot: Granule {
     if @is_slot(slot) { @has_room(slot) }
+  }
+
+  // Each group's stack has just those of its blocks that have a free slot, so none is stranded.
+  claim every group, pool in @pools.items { is_sound_stack(pool, group, @blocks) }
+  claim every index, block in @blocks {
+    Int(block.owner) < @pools.items.size
+      and (block.free == 0 or @pools.items[Int(block.owner)].stack.has(u32(index)))
   }
 
 pub fn Slots.new(pages: PageCount) -> Slots {
@@ -93,6 +106,8 @@ pub inline fn Slots.acquire(edit self, group: GroupId) -> Granule {
   slot = Int(top) * block_granules + block.acquire()
   next = block.next
   pool.top = choose(block.free == 0, next, top)
+  pool.stack =
+    proof_only(if block.free == 0 { pool.stack[..pool.stack.size - 1] } else { pool.stack })
   @blocks.prefetch(next)
   slot
 }
@@ -115,11 +130,19 @@ pub fn Slots.release(edit self, group: GroupId, slot: Granule) {
   edit pool = @pools[group]
   block.next = choose(block.free == 0, pool.top, block.next)
   pool.top = choose(block.free == 0, index, pool.top)
+  pool.stack = proof_only(if block.free == 0 { pool.stack + [index] } else { pool.stack })
   block.release(slot % block_granules)
 }
 
 pub fn Slots.has_vacancy(self, group: GroupId) -> Bool {
-  @blocks.get(@pools[group].top) is some(block) and block.free != 0 and block.owner == group
+  claim result == @has_free_slot(group)
+
+  top = @pools[group].top
+  prove if @blocks.get(top) is some(block) and block.free != 0 {
+    @is_free(top * block_granules + block.free.trailing_zeros(), block.owner)
+  }
+
+  @blocks.get(top) is some(block) and block.free != 0 and block.owner == group
 }
 
 pub fn Slots.has_pages_for(self, group: GroupId) -> Bool {
@@ -131,6 +154,15 @@ pub fn Slots.assign_run(edit self, group: GroupId) {
   proved require Int(group) < @pools.items.size and @has_pages_for(group)
 
   claim @has_vacancy(group)
+  claim @assigned_pages == old @assigned_pages + @pools[group].size_class.run_pages
+  claim every index in 0..@pools[group].size_class.run_slots {
+    @is_free(
+      old @assigned_pages * page_granules
+        + index * (@pools[group].size_class.slot_words / granule_words),
+      group,
+    )
+  }
+
   claim keeps_owners(old self, self)
   claim keeps_slots(old self, self)
   claim every slot: Granule { @is_live(slot) == (old self).is_live(slot) }
