@@ -6,7 +6,7 @@ pub module
 import ./src/layouts { Kind }
 import ./src/registry { Registry, keeps_kinds }
 import ./src/reports
-import ./src/size_classes { granule_words, page_words, word_bytes }
+import ./src/size_classes { granule_words, max_pages, page_granules, page_words, word_bytes }
 import ./src/slots { Granule, Slots, keeps_owners, keeps_slots }
 import ./src/usage { Usage }
 
@@ -75,6 +75,16 @@ pub unique type Heap { registry: Registry, slots: Slots, usage: Usage, words: Li
   claim @slots.pools.items.size == @registry.groups.size
   claim every id, group in @registry.groups {
     @slots.pools.items[id].size_class == group.size_class
+  }
+
+  // Plain data can only be in words of that kind. A link word holds none or an address, and the
+  // padding in a slot is still zero, so it's safe for a longer type to give it either kind.
+  claim every address: Address {
+    if @is_live(address) {
+      every word in 0..@end_of(address) - address.first_word() {
+        can_hold(@kind_at(address, word), @words.get(address.first_word() + word) else 0)
+      }
+    }
   }
 
   // A type never changes its layout, its privacy or its group.
@@ -207,6 +217,7 @@ pub fn Heap.group_at(self, address: Address) -> GroupId? { @slots.owner(address.
 pub fn Heap.is_live(self, address: Address) -> Bool { @slots.is_live(address.slot) }
 
 pub fn Heap.read_link(self, address: Address, word: Int) -> Address? fails Refusal {
+  claim never panics
   claim succeeds == @allows(address, word, :link)
   claim if succeeds { encode_link(result) == @words[address.first_word() + word] }
 
@@ -216,6 +227,7 @@ pub fn Heap.read_link(self, address: Address, word: Int) -> Address? fails Refus
 }
 
 pub fn Heap.write_link(edit self, address: Address, word: Int, target: Address?) fails Refusal {
+  claim never panics
   claim succeeds == (old self).allows(address, word, :link)
   claim if succeeds {
     @words == (old @words).with_item_at(address.first_word() + word, encode_link(target))
@@ -229,6 +241,7 @@ pub fn Heap.write_link(edit self, address: Address, word: Int, target: Address?)
 }
 
 pub fn Heap.read_data(self, address: Address, word: Int) -> u64 fails Refusal {
+  claim never panics
   claim succeeds == @allows(address, word, :plain)
   claim if succeeds { result == @words[address.first_word() + word] }
 
@@ -236,6 +249,7 @@ pub fn Heap.read_data(self, address: Address, word: Int) -> u64 fails Refusal {
 }
 
 pub fn Heap.write_data(edit self, address: Address, word: Int, value: u64) fails Refusal {
+  claim never panics
   claim succeeds == (old self).allows(address, word, :plain)
   claim if succeeds {
     @words == (old @words).with_item_at(address.first_word() + word, value)
@@ -331,6 +345,15 @@ spec fn Heap.kind_at(self, address: Address, word: Int) -> Kind? {
 
 spec fn Heap.allows(self, address: Address, word: Int, kind: Kind) -> Bool {
   @is_live(address) and @kind_at(address, word) == kind
+}
+
+// Whether a word of some kind may have these bits. A word with no kind is padding.
+spec fn can_hold(kind: Kind?, bits: u64) -> Bool {
+  match kind {
+    some(:plain) => true
+    some(:link) => bits <= max_pages * page_granules
+    none => bits == 0
+  }
 }
 
 // How many more pages a type's group needs before it can hold one more object.
