@@ -6,7 +6,9 @@ pub module
 import ./src/layouts { Kind }
 import ./src/registry { Registry, keeps_kinds }
 import ./src/reports
-import ./src/size_classes { granule_words, max_pages, page_granules, page_words, word_bytes }
+import ./src/size_classes {
+  granule_words, max_pages, one_more_run, page_granules, page_words, word_bytes,
+}
 import ./src/slots { Granule, Slots, keeps_owners, keeps_slots }
 import ./src/usage { Usage }
 
@@ -75,6 +77,11 @@ pub unique type Heap { registry: Registry, slots: Slots, usage: Usage, words: Li
   claim @slots.pools.items.size == @registry.groups.size
   claim every id, group in @registry.groups {
     @slots.pools.items[id].size_class == group.size_class
+  }
+
+  // A group holds whole runs, and each has been cut into all of its slots.
+  claim every id: GroupId, group in @registry.groups {
+    group.size_class.cuts(@slots.pools[id].pages, @slots.slot_count(id))
   }
 
   // Plain data can only be in words of that kind. A link word holds none or an address, and the
@@ -269,6 +276,11 @@ pub fn Heap.report(self) -> Report { reports.build(@registry, @slots, @usage) }
 fn Heap.add_run(edit self, group: GroupId) {
   proved require Int(group) < @slots.pools.items.size and @slots.has_pages_for(group)
 
+  proof one_more_run(
+    @slots.pools[group].size_class,
+    @slots.pools[group].pages,
+    @slots.slot_count(group),
+  )
   @slots.assign_run(group)
   @words.grow_to(@slots.assigned_pages * page_words, 0)
 }

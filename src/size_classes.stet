@@ -73,3 +73,18 @@ fn run_pages_for(slot_words: WordCount) -> PageCount {
 
   pages
 }
+
+// Whether some pages make a whole number of runs, which have that many slots.
+pub spec fn SizeClass.cuts(self, pages: Int, slots: Int) -> Bool {
+  opaque
+
+  claim if pages == 0 { result == (slots == 0) }
+
+  pages % @run_pages == 0 and slots == pages / @run_pages * @run_slots
+}
+
+pub proof fn one_more_run(class: SizeClass, pages: Size, slots: Int) {
+  require class.cuts(pages, slots)
+
+  claim class.cuts(pages + class.run_pages, slots + class.run_slots)
+}

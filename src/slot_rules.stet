@@ -41,6 +41,16 @@ pub spec fn Slots.has_free_slot(self, group: GroupId) -> Bool {
   any slot: Granule { @is_free(slot, group) }
 }
 
+// How many of a group's slots have an object in them.
+pub spec fn Slots.live_count(self, group: GroupId) -> Int {
+  range_list(0, @page_count * page_granules).count(slot => @owner(slot) == group and @is_live(slot))
+}
+
+// How many slots a group has, free or live.
+pub spec fn Slots.slot_count(self, group: GroupId) -> Int {
+  range_list(0, @page_count * page_granules).count(slot => @owner(slot) == group and @is_slot(slot))
+}
+
 // Whether `top` and `next` lead down a group's stack, which has only blocks of its own that have a
 // free slot, and has none twice.
 spec fn is_sound_stack(pool: Pool, group: Int, blocks: [Block]) -> Bool {

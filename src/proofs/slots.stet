@@ -1,0 +1,43 @@
+// Lemmas on how the counts of objects and slots change when one slot does.
+
+part of slots
+
+proof fn one_more_object(before: Slots, after: Slots, slot: Granule, group: GroupId) {
+  require before.page_count == after.page_count, before.owner(slot) == group
+  require every other: Granule { after.owner(other) == before.owner(other) }
+  require every other: Granule {
+    after.is_live(other) == (other == slot or before.is_live(other))
+  }
+
+  claim every other: GroupId {
+    after.live_count(other)
+      == before.live_count(other) + Int(other == group and not before.is_live(slot))
+  } by {
+    count_differs_at(
+      range_list(0, before.page_count * page_granules),
+      slot,
+      at => before.owner(at) == other and before.is_live(at),
+      at => after.owner(at) == other and after.is_live(at),
+    )
+  }
+}
+
+proof fn one_more_slot(before: Slots, after: Slots, slot: Granule, group: GroupId) {
+  require before.page_count == after.page_count, before.owner(slot) == group
+  require every other: Granule { after.owner(other) == before.owner(other) }
+  require every other: Granule {
+    after.is_slot(other) == (other == slot or before.is_slot(other))
+  }
+
+  claim every other: GroupId {
+    after.slot_count(other)
+      == before.slot_count(other) + Int(other == group and not before.is_slot(slot))
+  } by {
+    count_differs_at(
+      range_list(0, before.page_count * page_granules),
+      slot,
+      at => before.owner(at) == other and before.is_slot(at),
+      at => after.owner(at) == other and after.is_slot(at),
+    )
+  }
+}
