@@ -84,6 +84,15 @@ pub unique type Heap { registry: Registry, slots: Slots, usage: Usage, words: Li
     group.size_class.cuts(@slots.pools[id].pages, @slots.slot_count(id))
   }
 
+  // The counts that the report is made from are those of the real objects.
+  claim @usage.allocations.items.size == @registry.types.size
+  claim @usage.group_count() == @registry.groups.size
+  claim every id: GroupId, group in @registry.groups {
+    @usage.class_of(id).size_class == group.size_class
+      and @usage.live(id) == @slots.live_count(id)
+      and @usage.live_at_peak(id) <= @slots.slot_count(id)
+  }
+
   // Plain data can only be in words of that kind. A link word holds none or an address, and the
   // padding in a slot is still zero, so it's safe for a longer type to give it either kind.
   claim every address: Address {
@@ -183,6 +192,10 @@ pub fn Heap.allocate(edit self, id: TypeId) -> Address fails OutOfMemory {
   }
 
   claim if succeeds { changes_only(result, old self, self) }
+  claim if succeeds {
+    @usage.allocations.items
+      == (old @usage.allocations.items).with_item_at(Int(id), old @usage.allocations[id] + 1)
+  }
 
   group = @group_of(id)
   if not @slots.has_vacancy(group) {

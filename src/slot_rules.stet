@@ -43,6 +43,8 @@ pub spec fn Slots.has_free_slot(self, group: GroupId) -> Bool {
 
 // How many of a group's slots have an object in them.
 pub spec fn Slots.live_count(self, group: GroupId) -> Int {
+  claim 0 <= result <= @slot_count(group)
+
   range_list(0, @page_count * page_granules).count(slot => @owner(slot) == group and @is_live(slot))
 }
 

@@ -3,6 +3,8 @@
 // Without separation, a size class would need just enough slots for its peak. So what matters about
 // a group is how many objects it had when its class first reached that peak.
 
+part usage_rules
+
 import ./registry { GroupId, TypeId }
 import ./size_classes { SizeClass }
 
@@ -22,6 +24,32 @@ pub type Usage {
   pub readonly classes: List<ClassUsage> = [],
   groups: SideTable<GroupId, GroupUsage> = SideTable.new(),
 }
+  // Each size has one class, and each group is listed once, in its own class.
+  claim every i, class in @classes {
+    every j in 0..i { @classes[j].size_class != class.size_class }
+  }
+  claim every id, counts in @groups.items {
+    @classes.get(counts.class_index) is some(class)
+      and (any member in class.groups { Int(member) == id })
+      and counts.peak_seen <= class.peak
+      and counts.live >= 0
+      and counts.live_at_peak_seen >= 0
+  }
+  claim every index, class in @classes {
+    every at, id in class.groups {
+      @groups.get(id)?.class_index == index
+        and every earlier in 0..at { class.groups[earlier] != id }
+    }
+  }
+
+  // A class has its groups' objects, both now and at its peak.
+  claim every class in @classes {
+    0 <= class.live <= class.peak
+      and class.live == class.groups.sum(id => live_in(@groups.items, id))
+      and class.peak == class.groups.sum(id => live_at_peak_in(@groups.items, id, class.peak))
+  }
+
+  claim every pub method { tracks_peaks(old self, self) }
 
 pub fn Usage.new() -> Usage { Usage {} }
 
@@ -36,6 +64,10 @@ pub fn Usage.add_group(edit self, size_class: SizeClass) {
 }
 
 pub fn Usage.count_allocation(edit self, id: TypeId, group: GroupId) {
+  claim @allocations.items
+    == (old @allocations.items).with_item_at(Int(id), old @allocations[id] + 1)
+  claim changes_count(old self, self, group, 1)
+
   @allocations[id] += 1
   edit counts = @groups[group]
   edit class = @classes[counts.class_index]
@@ -46,6 +78,10 @@ pub fn Usage.count_allocation(edit self, id: TypeId, group: GroupId) {
 }
 
 pub fn Usage.count_free(edit self, group: GroupId) {
+  proved require Int(group) < @groups.items.size and @live(group) > 0
+
+  claim changes_count(old self, self, group, -1)
+
   edit counts = @groups[group]
   edit class = @classes[counts.class_index]
   counts.notice_peak(class.peak)
@@ -53,12 +89,25 @@ pub fn Usage.count_free(edit self, group: GroupId) {
   class.live -= 1
 }
 
-pub fn Usage.live(self, group: GroupId) -> Int { @groups[group].live }
+pub fn Usage.live(self, group: GroupId) -> Int {
+  require Int(group) < @groups.items.size
+
+  claim never panics
+
+  @groups[group].live
+}
 
 pub fn Usage.live_at_peak(self, group: GroupId) -> Int {
+  require Int(group) < @groups.items.size
+
+  claim never panics
+
   counts = @groups[group]
-  is_saved = counts.peak_seen == @classes[counts.class_index].peak
-  if is_saved { counts.live_at_peak_seen } else { counts.live }
+  counts.live_at(@classes[counts.class_index].peak)
+}
+
+fn GroupUsage.live_at(self, peak: Int) -> Int {
+  if @peak_seen == peak { @live_at_peak_seen } else { @live }
 }
 
 // Always stores both fields, since a branch would be hard to predict while a class is growing.
