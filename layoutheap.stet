@@ -3,6 +3,8 @@
 
 pub module
 
+part src/heap_rules
+
 import ./src/layouts { Kind }
 import ./src/registry { Registry, keeps_kinds }
 import ./src/reports
@@ -361,52 +363,4 @@ pub proof fn addresses_share_no_word(heap: Heap, a: Address, a_word: Int, b: Add
   require heap.slots.is_slot(b.slot), heap.kind_at(b, b_word) is not none
 
   claim a == b or a.first_word() + a_word != b.first_word() + b_word
-}
-
-spec fn Heap.kind_at(self, address: Address, word: Int) -> Kind? {
-  group = try @registry.groups.get(Int(try @group_at(address)))
-  try group.layout.get(word)
-}
-
-spec fn Heap.allows(self, address: Address, word: Int, kind: Kind) -> Bool {
-  @is_live(address) and @kind_at(address, word) == kind
-}
-
-// Whether a word of some kind may have these bits. A word with no kind is padding.
-spec fn can_hold(kind: Kind?, bits: u64) -> Bool {
-  match kind {
-    some(:plain) => true
-    some(:link) => bits <= max_pages * page_granules
-    none => bits == 0
-  }
-}
-
-// How many more pages a type's group needs before it can hold one more object.
-spec fn Heap.pages_needed(self, id: TypeId) -> Int {
-  group = @group_of(id)
-  if @slots.has_free_slot(group) { 0 } else { @registry.groups[group].size_class.run_pages }
-}
-
-// Whether every object but the one at an address is as it was, down to the padding in its slot.
-spec fn changes_only(address: Address, before: Heap, after: Heap) -> Bool {
-  every other: Address {
-    if other != address {
-      after.is_live(other) == before.is_live(other)
-        and if before.is_live(other) {
-          every at in other.first_word()..before.end_of(other) {
-            after.words.get(at) == before.words.get(at)
-          }
-        }
-    }
-  }
-}
-
-// The first word after the slot at an address.
-spec fn Heap.end_of(self, address: Address) -> Int {
-  (@slots.end_of(address.slot) else 0) * granule_words
-}
-
-spec fn is_layout_of(description: TypeSpec, layout: [Kind]) -> Bool {
-  8 * layout.size - 8 < description.size <= 8 * layout.size
-    and every word, kind in layout { (kind is :link) == description.links.has(word) }
 }
