@@ -25,6 +25,9 @@ pub const page_bytes = size_classes.page_bytes
 
 const cache_line_words = 8
 
+// An id has 32 bits.
+const max_types = 1 << 32
+
 // Describes a type of object. Its size is in bytes, and `links` lists the 8-byte words that hold
 // links, counting from 0. Every other word holds plain data. The name is only for reports.
 pub data TypeSpec { name: Text, size: Int, links: List<Int> = [], is_private: Bool = false }
@@ -36,7 +39,12 @@ pub type Address { slot: Granule }
 pub Address is Equal
 
 // How many bytes from the start of the heap the object is.
-pub fn Address.offset(self) -> Int { @first_word() * word_bytes }
+pub fn Address.offset(self) -> Int {
+  claim never panics
+  claim result == 16 * @slot
+
+  @first_word() * word_bytes
+}
 
 fn Address.first_word(self) -> Size { @slot * granule_words }
 
@@ -88,6 +96,7 @@ pub unique type Heap { registry: Registry, slots: Slots, usage: Usage, words: Li
 
   // The counts that the report is made from are those of the real objects.
   claim @usage.allocations.items.size == @registry.types.size
+  claim @usage.classes.sum(class => class.live) == @slots.live_total()
   claim @usage.group_count() == @registry.groups.size
   claim every id: GroupId, group in @registry.groups {
     @usage.class_of(id).size_class == group.size_class
@@ -128,6 +137,9 @@ pub unique type Heap { registry: Registry, slots: Slots, usage: Usage, words: Li
 
 // Reserves all of the heap's memory at once, since growing it would make some allocations slow.
 pub fn Heap.new(pages: PageCount) -> Heap {
+  claim never panics
+  claim result.slots.page_count == pages and result.slots.assigned_pages == 0
+
   // Spare capacity gets huge pages where the system has them, and a large list of zeros doesn't.
   var words = List<u64>()
   words.reserve_exact(pages * page_words)
@@ -136,6 +148,13 @@ pub fn Heap.new(pages: PageCount) -> Heap {
 
 // Adds a type, and puts it in a group. Types can be added at any time.
 pub fn Heap.register(edit self, description: TypeSpec) -> TypeId fails BadType {
+  require @registry.types.size < max_types
+
+  claim never panics
+  claim if succeeds {
+    Int(result) == old @registry.types.size and @registry.types.size == Int(result) + 1
+  }
+
   claim fails
     == (not 1 <= description.size <= 4096 * @slots.page_count
       or any word in description.links { word < 0 or 8 * word + 8 > description.size })
@@ -167,11 +186,21 @@ pub fn Heap.register(edit self, description: TypeSpec) -> TypeId fails BadType {
 }
 
 // A type's group never changes, so the answer can be kept.
-pub fn Heap.group_of(self, id: TypeId) -> GroupId { @registry.group_of[id] }
+pub fn Heap.group_of(self, id: TypeId) -> GroupId {
+  require Int(id) < @registry.group_of.items.size
+
+  claim never panics
+
+  @registry.group_of[id]
+}
 
 // Returns a new object, whose links are none and whose data is 0. The work is to zero one slot,
 // and at worst to cut one run into at most 256.
 pub fn Heap.allocate(edit self, id: TypeId) -> Address fails OutOfMemory {
+  require Int(id) < @registry.group_of.items.size
+
+  claim never panics except [usage.too_many_allocations]
+  claim terminates
   claim if fails { identical(self, old self) }
 
   // A group takes one run of pages, or runs out of memory, just when it has no free slot.
@@ -205,22 +234,14 @@ pub fn Heap.allocate(edit self, id: TypeId) -> Address fails OutOfMemory {
     @add_run(group)
   }
 
-  slot = @slots.acquire(group)
-  @usage.count_allocation(id, group)
-
-  address = Address { slot }
-  start = address.first_word()
-  end = start + @slots.pools[group].size_class.slot_words
-
-  // The group's next objects will probably go just after this one.
-  for line in 3..5 { @words.prefetch(start + line * cache_line_words) }
-  zero_slot(edit @words[start..end])
-  address
+  @fill_vacancy(id, group)
 }
 
 // Frees an object, so that any type in its group can reuse the slot.
 pub fn Heap.free(edit self, address: Address, group: GroupId) fails Refusal {
+  claim never panics
   claim never allocates
+  claim never frees
   claim succeeds == ((old self).group_at(address) == group and (old self).is_live(address))
   claim if fails { identical(self, old self) } else { not @is_live(address) }
   claim if succeeds { @slots.has_free_slot(group) }
@@ -233,10 +254,18 @@ pub fn Heap.free(edit self, address: Address, group: GroupId) fails Refusal {
 }
 
 // Returns the group that owns an address's page, whether or not an object is there now.
-pub fn Heap.group_at(self, address: Address) -> GroupId? { @slots.owner(address.slot) }
+pub fn Heap.group_at(self, address: Address) -> GroupId? {
+  claim never panics
+
+  @slots.owner(address.slot)
+}
 
 // Whether some object is at an address. It may not be the one that the address was returned for.
-pub fn Heap.is_live(self, address: Address) -> Bool { @slots.is_live(address.slot) }
+pub fn Heap.is_live(self, address: Address) -> Bool {
+  claim never panics
+
+  @slots.is_live(address.slot)
+}
 
 pub fn Heap.read_link(self, address: Address, word: Int) -> Address? fails Refusal {
   claim never panics
@@ -298,6 +327,30 @@ fn Heap.add_run(edit self, group: GroupId) {
   )
   @slots.assign_run(group)
   @words.grow_to(@slots.assigned_pages * page_words, 0)
+}
+
+// Makes an object in one of its group's free slots.
+inline fn Heap.fill_vacancy(edit self, id: TypeId, group: GroupId) -> Address {
+  proved require Int(id) < @registry.types.size
+    and group == @group_of(id)
+    and @slots.has_vacancy(group)
+
+  claim never panics except [usage.too_many_allocations]
+  claim never allocates
+  claim never frees
+
+  slot = @slots.acquire(group)
+  @usage.count_allocation(id, group)
+
+  address = Address { slot }
+  start = address.first_word()
+  end = start + @slots.pools[group].size_class.slot_words
+
+  // The group's next objects will probably go just after this one.
+  for line in 3..5 { @words.prefetch(start + line * cache_line_words) }
+  prove 0 <= start <= end <= @words.size
+  zero_slot(edit @words[start..end])
+  address
 }
 
 // Finds a word of an object. The page says what kind it is, so nothing here trusts the caller.

@@ -21,7 +21,10 @@ pub type Registry {
   // has. A new type has to match those exactly, so it needs comparing with only a few groups.
   by_prefix: Map<Layout, List<GroupId>> = Map(),
 }
-  claim @group_of.items.size == @types.size
+  claim @group_of.items.size == @types.size and @groups.size <= @types.size
+  claim every _, candidates in @by_prefix {
+    every id in candidates { Int(id) < @groups.size }
+  }
 
   // A type agrees with its group about each of its words.
   claim every i, member in @types {

@@ -62,10 +62,12 @@ fn step_for(words: WordCount) -> Size {
 // Returns the shortest run that leaves at most an eighth of itself over. Longer runs would pack
 // better, but every rare type would pay for one.
 fn run_pages_for(slot_words: WordCount) -> PageCount {
+  claim never panics
   claim slot_words.ceil_div(page_words) <= result <= slot_words.ceil_div(64)
 
   var pages = slot_words.ceil_div(page_words)
   while (pages * page_words) % slot_words > pages * page_words / 8 {
+    invariant pages == slot_words.ceil_div(page_words) or slot_words < 8 * page_words
     decreases 8 * slot_words - pages * page_words
 
     pages += 1

@@ -48,6 +48,12 @@ pub spec fn Slots.live_count(self, group: GroupId) -> Int {
   range_list(0, @page_count * page_granules).count(slot => @owner(slot) == group and @is_live(slot))
 }
 
+pub spec fn Slots.live_total(self) -> Int {
+  claim result <= max_pages * page_granules
+
+  range_list(0, @page_count * page_granules).count(slot => @is_live(slot))
+}
+
 // How many slots a group has, free or live.
 pub spec fn Slots.slot_count(self, group: GroupId) -> Int {
   range_list(0, @page_count * page_granules).count(slot => @owner(slot) == group and @is_slot(slot))

@@ -109,6 +109,7 @@ pub inline fn Slots.acquire(edit self, group: GroupId) -> Granule {
     @live_count(other) == (old self).live_count(other) + Int(other == group)
   }
 
+  claim @live_total() == (old self).live_total() + 1
   claim every other: GroupId { @slot_count(other) == (old self).slot_count(other) }
 
   edit pool = @pools[group]
@@ -146,6 +147,8 @@ pub fn Slots.release(edit self, group: GroupId, slot: Granule) {
     @slot_count(other)
       == (old self).slot_count(other) + Int(other == group and not (old self).is_slot(slot))
   }
+
+  claim @live_total() == (old self).live_total() - Int((old self).is_live(slot))
 
   index = u32(slot / block_granules)
   edit block = @blocks[index]
@@ -187,6 +190,7 @@ pub fn Slots.assign_run(edit self, group: GroupId) {
   claim keeps_owners(old self, self)
   claim keeps_slots(old self, self)
   claim every slot: Granule { @is_live(slot) == (old self).is_live(slot) }
+  claim @live_total() == (old self).live_total()
   claim every other: GroupId { @live_count(other) == (old self).live_count(other) }
   claim every other: GroupId {
     @slot_count(other)

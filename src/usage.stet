@@ -68,7 +68,7 @@ pub fn Usage.count_allocation(edit self, id: TypeId, group: GroupId) {
     == (old @allocations.items).with_item_at(Int(id), old @allocations[id] + 1)
   claim changes_count(old self, self, group, 1)
 
-  @allocations[id] += 1
+  @allocations[id] = @allocations[id].checked_add(1) else too_many_allocations()
   edit counts = @groups[group]
   edit class = @classes[counts.class_index]
   counts.notice_peak(class.peak)
@@ -105,6 +105,9 @@ pub fn Usage.live_at_peak(self, group: GroupId) -> Int {
   counts = @groups[group]
   counts.live_at(@classes[counts.class_index].peak)
 }
+
+// At a billion allocations a second, it would take 292 years to get here.
+pub fn too_many_allocations() -> never { panic("a type has been allocated 2^63 times") }
 
 fn GroupUsage.live_at(self, peak: Int) -> Int {
   if @peak_seen == peak { @live_at_peak_seen } else { @live }

@@ -33,10 +33,12 @@ spec fn tracks_peaks(before: Usage, after: Usage) -> Bool {
 
 // Whether one group's objects have changed by some number, and no other group's have.
 spec fn changes_count(before: Usage, after: Usage, group: GroupId, change: Int) -> Bool {
-  after.group_count() == before.group_count() and every id: GroupId {
-    if Int(id) < before.group_count() {
-      after.class_of(id).size_class == before.class_of(id).size_class
-        and after.live(id) == before.live(id) + if id == group { change } else { 0 }
+  after.classes.sum(class => class.live) == before.classes.sum(class => class.live) + change
+    and after.group_count() == before.group_count()
+    and every id: GroupId {
+      if Int(id) < before.group_count() {
+        after.class_of(id).size_class == before.class_of(id).size_class
+          and after.live(id) == before.live(id) + if id == group { change } else { 0 }
+      }
     }
-  }
 }
