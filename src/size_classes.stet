@@ -23,12 +23,17 @@ pub type SizeClass {
   claim @slot_words % granule_words == 0
   claim @run_slots * @slot_words <= @run_pages * page_words
 
+  // The size of a slot settles the rest.
+  claim @run_pages == run_pages_for(@slot_words)
+  claim @run_slots == @run_pages * page_words / @slot_words
+
   // These limit the work of starting a run.
   claim 1 <= @run_slots <= page_granules
   claim @run_pages <= @slot_words.ceil_div(64)
 
 pub fn SizeClass.for_words(words: WordCount) -> SizeClass {
   claim words <= result.slot_words <= 2 * words
+  claim result.slot_words == slot_size(words)
 
   slot_words = slot_words_for(words)
   run_pages = run_pages_for(slot_words)
@@ -39,12 +44,14 @@ pub fn SizeClass.for_words(words: WordCount) -> SizeClass {
 // size as one of this many words is longer than that.
 pub fn next_smaller_slot(words: WordCount) -> Size {
   claim result < words
+  claim result == shared_words(words)
 
   slot_words_for(words) - step_for(words)
 }
 
 fn slot_words_for(words: WordCount) -> WordCount {
   claim words <= result <= 2 * words and result % granule_words == 0
+  claim result == slot_size(words)
 
   words.round_up(step_for(words))
 }
@@ -52,9 +59,14 @@ fn slot_words_for(words: WordCount) -> WordCount {
 // There are four sizes to each doubling, but they're at least a granule and at most a page apart.
 fn step_for(words: WordCount) -> Size {
   claim granule_words <= result <= words + 1 and result % granule_words == 0
+  claim result == slot_step(words)
 
   var step = granule_words
-  while step < page_words and words > 8 * step { step *= 2 }
+  while step < page_words and words > 8 * step {
+    invariant step is 2 | 4 | 8 | 16 | 32 | 64 | 128 | 256 | 512 and (step == 2 or words > 4 * step)
+
+    step *= 2
+  }
 
   step
 }
@@ -64,6 +76,9 @@ fn step_for(words: WordCount) -> Size {
 fn run_pages_for(slot_words: WordCount) -> PageCount {
   claim never panics
   claim slot_words.ceil_div(page_words) <= result <= slot_words.ceil_div(64)
+  claim terminates
+  claim packs_well(slot_words, result)
+  claim every fewer in 1..result { not packs_well(slot_words, fewer) }
 
   var pages = slot_words.ceil_div(page_words)
   while (pages * page_words) % slot_words > pages * page_words / 8 {
@@ -74,6 +89,36 @@ fn run_pages_for(slot_words: WordCount) -> PageCount {
   }
 
   pages
+}
+
+// How far apart the sizes of slots are, around an object of this many words.
+spec fn slot_step(words: Int) -> Int {
+  match words {
+    ..=16 => 2
+    17..=32 => 4
+    33..=64 => 8
+    65..=128 => 16
+    129..=256 => 32
+    257..=512 => 64
+    513..=1024 => 128
+    1025..=2048 => 256
+    else => 512
+  }
+}
+
+// The words in the slot for an object of this many.
+pub spec fn slot_size(words: Int) -> Int { words.ceil_div(slot_step(words)) * slot_step(words) }
+
+// Every type with the same slot size as one of this many words is longer than this.
+pub spec fn shared_words(words: Int) -> Int { slot_size(words) - slot_step(words) }
+
+pub proof fn same_slot_same_prefix(a: WordCount, b: WordCount) {
+  claim if slot_size(a) == slot_size(b) { shared_words(a) == shared_words(b) }
+}
+
+// Whether cutting some pages into slots leaves at most an eighth of them over.
+spec fn packs_well(slot_words: WordCount, pages: Int) -> Bool {
+  8 * (pages * page_words % slot_words) <= pages * page_words
 }
 
 // Whether some pages make a whole number of runs, which have that many slots.
