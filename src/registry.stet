@@ -1,7 +1,11 @@
 // Keeps the registered types, and sorts them into groups whose members can safely share slots.
 
+part registry_rules, proofs/registry
+
 import ./layouts { Kind, Layout, are_compatible, covers }
-import ./size_classes { SizeClass, WordCount, next_smaller_slot }
+import ./size_classes {
+  SizeClass, WordCount, next_smaller_slot, same_slot_same_prefix, shared_words, slot_size,
+}
 
 pub type TypeId = index of Registry.types
 pub type GroupId = index of Registry.groups
@@ -22,9 +26,6 @@ pub type Registry {
   by_prefix: Map<Layout, List<GroupId>> = Map(),
 }
   claim @group_of.items.size == @types.size and @groups.size <= @types.size
-  claim every _, candidates in @by_prefix {
-    every id in candidates { Int(id) < @groups.size }
-  }
 
   // A type agrees with its group about each of its words.
   claim every i, member in @types {
@@ -40,8 +41,44 @@ pub type Registry {
     }
   }
 
+  // A type is in the first group that it fits, so it only starts one if it fits none.
+  claim every i, member in @types {
+    every earlier in 0..Int(@group_of.items[i]) {
+      not may_share(member.layout, member.is_private, @groups[earlier])
+    }
+  }
+
+  // Each group has a type with its whole layout, and no two of those could share a group. So there
+  // couldn't be fewer groups.
+  claim every id, group in @groups {
+    (any i, member in @types {
+      Int(@group_of.items[i]) == id and member.layout == group.layout
+    })
+      and every earlier in 0..id {
+        not may_share(group.layout, group.is_private, @groups[earlier])
+      }
+  }
+
+  // The index lists every group that a new type might fit, oldest first.
+  claim every id, group in @groups {
+    group.is_private
+      or (@by_prefix.get(prefix_of(group.layout)) is some(listed)
+        and any other in listed { Int(other) == id })
+  }
+  claim every _, listed in @by_prefix {
+    every at, id in listed {
+      Int(id) < @groups.size and every earlier in 0..at { listed[earlier] < id }
+    }
+  }
+
   // A slot holds its group's layout, and isn't much larger than any member needs.
-  claim every group in @groups { group.layout.size <= group.size_class.slot_words }
+  claim every group in @groups {
+    1 <= group.layout.size <= group.size_class.slot_words
+      and group.size_class.slot_words == slot_size(group.layout.size)
+  }
+  claim every i, member in @types {
+    @groups[@group_of.items[i]].size_class.slot_words == slot_size(member.layout.size)
+  }
   claim every i, member in @types {
     @groups[@group_of.items[i]].size_class.slot_words <= 2 * member.layout.size
   }
@@ -60,6 +97,18 @@ pub fn Registry.add(edit self, name: Str, layout: [Kind], is_private: Bool) -> T
   claim keeps_kinds(old @groups, @groups)
 
   own_group = Group { layout, is_private, size_class: SizeClass.for_words(layout.size) }
+  prove every other in @groups {
+    if may_share(layout, is_private, other) {
+      prefix_of(other.layout) == layout[..next_smaller_slot(layout.size)]
+    }
+  } by {
+    same_slot_same_prefix(layout.size, other.layout.size)
+  }
+
+  prove every other in @groups {
+    can_merge(other, own_group) == may_share(layout, is_private, other)
+  }
+
   var group = GroupId(@groups.size)
   if not is_private {
     edit candidates = @by_prefix.get_or_insert(copy layout[..next_smaller_slot(layout.size)], [])
@@ -70,12 +119,31 @@ pub fn Registry.add(edit self, name: Str, layout: [Kind], is_private: Bool) -> T
     }
   }
 
+  prove every earlier in 0..Int(group) { not may_share(layout, is_private, @groups[earlier]) }
+  prove Int(group) == @groups.size or may_share(layout, is_private, @groups[group])
+
   if Int(group) == @groups.size {
     @groups.push(own_group)
   } else if layout.size > @groups[group].layout.size {
     @groups[group] = own_group
   }
 
+  prove keeps_kinds(old @groups, @groups)
+  prove every id, before in old @groups { @groups[id].is_private == before.is_private }
+  prove every i, member in @types {
+    every earlier in 0..Int(@group_of.items[i]) {
+      not may_share(member.layout, member.is_private, @groups[earlier])
+    }
+  } by {
+    growing_admits_no_more(
+      member.layout,
+      member.is_private,
+      (old @groups)[earlier],
+      @groups[earlier],
+    )
+  }
+
+  prove every earlier in 0..Int(group) { not may_share(layout, is_private, @groups[earlier]) }
   @types.push(ObjectType { name, layout, is_private })
   @group_of.push(group)
   TypeId(@types.size - 1)
@@ -88,13 +156,6 @@ fn can_merge(a: Group, b: Group) -> Bool {
     and are_compatible(a.layout, b.layout)
 }
 
-// Whether each group still has the same slots, and every word of them that had a kind has kept it.
-pub spec fn keeps_kinds(before: [Group], after: [Group]) -> Bool {
-  before.size <= after.size and every i, group in before {
-    after[i].size_class == group.size_class and covers(after[i].layout, group.layout)
-  }
-}
-
 // No two types that can be given the same slot disagree about a word of it.
 pub proof fn members_agree(registry: Registry, a: TypeId, b: TypeId, word: Size) {
   require Int(a) < registry.types.size, Int(b) < registry.types.size
@@ -102,4 +163,13 @@ pub proof fn members_agree(registry: Registry, a: TypeId, b: TypeId, word: Size)
   require word < registry.types[a].layout.size, word < registry.types[b].layout.size
 
   claim registry.types[a].layout[word] == registry.types[b].layout[word]
+}
+
+// Two types with one layout are always in one group, whatever was registered between them.
+pub proof fn twins_share_a_group(registry: Registry, a: TypeId, b: TypeId) {
+  require Int(a) < registry.types.size, Int(b) < registry.types.size
+  require not registry.types[a].is_private, not registry.types[b].is_private
+  require registry.types[a].layout == registry.types[b].layout
+
+  claim registry.group_of[a] == registry.group_of[b]
 }

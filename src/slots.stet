@@ -73,7 +73,16 @@ pub fn Slots.new(pages: PageCount) -> Slots {
 }
 
 // Groups have to be added in the order of their ids.
-pub fn Slots.add_group(edit self, size_class: SizeClass) { @pools.push(Pool { size_class }) }
+pub fn Slots.add_group(edit self, size_class: SizeClass) {
+  claim @live_total() == (old self).live_total()
+  claim every group: GroupId {
+    @live_count(group) == (old self).live_count(group)
+      and @slot_count(group) == (old self).slot_count(group)
+      and (Int(group) < old @pools.items.size or @slot_count(group) == 0)
+  }
+
+  @pools.push(Pool { size_class })
+}
 
 pub fn Slots.owner(self, slot: Granule) -> GroupId? { @blocks.get(slot / block_granules)?.owner }
 
@@ -224,9 +233,13 @@ pub fn Slots.assign_run(edit self, group: GroupId) {
 
     slot = first_page * page_granules + index * slot_granules
 
-    // Saying that the slot is new keeps the proof of the count short.
+    // These steps keep the proof of the count short.
     prove not @is_slot(slot)
+    spec before = self
     @release(group, slot)
+    prove every other: GroupId {
+      @slot_count(other) == before.slot_count(other) + Int(other == group)
+    }
   }
 }
 

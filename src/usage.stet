@@ -57,6 +57,18 @@ pub fn Usage.new() -> Usage { Usage {} }
 pub fn Usage.add_type(edit self) { @allocations.push(0) }
 
 pub fn Usage.add_group(edit self, size_class: SizeClass) {
+  claim @group_count() == (old self).group_count() + 1
+  claim every id: GroupId {
+    if Int(id) < (old self).group_count() {
+      @live(id) == (old self).live(id)
+        and @class_of(id).size_class == (old self).class_of(id).size_class
+    } else if Int(id) < @group_count() {
+      @live(id) == 0 and @live_at_peak(id) == 0 and @class_of(id).size_class == size_class
+    } else {
+      true
+    }
+  }
+
   class_index = @classes.find_where(class => class.size_class == size_class) else @classes.size
   if class_index == @classes.size { @classes.push(ClassUsage { size_class }) }
   @classes[class_index].groups.push(GroupId(@groups.items.size))
