@@ -83,6 +83,7 @@ Refusal is Shown {
 
 // `words` holds the pages that have been assigned, and has the capacity for the rest.
 pub unique type Heap { registry: Registry, slots: Slots, usage: Usage, words: List<u64> }
+  claim @registry.types.size <= max_types
   claim @words.size == @slots.assigned_pages * page_words
   claim @slots.pools.items.size == @registry.groups.size
   claim every id, group in @registry.groups {
@@ -313,8 +314,13 @@ pub fn Heap.write_data(edit self, address: Address, word: Int, value: u64) fails
   @words[at] = value
 }
 
-// Says what separation has cost so far.
-pub fn Heap.report(self) -> Report { reports.build(@registry, @slots, @usage) }
+// Says what separation has cost so far. The claims on `build` say what's proved of the answer.
+pub fn Heap.report(self) -> Report {
+  claim never panics
+  claim result == reports.build(@registry, @slots, @usage)
+
+  reports.build(@registry, @slots, @usage)
+}
 
 // Gives a group more pages. They fit in the capacity that `new` reserved, so nothing is moved.
 fn Heap.add_run(edit self, group: GroupId) {

@@ -1,8 +1,10 @@
 // Works out how much memory separation costs, and which groups and types account for it.
 
+part report_rules, proofs/reports
+
 import unicode
 import ./registry { GroupId, Registry, TypeId }
-import ./size_classes { SizeClass, page_bytes, word_bytes }
+import ./size_classes { SizeClass, max_pages, page_bytes, word_bytes }
 import ./slots { Slots }
 import ./usage { ClassUsage, Usage }
 
@@ -83,8 +85,66 @@ fn GroupReport.row(self) -> List<Text> {
 fn kibibytes(bytes: Int) -> Text { "{(bytes / 1024).with_commas()} KiB" }
 
 pub fn build(registered: Registry, pages: Slots, counts: Usage) -> Report {
+  proved require are_in_step(registered, pages, counts)
+
+  claim never panics
+  claim terminates
+  claim lists_groups(result.groups, registered, pages, counts)
+  claim result.held_bytes == 4096 * pages.assigned_pages
+  claim result.unseparated_bytes == bytes_for_peaks(counts.classes)
+
+  // The groups' shares add up to the totals, and the costliest comes first.
+  claim result.groups.sum(row => row.held_bytes) == result.held_bytes
+  claim result.groups.sum(row => row.cost_bytes) == result.held_bytes - result.unseparated_bytes
+  claim has_costs_in_range(result.groups)
+  claim every at in 1..result.groups.size {
+    result.groups[at - 1].cost_bytes >= result.groups[at].cost_bytes
+  }
+
+  var groups = list_groups(registered, pages, counts)
+  spec listed = groups.items
+  proof groups_hold_their_peaks(listed, registered, pages, counts)
+
+  var unseparated_bytes = 0
+  for done, class in counts.classes {
+    invariant changes_only_costs(listed, groups.items) and has_costs_in_range(groups.items)
+    invariant groups.items.sum(row => row.cost_bytes)
+      == 4096 * pages.assigned_pages - unseparated_bytes
+    invariant unseparated_bytes == bytes_for_peaks(counts.classes[..done])
+    invariant every later in counts.classes[done..] {
+      every id in later.groups { groups[id].cost_bytes == groups[id].held_bytes }
+    }
+
+    share_out_cost(class, edit groups)
+    unseparated_bytes += bytes_to_hold(class.size_class, class.peak)
+  }
+
+  Report {
+    held_bytes: pages.assigned_pages * page_bytes,
+    unseparated_bytes,
+    groups: groups.items.sorted_by(group => -group.cost_bytes),
+  }
+}
+
+// Describes each group, and for now charges it for all that it holds.
+fn list_groups(
+  registered: Registry,
+  pages: Slots,
+  counts: Usage,
+) -> SideTable<GroupId, GroupReport> {
+  proved require are_in_step(registered, pages, counts)
+
+  claim never panics
+  claim result.items.size == registered.groups.size
+  claim are_fully_charged(result.items, registered, pages, counts)
+  claim every row in result.items { lists_types(row, registered.types.size, registered, counts) }
+
   var groups = SideTable<GroupId, GroupReport>.new()
   for id: GroupId, group in registered.groups {
+    invariant groups.items.size == Int(id)
+    invariant are_fully_charged(groups.items, registered, pages, counts)
+    invariant every row in groups.items { row.types.is_empty() }
+
     groups.push(GroupReport {
       id,
       slot_bytes: group.size_class.slot_words * word_bytes,
@@ -93,12 +153,16 @@ pub fn build(registered: Registry, pages: Slots, counts: Usage) -> Report {
       live_objects: counts.live(id),
       objects_at_peak: counts.live_at_peak(id),
       held_bytes: pages.pools[id].pages * page_bytes,
-      cost_bytes: 0,
+      cost_bytes: pages.pools[id].pages * page_bytes,
       is_rare: pages.pools[id].pages == group.size_class.run_pages,
     })
   }
 
   for id: TypeId, member in registered.types {
+    invariant groups.items.size == registered.groups.size
+    invariant are_fully_charged(groups.items, registered, pages, counts)
+    invariant every row in groups.items { lists_types(row, Int(id), registered, counts) }
+
     groups[registered.group_of[id]].types.push(TypeReport {
       id,
       name: member.name,
@@ -106,28 +170,65 @@ pub fn build(registered: Registry, pages: Slots, counts: Usage) -> Report {
     })
   }
 
-  for class in counts.classes { share_out_cost(class, edit groups) }
-
-  Report {
-    held_bytes: pages.assigned_pages * page_bytes,
-    unseparated_bytes: counts.classes.sum(class => bytes_to_hold(class.size_class, class.peak)),
-    groups: groups.items.sorted_by(group => -group.cost_bytes),
-  }
+  groups
 }
 
 // Imagines moving a class's objects into shared pages at its peak, one group at a time, and charges
 // each group what it holds beyond what it would add there. The busiest go first, so that the charge
 // falls on the small groups that would have fitted in their spare slots.
 fn share_out_cost(class: ClassUsage, edit groups: SideTable<GroupId, GroupReport>) {
+  spec rows = old groups.items
+  proved require every at, id in class.groups {
+    Int(id) < rows.size
+      and rows[Int(id)].cost_bytes == rows[Int(id)].held_bytes
+      and 0 <= rows[Int(id)].objects_at_peak
+      and bytes_for(class.size_class, rows[Int(id)].objects_at_peak) <= rows[Int(id)].held_bytes
+      and every earlier in 0..at { class.groups[earlier] != id }
+  }
+
+  proved require class.peak == class.groups.sum(id => rows.get(Int(id))?.objects_at_peak else 0)
+  proved require has_costs_in_range(rows)
+  proved require rows.sum(row => row.cost_bytes) <= max_pages * page_bytes
+
+  claim never panics
+  claim changes_only_costs(rows, groups.items)
+  claim has_costs_in_range(groups.items)
+  claim every at, row in groups.items {
+    row == rows[at] or any id in class.groups { Int(id) == at }
+  }
+
+  claim groups.items.sum(row => row.cost_bytes)
+    == rows.sum(row => row.cost_bytes) - bytes_for(class.size_class, class.peak)
+
+  busiest_first = class.groups.sorted_by(id => -groups[id].objects_at_peak)
   var objects = 0
-  for id in class.groups.sorted_by(each_id => -groups[each_id].objects_at_peak) {
+  for done, id in busiest_first {
+    invariant changes_only_costs(rows, groups.items)
+    invariant has_costs_in_range(groups.items)
+    invariant every at, row in groups.items {
+      row == rows[at] or any earlier in 0..done { Int(busiest_first[earlier]) == at }
+    }
+
+    invariant objects >= 0
+      and objects
+        == busiest_first[..done].sum(other => rows.get(Int(other))?.objects_at_peak else 0)
+    invariant groups.items.sum(row => row.cost_bytes)
+      == rows.sum(row => row.cost_bytes) - bytes_for(class.size_class, objects)
+
+    proof sharing_never_takes_more(class.size_class, objects, groups[id].objects_at_peak)
     edit group = groups[id]
     bytes_before = bytes_to_hold(class.size_class, objects)
     objects += group.objects_at_peak
-    group.cost_bytes = group.held_bytes - (bytes_to_hold(class.size_class, objects) - bytes_before)
+    group.cost_bytes -= bytes_to_hold(class.size_class, objects) - bytes_before
   }
 }
 
+// The limit on the answer is twice the largest heap, and is only there to rule out an overflow.
 fn bytes_to_hold(size_class: SizeClass, objects: Int) -> Int {
+  proved require objects >= 0 and bytes_for(size_class, objects) <= 2 * max_pages * page_bytes
+
+  claim never panics
+  claim result == bytes_for(size_class, objects)
+
   objects.ceil_div(size_class.run_slots) * size_class.run_pages * page_bytes
 }
