@@ -12,7 +12,7 @@ import ./src/size_classes {
   granule_words, max_pages, one_more_run, page_granules, page_words, word_bytes,
 }
 import ./src/slots { Granule, Slots, keeps_owners, keeps_slots }
-import ./src/usage { Usage }
+import ./src/usage { Usage, tracks_peaks }
 
 pub type TypeId = registry.TypeId
 pub type GroupId = registry.GroupId
@@ -105,6 +105,8 @@ pub unique type Heap { registry: Registry, slots: Slots, usage: Usage, words: Li
       and @usage.live_at_peak(id) <= @slots.slot_count(id)
   }
 
+  claim every pub method { tracks_peaks(old @usage, @usage) }
+
   // Plain data can only be in words of that kind. A link word holds none or an address, and the
   // padding in a slot is still zero, so it's safe for a longer type to give it either kind.
   claim every address: Address {
@@ -163,6 +165,11 @@ pub fn Heap.register(edit self, description: TypeSpec) -> TypeId fails BadType {
   claim if fails { identical(self, old self) }
   claim if succeeds { @registry.types[result].is_private == description.is_private }
   claim if succeeds { is_layout_of(description, @registry.types[result].layout) }
+  claim if succeeds { @registry.types[result].name == description.name }
+  claim if succeeds {
+    @usage.allocations.items == old @usage.allocations.items + [0]
+  }
+
   claim @words == old @words
   claim every address: Address { @is_live(address) == (old self).is_live(address) }
 
@@ -246,6 +253,8 @@ pub fn Heap.free(edit self, address: Address, group: GroupId) fails Refusal {
   claim succeeds == ((old self).group_at(address) == group and (old self).is_live(address))
   claim if fails { identical(self, old self) } else { not @is_live(address) }
   claim if succeeds { @slots.has_free_slot(group) }
+  claim @slots.assigned_pages == old @slots.assigned_pages
+  claim @usage.allocations.items == old @usage.allocations.items
   claim changes_only(address, old self, self)
 
   if @group_at(address) != group { fail :wrong_group }
@@ -287,6 +296,7 @@ pub fn Heap.write_link(edit self, address: Address, word: Int, target: Address?)
 
   claim if fails { identical(self, old self) }
   claim changes_only(address, old self, self)
+  claim identical(self, Heap { ..old self, words: @words })
 
   at = @locate(address, word, :link)
   @words[at] = encode_link(target)
@@ -309,6 +319,7 @@ pub fn Heap.write_data(edit self, address: Address, word: Int, value: u64) fails
 
   claim if fails { identical(self, old self) }
   claim changes_only(address, old self, self)
+  claim identical(self, Heap { ..old self, words: @words })
 
   at = @locate(address, word, :plain)
   @words[at] = value
@@ -422,4 +433,22 @@ pub proof fn addresses_share_no_word(heap: Heap, a: Address, a_word: Int, b: Add
   require heap.slots.is_slot(b.slot), heap.kind_at(b, b_word) is not none
 
   claim a == b or a.first_word() + a_word != b.first_word() + b_word
+}
+
+// No word of a private type's slot is on the same page as a word of another type's.
+pub proof fn private_types_share_no_page(
+  heap: Heap,
+  secret: TypeId,
+  a: Address,
+  other: TypeId,
+  b: Address,
+) {
+  require Int(secret) < heap.registry.types.size, heap.registry.types[secret].is_private
+  require Int(other) < heap.registry.types.size, other != secret
+  require heap.slots.is_slot(a.slot), heap.group_at(a) == heap.group_of(secret)
+  require heap.slots.is_slot(b.slot), heap.group_at(b) == heap.group_of(other)
+
+  claim every a_word in a.first_word()..heap.end_of(a) {
+    every b_word in b.first_word()..heap.end_of(b) { a_word / 512 != b_word / 512 }
+  }
 }

@@ -18,7 +18,7 @@ pub spec fn Usage.class_of(self, group: GroupId) -> ClassUsage {
 
 // Whether each peak is still the most objects that its class has had, and each group's count at the
 // peak is still the one that it had when that was first reached.
-spec fn tracks_peaks(before: Usage, after: Usage) -> Bool {
+pub spec fn tracks_peaks(before: Usage, after: Usage) -> Bool {
   (every index, class in before.classes {
     after.classes.get(index) is some(now) and now.peak == max(class.peak, now.live)
   })
