@@ -1,0 +1,53 @@
+// Checks that allocating only uses the capacity that `Heap.new` reserved. That's proved for all but
+// the taking of new pages, so these tests take them in as many ways as they can.
+
+import layoutheap { Address, Heap, TypeId, TypeSpec }
+import random
+import sim
+
+// These have runs of one page and of several, with one slot and with many.
+const sizes = [16, 48, 160, 1500, 3000, 4096, 9000, 20_480, 100_000]
+
+fn allocate_in_reserve(edit heap: Heap, id: TypeId) -> Address? {
+  var address: Address? = none
+  expect sim.bytes_allocated(() => {
+    address = heap.allocate(id) catch _ { return }
+  }) == 0
+
+  address
+}
+
+// Registers, allocates and frees at random until every page has been taken.
+fn fill(pages: u16, seed: u64) {
+  var heap = Heap.new(pages), rng = random.new(seed), ids = List<TypeId>()
+  fitting = sizes.filter(size => size <= 4096 * Int(pages))
+  for _ in 0..pages {
+    size = rng.choice(fitting) else panic("any heap with a page fits the smallest size")
+    ids.push(heap.register(TypeSpec { name: "Generated", size, is_private: rng.below(4) > 0 }))
+
+    for _ in 0..4 {
+      id = ids[rng.below(ids.size)]
+      if allocate_in_reserve(edit heap, id) is some(address) and rng.below(4) == 0 {
+        heap.free(address, heap.group_of(id))
+      }
+    }
+  }
+
+  // A run of this type is one page, so it can take whatever is left.
+  last = heap.register(TypeSpec { name: "Page", size: 4096 })
+  while allocate_in_reserve(edit heap, last) is not none {}
+
+  expect heap.report().held_bytes == 4096 * Int(pages)
+}
+
+type FewPages = u16 where 1 <= it <= 600
+
+test "many groups fill a heap of any size without the system's allocator" (
+  pages: FewPages,
+  seed: u64,
+) {
+  fill(pages, seed)
+}
+
+// 512 pages make a huge page, and the largest of these heaps has 6 MB of slot records.
+test "so do the groups of a large heap" { fill(each(511, 512, 513, 65_535), 1) }
