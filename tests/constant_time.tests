@@ -14,3 +14,26 @@ test "the one free slot among four million is found at once" {
     expect heap.allocate(id) == address
   }
 }
+
+// If allocation looked at each type or group, this would take some 100 billion steps. Unlike
+// test/work.sh, it can't notice a little extra work, but it runs without valgrind.
+test "a hundred thousand groups don't slow allocation down" {
+  set_time_limit(15s)
+  var heap = Heap.new(1 << 10)
+  ids = List.filled_by(100_000, _ => heap.register(TypeSpec {
+    name: "Key",
+    size: 16,
+    is_private: true,
+  }))
+
+  id = ids[50_000]
+
+  // Each of the first objects sets a new peak, and each of the rest reuses a slot.
+  addresses = List.filled_by(1 << 18, _ => heap.allocate(id))
+  for _ in 0..3 {
+    for address in addresses {
+      heap.free(address, heap.group_of(id))
+      expect heap.allocate(id) == address
+    }
+  }
+}
