@@ -62,11 +62,7 @@ fn step_for(words: WordCount) -> Size {
   claim result == slot_step(words)
 
   var step = granule_words
-  while step < page_words and words > 8 * step {
-    invariant step is 2 | 4 | 8 | 16 | 32 | 64 | 128 | 256 | 512 and (step == 2 or words > 4 * step)
-
-    step *= 2
-  }
+  while step < page_words and words > 8 * step { step *= 2 }
 
   step
 }

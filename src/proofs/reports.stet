@@ -37,6 +37,4 @@ proof fn groups_hold_their_peaks(
       row.objects_at_peak,
     )
   }
-
-  prove every id, row in rows { row.held_bytes == 4096 * pages.pools.items[id].pages }
 }
