@@ -237,6 +237,9 @@ pub fn Heap.allocate(edit self, id: TypeId) -> Address fails OutOfMemory {
   }
 
   group = @group_of(id)
+
+  // Without this, the proof that the group has a pool is slow to find.
+  prove Int(group) < @slots.pools.items.size
   if not @slots.has_vacancy(group) {
     if not @slots.has_pages_for(group) { fail OutOfMemory {} }
     @add_run(group)

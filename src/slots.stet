@@ -212,6 +212,7 @@ pub fn Slots.assign_run(edit self, group: GroupId) {
   @assigned_pages += size_class.run_pages
   @pools[group].pages += size_class.run_pages
   @blocks.grow_to(@assigned_pages * page_blocks, Block { owner: group })
+  proof empty_pages_count_for_nothing(old self, self)
 
   // Going backward leaves the lowest address on top of the stack.
   slot_granules = size_class.slot_words / granule_words
@@ -219,10 +220,11 @@ pub fn Slots.assign_run(edit self, group: GroupId) {
     invariant @has_vacancy(group)
       or (index == size_class.run_slots
         and every block in @blocks[first_page * page_blocks..] { block.free == 0 })
+    invariant @live_total() == (old self).live_total()
+    invariant every other: GroupId { @live_count(other) == (old self).live_count(other) }
+    invariant @slot_count(group) == (old self).slot_count(group) + size_class.run_slots - index
     invariant every other: GroupId {
-      @slot_count(other)
-        == (old self).slot_count(other)
-          + if other == group { size_class.run_slots - index } else { 0 }
+      other == group or @slot_count(other) == (old self).slot_count(other)
     }
 
     invariant every lower: Granule {
@@ -233,13 +235,9 @@ pub fn Slots.assign_run(edit self, group: GroupId) {
 
     slot = first_page * page_granules + index * slot_granules
 
-    // These steps keep the proof of the count short.
+    // Saying that the slot is new keeps the proof of the count short.
     prove not @is_slot(slot)
-    spec before = self
     @release(group, slot)
-    prove every other: GroupId {
-      @slot_count(other) == before.slot_count(other) + Int(other == group)
-    }
   }
 }
 

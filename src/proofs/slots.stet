@@ -1,4 +1,4 @@
-// Lemmas on how the counts of objects and slots change when one slot does.
+// Lemmas on how the counts of objects and slots change.
 
 part of slots
 
@@ -49,4 +49,15 @@ proof fn one_more_slot(before: Slots, after: Slots, slot: Granule, group: GroupI
       at => after.owner(at) == other and after.is_slot(at),
     )
   }
+}
+
+proof fn empty_pages_count_for_nothing(before: Slots, after: Slots) {
+  require keeps_owners(before, after)
+  require every slot: Granule {
+    after.is_slot(slot) == before.is_slot(slot) and after.is_live(slot) == before.is_live(slot)
+  }
+
+  claim after.live_total() == before.live_total()
+  claim every group: GroupId { after.live_count(group) == before.live_count(group) }
+  claim every group: GroupId { after.slot_count(group) == before.slot_count(group) }
 }
