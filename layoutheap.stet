@@ -422,6 +422,7 @@ inline fn zero_two_pairs(edit words: [u64], at: Int, gap: Int) {
 // A link is stored as one more than its slot, so that a zeroed word is none.
 fn encode_link(target: Address?) -> u64 {
   claim decode_link(result) == target
+  claim (result == 0) == (target is none)
 
   if target is some(address) { u64(address.slot) + 1 } else { 0 }
 }
