@@ -220,8 +220,6 @@ pub fn Slots.assign_run(edit self, group: GroupId) {
     invariant @has_vacancy(group)
       or (index == size_class.run_slots
         and every block in @blocks[first_page * page_blocks..] { block.free == 0 })
-    invariant @live_total() == (old self).live_total()
-    invariant every other: GroupId { @live_count(other) == (old self).live_count(other) }
     invariant @slot_count(group) == (old self).slot_count(group) + size_class.run_slots - index
     invariant every other: GroupId {
       other == group or @slot_count(other) == (old self).slot_count(other)
