@@ -1,0 +1,23 @@
+// Checks that the cost of registering a type follows the length of its description.
+
+import layoutheap { Heap, TypeSpec }
+
+// Returns a layout's links, which spell out a number in the 16 words from `first`.
+fn links_for(number: Int, first: Int) -> List<Int> {
+  var links = List<Int>()
+  for bit in 0..16 {
+    if ((number >> bit) & 1) == 1 { links.push(first + bit) }
+  }
+
+  links
+}
+
+// Comparing each of these with all the earlier ones would take two billion comparisons.
+test "types that only differ in their last words are registered quickly" {
+  set_time_limit(15s)
+  var heap = Heap.new(1)
+  for number in 0..1 << 16 {
+    id = heap.register(TypeSpec { name: "Buffer", size: 1024, links: links_for(number, 112) })
+    expect Int(heap.group_of(id)) == number
+  }
+}
