@@ -21,3 +21,22 @@ test "types that only differ in their last words are registered quickly" {
     expect Int(heap.group_of(id)) == number
   }
 }
+
+// Where the types differ at their ends, each shorter one fits two groups, and has to join the
+// older.
+test "so are types of any size, wherever they differ" {
+  set_time_limit(60s)
+  words = each(16, 128, 512, 2560)
+  first = each(0, (words - 16) / 2, words - 16)
+  var heap = Heap.new(16)
+  for number in 0..1 << 16 {
+    id = heap.register(TypeSpec { name: "Long", size: 8 * words, links: links_for(number, first) })
+    expect Int(heap.group_of(id)) == number
+  }
+
+  for number in 0..1 << 15 {
+    links = links_for(number, first)
+    id = heap.register(TypeSpec { name: "Short", size: 8 * (words - 1), links })
+    expect Int(heap.group_of(id)) == number
+  }
+}
