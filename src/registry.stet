@@ -1,8 +1,8 @@
 // Keeps the registered types, and sorts them into groups whose members can safely share slots.
 
-part registry_rules, proofs/registry
+part group_index, registry_rules, proofs/registry
 
-import ./layouts { Kind, Layout, are_compatible, covers }
+import ./layouts { Kind, Layout, clash, covers, first_difference, growing_keeps_a_clash }
 import ./size_classes {
   SizeClass, WordCount, next_smaller_slot, same_slot_same_prefix, shared_words, slot_size,
 }
@@ -21,9 +21,7 @@ pub type Registry {
   // This is apart from `types` so that allocation, which reads nothing else here, stays in the
   // cache.
   pub readonly group_of: SideTable<TypeId, GroupId> = SideTable.new(),
-  // The groups that aren't private, oldest first, by the words that every type of their slot size
-  // has. A new type has to match those exactly, so it needs comparing with only a few groups.
-  by_prefix: Map<Layout, List<GroupId>> = Map(),
+  index: GroupIndex = GroupIndex {},
 }
   claim @group_of.items.size == @types.size and @groups.size <= @types.size
 
@@ -59,23 +57,11 @@ pub type Registry {
       }
   }
 
-  // The index lists every group that a new type might fit, oldest first.
-  claim every id, group in @groups {
-    group.is_private
-      or (@by_prefix.get(prefix_of(group.layout)) is some(listed)
-        and any other in listed { Int(other) == id })
-  }
-  claim every _, listed in @by_prefix {
-    every at, id in listed {
-      Int(id) < @groups.size and every earlier in 0..at { listed[earlier] < id }
-    }
-  }
+  // The index leads to every group that a new type might fit.
+  claim @index.lists(@groups)
 
   // A slot holds its group's layout, and isn't much larger than any member needs.
-  claim every group in @groups {
-    1 <= group.layout.size <= group.size_class.slot_words
-      and group.size_class.slot_words == slot_size(group.layout.size)
-  }
+  claim have_their_slots(@groups)
   claim every i, member in @types {
     @groups[@group_of.items[i]].size_class.slot_words == slot_size(member.layout.size)
   }
@@ -97,35 +83,12 @@ pub fn Registry.add(edit self, name: Str, layout: [Kind], is_private: Bool) -> T
   claim keeps_kinds(old @groups, @groups)
 
   own_group = Group { layout, is_private, size_class: SizeClass.for_words(layout.size) }
-  prove every other in @groups {
-    if may_share(layout, is_private, other) {
-      prefix_of(other.layout) == layout[..next_smaller_slot(layout.size)]
-    }
-  } by {
-    same_slot_same_prefix(layout.size, other.layout.size)
-  }
-
-  prove every other in @groups {
-    can_merge(other, own_group) == may_share(layout, is_private, other)
-  }
-
-  var group = GroupId(@groups.size)
-  if not is_private {
-    edit candidates = @by_prefix.get_or_insert(copy layout[..next_smaller_slot(layout.size)], [])
-    if candidates.first_where(id => can_merge(@groups[id], own_group)) is some(id) {
-      group = id
-    } else {
-      candidates.push(group)
-    }
-  }
-
-  prove every earlier in 0..Int(group) { not may_share(layout, is_private, @groups[earlier]) }
-  prove Int(group) == @groups.size or may_share(layout, is_private, @groups[group])
-
+  group = @index.find_or_add(@groups, layout, is_private)
   if Int(group) == @groups.size {
     @groups.push(own_group)
   } else if layout.size > @groups[group].layout.size {
     @groups[group] = own_group
+    proof growing_keeps_routes(@index, old @groups, @groups)
   }
 
   prove keeps_kinds(old @groups, @groups)
@@ -147,13 +110,6 @@ pub fn Registry.add(edit self, name: Str, layout: [Kind], is_private: Bool) -> T
   @types.push(ObjectType { name, layout, is_private })
   @group_of.push(group)
   TypeId(@types.size - 1)
-}
-
-fn can_merge(a: Group, b: Group) -> Bool {
-  a.size_class == b.size_class
-    and not a.is_private
-    and not b.is_private
-    and are_compatible(a.layout, b.layout)
 }
 
 // No two types that can be given the same slot disagree about a word of it.

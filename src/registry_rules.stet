@@ -23,3 +23,54 @@ pub spec fn keeps_kinds(before: [Group], after: [Group]) -> Bool {
     after[i].size_class == group.size_class and covers(after[i].layout, group.layout)
   }
 }
+
+// Whether each group's slots are of the size that its layout calls for.
+spec fn have_their_slots(groups: [Group]) -> Bool {
+  every group in groups {
+    1 <= group.layout.size <= group.size_class.slot_words
+      and group.size_class.slot_words == slot_size(group.layout.size)
+  }
+}
+
+// Whether an id is that of a group which isn't private, and has slots of some size.
+spec fn is_shared(groups: [Group], id: GroupId, slot_words: Int) -> Bool {
+  groups.get(Int(id)) is some(group)
+    and not group.is_private
+    and group.size_class.slot_words == slot_words
+}
+
+// Whether a search only meets shared groups of its own slot size, and there's a route to each.
+spec fn GroupIndex.lists(self, groups: [Group]) -> Bool {
+  @routes.size == groups.size
+    and (every key, id in @starts { is_shared(groups, id, key.0) })
+    and (every key, id in @forks {
+      key.0 < id
+        and groups.get(Int(key.0)) is some(parent)
+        and is_shared(groups, id, parent.size_class.slot_words)
+    })
+    and every id, group in groups {
+      route = @routes[id]
+      group.is_private
+        or (@starts.get((group.size_class.slot_words, prefix_of(group.layout))) is some(start)
+          and route.has(start)
+          and every passed in route {
+            Int(passed) == id or @leads_on(passed, id, group.layout, route, groups)
+          })
+    }
+}
+
+// Whether a search for a layout goes on along a route, from a group that's older than its last.
+spec fn GroupIndex.leads_on(
+  self,
+  passed: GroupId,
+  last: Int,
+  layout: [Kind],
+  route: [GroupId],
+  groups: [Group],
+) -> Bool {
+  Int(passed) < last
+    and groups.get(Int(passed)) is some(group)
+    and clash(group.layout, layout) is some(word)
+    and @forks.get((passed, word)) is some(next)
+    and route.has(next)
+}

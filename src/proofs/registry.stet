@@ -1,4 +1,4 @@
-// A lemma on what happens when a longer type joins a group.
+// Lemmas on what happens when a longer type joins a group.
 
 part of registry
 
@@ -7,4 +7,37 @@ proof fn growing_admits_no_more(layout: [Kind], is_private: Bool, before: Group,
   require covers(after.layout, before.layout)
 
   claim if may_share(layout, is_private, after) { may_share(layout, is_private, before) }
+}
+
+proof fn growing_keeps_routes(index: GroupIndex, before: [Group], after: [Group]) {
+  require index.lists(before), before.size == after.size, keeps_kinds(before, after)
+  require every id, group in before { after[id].is_private == group.is_private }
+  require have_their_slots(before), have_their_slots(after)
+
+  claim index.lists(after)
+
+  prove every id, group in before { prefix_of(after[id].layout) == prefix_of(group.layout) } by {
+    same_slot_same_prefix(after[id].layout.size, group.layout.size)
+  }
+
+  prove every a in 0..before.size {
+    every b in 0..before.size {
+      if clash(before[a].layout, before[b].layout) is some(word) {
+        clash(after[a].layout, after[b].layout) == word
+      }
+    }
+  } by {
+    growing_keeps_a_clash(before[a].layout, before[b].layout, after[a].layout, after[b].layout)
+  }
+}
+
+// So a search for one layout takes the same forks as a search for any that's compatible with it.
+proof fn compatible_layouts_fork_alike(passed: [Kind], a: [Kind], b: [Kind]) {
+  claim clash(a, b) is not none
+    or clash(passed, a) is none
+    or clash(passed, b) is none
+    or clash(passed, a) == clash(passed, b)
+
+  growing_keeps_a_clash(passed, a, passed, b)
+  growing_keeps_a_clash(passed, b, passed, a)
 }

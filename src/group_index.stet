@@ -1,0 +1,81 @@
+// Finds the oldest group that a layout fits, without comparing it with every group.
+//
+// A search starts at the oldest group with the same slot size and prefix, which is the words that
+// every type of that size has. If that one doesn't fit, it takes the fork at the first word where
+// they differ. There are only two kinds, so the next group agrees about that word. Each step gets
+// at least a word further, and at most a page of words follows the prefix.
+
+part of registry
+
+type GroupIndex {
+  // The key is the words in a slot, and the prefix.
+  starts: Map<(Int, Layout), GroupId> = Map(),
+  forks: Map<(GroupId, Int), GroupId> = Map(),
+  // For each group, those that a search for it visits.
+  routes: ProofOnly<List<List<GroupId>>> = proof_only([]),
+}
+
+// Returns the oldest group that a layout fits. If there's none, it lists the next id for it, and
+// returns that.
+fn GroupIndex.find_or_add(edit self, groups: [Group], layout: [Kind], is_private: Bool) -> GroupId {
+  proved require @lists(groups) and have_their_slots(groups)
+  proved require WordCount.of(layout.size) is not none
+
+  claim Int(result) <= groups.size
+  claim every earlier in 0..Int(result) { not may_share(layout, is_private, groups[earlier]) }
+  claim if Int(result) < groups.size {
+    may_share(layout, is_private, groups[Int(result)]) and identical(self, old self)
+  } else {
+    @lists(groups + [Group { layout, is_private, size_class: SizeClass.for_words(layout.size) }])
+  }
+
+  next_id = GroupId(groups.size)
+  if is_private {
+    @routes = proof_only(@routes + [[]])
+    return next_id
+  }
+
+  slot_words = SizeClass.for_words(layout.size).slot_words
+  prefix = copy layout[..next_smaller_slot(layout.size)]
+  prove every other in groups {
+    if may_share(layout, is_private, other) { prefix_of(other.layout) == prefix }
+  } by {
+    same_slot_same_prefix(layout.size, other.layout.size)
+  }
+
+  var group = copy @starts.get_or_insert((slot_words, prefix), next_id)
+  spec start = group
+  spec var route: List<GroupId> = [group]
+  while group != next_id {
+    invariant route.has(start) and route.has(group)
+    invariant group == next_id
+      or (is_shared(groups, group, slot_words) and identical(self, old self))
+    invariant every key, id in old @forks { @forks.get(key) == id }
+    invariant every key, id in @forks {
+      (old @forks).get(key) == id or (id == next_id and is_shared(groups, key.0, slot_words))
+    }
+
+    invariant every passed in route {
+      passed == group or @leads_on(passed, groups.size, layout, route, groups)
+    }
+
+    invariant every id, other in groups {
+      if may_share(layout, is_private, other) { @routes[id].has(group) }
+    }
+
+    word = first_difference(groups[Int(group)].layout, layout) else return group
+    prove every other in groups {
+      if may_share(layout, is_private, other) {
+        clash(groups[Int(group)].layout, other.layout) == word
+      }
+    } by {
+      compatible_layouts_fork_alike(groups[Int(group)].layout, layout, other.layout)
+    }
+
+    group = @forks.get_or_insert((group, word), next_id)
+    spec route = route + [group]
+  }
+
+  @routes = proof_only(@routes + [route])
+  next_id
+}
