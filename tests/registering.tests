@@ -1,6 +1,7 @@
 // Checks that the cost of registering a type follows the length of its description.
 
 import layoutheap { Heap, TypeSpec }
+import sim
 
 // Returns a layout's links, which spell out a number in the 16 words from `first`.
 fn links_for(number: Int, first: Int) -> List<Int> {
@@ -39,4 +40,14 @@ test "so are types of any size, wherever they differ" {
     id = heap.register(TypeSpec { name: "Short", size: 8 * (words - 1), links })
     expect Int(heap.group_of(id)) == number
   }
+}
+
+fn bytes_to_register(edit heap: Heap, description: TypeSpec) -> Int {
+  sim.bytes_allocated(() => { _ = heap.register(description) })
+}
+
+test "a large buffer takes no memory until it's allocated" {
+  var heap = Heap.new(1 << 16)
+  buffer = TypeSpec { name: "Buffer", size: 1 << 28, links: [0] }
+  expect bytes_to_register(edit heap, buffer) <= 4096
 }
