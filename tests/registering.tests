@@ -51,3 +51,20 @@ test "a large buffer takes no memory until it's allocated" {
   buffer = TypeSpec { name: "Buffer", size: 1 << 28, links: [0] }
   expect bytes_to_register(edit heap, buffer) <= 4096
 }
+
+type Scale = Int where 1 <= it <= 25
+
+// The second type is a word longer, so the group's layout grows too.
+test "a type takes memory for its links, wherever they are, and none for its size" (
+  scale: Scale,
+  picks: List<u32>,
+  is_private: Bool,
+) {
+  var heap = Heap.new(1 << 16)
+  words = (1 << scale) - 1
+  links = picks.map(pick => words - 1 - Int(pick) % words)
+  for size in [8 * words, 8 * words + 8] {
+    description = TypeSpec { name: "Generated", size, links, is_private }
+    expect bytes_to_register(edit heap, description) <= 4096 + 128 * links.size
+  }
+}
