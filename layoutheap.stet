@@ -5,7 +5,7 @@ pub module
 
 part src/heap_rules
 
-import ./src/layouts { Kind }
+import ./src/layouts { Kind, Layout }
 import ./src/registry { Registry, keeps_kinds }
 import ./src/reports
 import ./src/size_classes {
@@ -176,12 +176,11 @@ pub fn Heap.register(edit self, description: TypeSpec) -> TypeId fails BadType {
   if description.size < 1 { fail :empty }
   if description.size > @slots.page_count * page_bytes { fail :larger_than_heap }
 
-  var layout = List.filled(description.size.ceil_div(word_bytes), Kind.plain)
   for word in description.links {
     if not 0 <= word < description.size / word_bytes { fail :link_outside(word) }
-    layout[word] = :link
   }
 
+  layout = Layout.new(description.size.ceil_div(word_bytes), description.links)
   id = @registry.add(description.name, layout, description.is_private)
   @usage.add_type()
   group = @registry.group_of[id]
@@ -221,7 +220,9 @@ pub fn Heap.allocate(edit self, id: TypeId) -> Address fails OutOfMemory {
   claim if succeeds { @group_at(result) == @group_of(id) }
   claim if succeeds { not (old self).is_live(result) and @is_live(result) }
   claim if succeeds {
-    every word, kind in @registry.types[id].layout { @kind_at(result, word) == kind }
+    every word in 0..@registry.types[id].layout.size {
+      @kind_at(result, word) == @registry.types[id].layout.kind_of(word)
+    }
   }
 
   claim if succeeds {
@@ -374,7 +375,8 @@ inline fn Heap.fill_vacancy(edit self, id: TypeId, group: GroupId) -> Address {
 }
 
 // Finds a word of an object. The page says what kind it is, so nothing here trusts the caller.
-fn Heap.locate(self, address: Address, word: Int, kind: Kind) -> Size fails Refusal {
+// Without `inline`, the session benchmark takes about a fifth longer.
+inline fn Heap.locate(self, address: Address, word: Int, kind: Kind) -> Size fails Refusal {
   group = @slots.live_owner(address.slot) else fail :not_live
   actual_kind = @registry.groups[group].layout.get(word) else fail :no_such_word
   if actual_kind != kind { fail :wrong_kind }

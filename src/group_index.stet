@@ -11,13 +11,15 @@ type GroupIndex {
   // The key is the words in a slot, and the prefix.
   starts: Map<(Int, Layout), GroupId> = Map(),
   forks: Map<(GroupId, Int), GroupId> = Map(),
-  // For each group, those that a search for it visits.
-  routes: ProofOnly<List<List<GroupId>>> = proof_only([]),
+  routes: ProofOnly<List<Route>> = proof_only([]),
 }
+
+// The prefix that a search for one group starts from, and the groups that it visits.
+spec data Route { prefix: Layout, visits: List<GroupId> }
 
 // Returns the oldest group that a layout fits. If there's none, it lists the next id for it, and
 // returns that.
-fn GroupIndex.find_or_add(edit self, groups: [Group], layout: [Kind], is_private: Bool) -> GroupId {
+fn GroupIndex.find_or_add(edit self, groups: [Group], layout: Layout, is_private: Bool) -> GroupId {
   proved require @lists(groups) and have_their_slots(groups)
   proved require WordCount.of(layout.size) is not none
 
@@ -31,23 +33,25 @@ fn GroupIndex.find_or_add(edit self, groups: [Group], layout: [Kind], is_private
 
   next_id = GroupId(groups.size)
   if is_private {
-    @routes = proof_only(@routes + [[]])
+    @routes = proof_only(@routes + [Route { prefix: layout, visits: [] }])
     return next_id
   }
 
   slot_words = SizeClass.for_words(layout.size).slot_words
-  prefix = copy layout[..next_smaller_slot(layout.size)]
-  prove every other in groups {
-    if may_share(layout, is_private, other) { prefix_of(other.layout) == prefix }
+  prefix = layout.first_words(next_smaller_slot(layout.size))
+  prove every id, other in groups {
+    if may_share(layout, is_private, other) { @routes[id].prefix == prefix }
   } by {
     same_slot_same_prefix(layout.size, other.layout.size)
+    same_kinds_are_equal(@routes[id].prefix, prefix)
   }
 
+  spec key_prefix = prefix
   var group = copy @starts.get_or_insert((slot_words, prefix), next_id)
   spec start = group
-  spec var route: List<GroupId> = [group]
+  spec var visits: List<GroupId> = [group]
   while group != next_id {
-    invariant route.has(start) and route.has(group)
+    invariant visits.has(start) and visits.has(group)
     invariant group == next_id
       or (is_shared(groups, group, slot_words) and identical(self, old self))
     invariant every key, id in old @forks { @forks.get(key) == id }
@@ -55,12 +59,12 @@ fn GroupIndex.find_or_add(edit self, groups: [Group], layout: [Kind], is_private
       (old @forks).get(key) == id or (id == next_id and is_shared(groups, key.0, slot_words))
     }
 
-    invariant every passed in route {
-      passed == group or @leads_on(passed, groups.size, layout, route, groups)
+    invariant every passed in visits {
+      passed == group or @leads_on(passed, groups.size, layout, visits, groups)
     }
 
     invariant every id, other in groups {
-      if may_share(layout, is_private, other) { @routes[id].has(group) }
+      if may_share(layout, is_private, other) { @routes[id].visits.has(group) }
     }
 
     word = first_difference(groups[Int(group)].layout, layout) else return group
@@ -73,9 +77,9 @@ fn GroupIndex.find_or_add(edit self, groups: [Group], layout: [Kind], is_private
     }
 
     group = @forks.get_or_insert((group, word), next_id)
-    spec route = route + [group]
+    spec visits = visits + [group]
   }
 
-  @routes = proof_only(@routes + [route])
+  @routes = proof_only(@routes + [Route { prefix: key_prefix, visits }])
   next_id
 }

@@ -4,7 +4,7 @@ part of layoutheap
 
 spec fn Heap.kind_at(self, address: Address, word: Int) -> Kind? {
   group = try @registry.groups.get(Int(try @group_at(address)))
-  try group.layout.get(word)
+  group.layout.kind_of(word)
 }
 
 spec fn Heap.allows(self, address: Address, word: Int, kind: Kind) -> Bool {
@@ -45,7 +45,8 @@ spec fn Heap.end_of(self, address: Address) -> Int {
   (@slots.end_of(address.slot) else 0) * granule_words
 }
 
-spec fn is_layout_of(description: TypeSpec, layout: [Kind]) -> Bool {
-  8 * layout.size - 8 < description.size <= 8 * layout.size
-    and every word, kind in layout { (kind is :link) == description.links.has(word) }
+spec fn is_layout_of(description: TypeSpec, layout: Layout) -> Bool {
+  8 * layout.size - 8 < description.size <= 8 * layout.size and every word in 0..layout.size {
+    (layout.kind_of(word) == Kind.link) == description.links.has(word)
+  }
 }

@@ -1,45 +1,144 @@
 // Says which words of an object hold links, and when two objects can take turns in one slot.
 
+part layout_rules, proofs/layouts
+
+// A chunk is as many words as a u64 has bits.
+const chunk_words = 64
+
 pub type Kind = link | plain
 
-// The kind of each word of an object, in order.
-pub type Layout = List<Kind>
+// Chunks are numbered from the start of the object. The mask has a bit for each word that's a link.
+type Chunk { number: Size, links: u64 }
+
+// The kind of each word of an object. Only the chunks that have a link are stored, in order, so a
+// large buffer takes no more memory than a small one. Most objects fit in the first chunk, so its
+// mask is also kept at hand.
+pub type Layout { pub readonly size: Size, first_links: u64, chunks: List<Chunk> }
+  claim @first_links == mask_of(@chunks, 0)
+  claim are_in_order(@chunks)
+  claim every word: Int {
+    if has_link(@chunks, word) { word < @size }
+  }
+
+// The size is in words. The links may be in any order, and may be repeated.
+pub fn Layout.new(size: Size, links: [Int]) -> Layout {
+  proved require every word in links { 0 <= word < size }
+
+  claim never panics
+  claim result.size == size
+  claim every word: Int { result.is_link(word) == links.has(word) }
+
+  sorted = links.sorted()
+  var chunks = List<Chunk>()
+  for done, word in sorted {
+    invariant are_in_order(chunks)
+    invariant every other: Int { has_link(chunks, other) == sorted[..done].has(other) }
+    invariant every chunk in chunks { done > 0 and chunk.number <= sorted[done - 1] / chunk_words }
+
+    add_link(edit chunks, word)
+  }
+
+  Layout { size, first_links: links_in(chunks, 0), chunks }
+}
+
+// Returns the kind of a word, or none if there's no such word.
+pub inline fn Layout.get(self, word: Int) -> Kind? {
+  claim result == @kind_of(word)
+
+  if not 0 <= word < @size { return none }
+  links = if word < chunk_words { @first_links } else { links_in(@chunks, word / chunk_words) }
+  if ((links >> (word % chunk_words)) & 1) == 1 { :link } else { :plain }
+}
+
+pub fn Layout.first_words(self, size: Size) -> Layout {
+  claim never panics
+  claim result.size == size
+  claim every word: Int { result.is_link(word) == (word < size and @is_link(word)) }
+
+  var chunks = List<Chunk>()
+  for done, chunk in @chunks {
+    invariant are_in_order(chunks)
+    invariant every kept in chunks { done > 0 and kept.number <= @chunks[done - 1].number }
+    invariant every word: Int {
+      has_link(chunks, word) == (word < size and has_link(@chunks[..done], word))
+    }
+
+    links = lowest_bits(chunk.links, size - chunk.number * chunk_words)
+    if links != 0 { chunks.push(Chunk { ..chunk, links }) }
+  }
+
+  Layout { size, first_links: links_in(chunks, 0), chunks }
+}
 
 // Returns the first word that's a link in one layout and plain data in the other. If there's none,
 // they're compatible. Their lengths may differ, since the shorter has no use for the words past its
 // end.
-pub fn first_difference(a: [Kind], b: [Kind]) -> Size? {
+pub fn first_difference(a: Layout, b: Layout) -> Size? {
+  claim never panics
   claim result == clash(a, b)
 
-  for word in 0..min(a.size, b.size) {
-    if a[word] != b[word] { return word }
+  number = try first_unequal_chunk(a.chunks, b.chunks)
+  bit = first_unequal_bit(links_in(a.chunks, number), links_in(b.chunks, number))
+  word = number * chunk_words + bit
+  prove a.is_link(word) != b.is_link(word)
+  prove every earlier in 0..word { a.is_link(earlier) == b.is_link(earlier) }
+  if word < min(a.size, b.size) { word } else { none }
+}
+
+// Returns the mask of a chunk's links. It only has to search if some chunk up to this one has none.
+fn links_in(chunks: [Chunk], number: Size) -> u64 {
+  proved require are_in_order(chunks)
+
+  claim result == mask_of(chunks, number)
+
+  if chunks.get(number) is some(chunk) and chunk.number == number { return chunk.links }
+  at = chunks.partition_point(chunk => chunk.number < number)
+  if chunks.get(at) is some(chunk) and chunk.number == number { chunk.links } else { 0 }
+}
+
+fn add_link(edit chunks: List<Chunk>, word: Size) {
+  proved require are_in_order(chunks)
+  proved require every chunk in chunks { chunk.number <= word / chunk_words }
+
+  claim are_in_order(chunks)
+  claim every chunk in chunks { chunk.number <= word / chunk_words }
+  claim every other: Int {
+    has_link(chunks, other) == (other == word or has_link(old chunks, other))
   }
 
-  none
+  number = word / chunk_words
+  if chunks.last()?.number != number { chunks.push(Chunk { number, links: 0 }) }
+  chunks[chunks.size - 1].links |= u64(1) << (word % chunk_words)
 }
 
-// The first word that two layouts disagree about.
-pub spec fn clash(a: [Kind], b: [Kind]) -> Int? {
-  opaque
+// Returns the number of the first chunk whose links differ.
+fn first_unequal_chunk(a: [Chunk], b: [Chunk]) -> Size? {
+  proved require are_in_order(a) and are_in_order(b)
 
-  claim (result is none) == (covers(a, b) or covers(b, a))
-
-  range_list(0, min(a.size, b.size)).find_where(word => a.get(word) != b.get(word))
-}
-
-pub proof fn growing_keeps_a_clash(a: [Kind], b: [Kind], longer_a: [Kind], longer_b: [Kind]) {
-  claim if covers(longer_a, a) and covers(longer_b, b) and clash(a, b) is some(word) {
-    clash(longer_a, longer_b) == word
+  claim if result is some(number) {
+    mask_of(a, number) != mask_of(b, number)
+      and every earlier in 0..number { mask_of(a, earlier) == mask_of(b, earlier) }
+  } else {
+    a == b
   }
+
+  at = a.common_prefix(b).size
+  in_a = a.get(at) else return b.get(at)?.number
+  in_b = b.get(at) else return in_a.number
+  min(in_a.number, in_b.number)
 }
 
-// Whether whole has every word of part, and gives each the same kind.
-pub spec fn covers(whole: [Kind], part: [Kind]) -> Bool {
-  part.size <= whole.size and every word in 0..part.size { whole[word] == part[word] }
+fn first_unequal_bit(a: u64, b: u64) -> Size {
+  proved require a != b
+
+  claim result < 64 and has_bit(a, result) != has_bit(b, result)
+  claim every lower in 0..result { has_bit(a, lower) == has_bit(b, lower) }
+
+  (a ^ b).trailing_zeros()
 }
 
-expect first_difference([:link, :plain], [:link, :plain]) is none
-expect first_difference([:link], [:link, :plain]) is none
-expect first_difference([:link, :link], [:link]) is none
-expect first_difference([:link, :plain], [:link, :link]) == 1
-expect first_difference([:plain], [:link, :plain]) == 0
+fn lowest_bits(mask: u64, count: Int) -> u64 {
+  claim every bit in 0..64 { has_bit(result, bit) == (bit < count and has_bit(mask, bit)) }
+
+  if count >= 64 { mask } else { mask & ((u64(1) << max(count, 0)) - 1) }
+}

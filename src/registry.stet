@@ -2,7 +2,9 @@
 
 part group_index, registry_rules, proofs/registry
 
-import ./layouts { Kind, Layout, clash, covers, first_difference, growing_keeps_a_clash }
+import ./layouts {
+  Layout, clash, covers, first_difference, growing_keeps_a_clash, same_kinds_are_equal,
+}
 import ./size_classes {
   SizeClass, WordCount, next_smaller_slot, same_slot_same_prefix, shared_words, slot_size,
 }
@@ -73,7 +75,7 @@ pub fn Registry.new() -> Registry { Registry {} }
 
 // Puts a type in the first group that it fits, or in a new one. A group only ever holds layouts
 // that begin one another, so this makes the fewest groups possible, in any order of registration.
-pub fn Registry.add(edit self, name: Str, layout: [Kind], is_private: Bool) -> TypeId {
+pub fn Registry.add(edit self, name: Str, layout: Layout, is_private: Bool) -> TypeId {
   require WordCount.of(layout.size) is not none
 
   claim Int(result) == old @types.size and @types.size == old @types.size + 1
@@ -118,7 +120,7 @@ pub proof fn members_agree(registry: Registry, a: TypeId, b: TypeId, word: Size)
   require registry.group_of[a] == registry.group_of[b]
   require word < registry.types[a].layout.size, word < registry.types[b].layout.size
 
-  claim registry.types[a].layout[word] == registry.types[b].layout[word]
+  claim registry.types[a].layout.kind_of(word) == registry.types[b].layout.kind_of(word)
 }
 
 // Two types with one layout are always in one group, whatever was registered between them.

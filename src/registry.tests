@@ -1,5 +1,10 @@
-fn Registry.group_for(edit self, layout: [Kind], is_private: Bool = false) -> GroupId {
-  id = @add("Example", layout, is_private)
+fn Registry.group_for(edit self, kinds: [layouts.Kind], is_private: Bool = false) -> GroupId {
+  var links = List<Int>()
+  for word, kind in kinds {
+    if kind is :link { links.push(word) }
+  }
+
+  id = @add("Example", Layout.new(kinds.size, links), is_private)
   @group_of[id]
 }
 
@@ -26,11 +31,11 @@ test "a private type neither joins a group nor is joined" {
   expect groups.map(group => Int(group)) == [0, 1, 2, 0]
 }
 
-type SmallLayout = List<Kind> where 1 <= it.size <= 4
+type SmallLayout = List<layouts.Kind> where 1 <= it.size <= 4
 
 // Two different layouts that no other one extends can't share a group, so each needs its own.
 test "there are as few groups as there can be" (layouts: List<SmallLayout>) {
-  var registry = Registry.new(), longest = Set<Layout>()
+  var registry = Registry.new(), longest = Set<List<layouts.Kind>>()
   for layout in layouts {
     _ = registry.group_for(layout)
     is_extended = layout.size % 2 == 1

@@ -3,7 +3,7 @@
 part of registry
 
 // Whether a type with some layout could be in a group.
-spec fn may_share(layout: [Kind], is_private: Bool, group: Group) -> Bool {
+spec fn may_share(layout: Layout, is_private: Bool, group: Group) -> Bool {
   opaque
 
   not is_private
@@ -12,9 +12,9 @@ spec fn may_share(layout: [Kind], is_private: Bool, group: Group) -> Bool {
     and (covers(layout, group.layout) or covers(group.layout, layout))
 }
 
-// The words that a group is listed under in the index.
-spec fn prefix_of(layout: [Kind]) -> [Kind] {
-  layout[..shared_words(layout.size).clamp(0, layout.size)]
+// Whether a prefix has just those words of a layout that every type with its slot size has.
+spec fn is_prefix_of(prefix: Layout, layout: Layout) -> Bool {
+  prefix.size == shared_words(layout.size) and covers(layout, prefix)
 }
 
 // Whether each group still has the same slots, and every word of them that had a kind has kept it.
@@ -49,12 +49,13 @@ spec fn GroupIndex.lists(self, groups: [Group]) -> Bool {
         and is_shared(groups, id, parent.size_class.slot_words)
     })
     and every id, group in groups {
-      route = @routes[id]
+      Route { prefix, visits } = @routes[id]
       group.is_private
-        or (@starts.get((group.size_class.slot_words, prefix_of(group.layout))) is some(start)
-          and route.has(start)
-          and every passed in route {
-            Int(passed) == id or @leads_on(passed, id, group.layout, route, groups)
+        or (is_prefix_of(prefix, group.layout)
+          and @starts.get((group.size_class.slot_words, prefix)) is some(start)
+          and visits.has(start)
+          and every passed in visits {
+            Int(passed) == id or @leads_on(passed, id, group.layout, visits, groups)
           })
     }
 }
@@ -64,13 +65,13 @@ spec fn GroupIndex.leads_on(
   self,
   passed: GroupId,
   last: Int,
-  layout: [Kind],
-  route: [GroupId],
+  layout: Layout,
+  visits: [GroupId],
   groups: [Group],
 ) -> Bool {
   Int(passed) < last
     and groups.get(Int(passed)) is some(group)
     and clash(group.layout, layout) is some(word)
     and @forks.get((passed, word)) is some(next)
-    and route.has(next)
+    and visits.has(next)
 }

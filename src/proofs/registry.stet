@@ -2,7 +2,7 @@
 
 part of registry
 
-proof fn growing_admits_no_more(layout: [Kind], is_private: Bool, before: Group, after: Group) {
+proof fn growing_admits_no_more(layout: Layout, is_private: Bool, before: Group, after: Group) {
   require before.size_class == after.size_class, before.is_private == after.is_private
   require covers(after.layout, before.layout)
 
@@ -16,7 +16,9 @@ proof fn growing_keeps_routes(index: GroupIndex, before: [Group], after: [Group]
 
   claim index.lists(after)
 
-  prove every id, group in before { prefix_of(after[id].layout) == prefix_of(group.layout) } by {
+  prove every id, group in before {
+    shared_words(after[id].layout.size) == shared_words(group.layout.size)
+  } by {
     same_slot_same_prefix(after[id].layout.size, group.layout.size)
   }
 
@@ -32,7 +34,7 @@ proof fn growing_keeps_routes(index: GroupIndex, before: [Group], after: [Group]
 }
 
 // So a search for one layout takes the same forks as a search for any that's compatible with it.
-proof fn compatible_layouts_fork_alike(passed: [Kind], a: [Kind], b: [Kind]) {
+proof fn compatible_layouts_fork_alike(passed: Layout, a: Layout, b: Layout) {
   claim clash(a, b) is not none
     or clash(passed, a) is none
     or clash(passed, b) is none
