@@ -42,6 +42,15 @@ test "so are types of any size, wherever they differ" {
   }
 }
 
+test "and so are types that each have their own size of slot" {
+  set_time_limit(15s)
+  var heap = Heap.new(1 << 18)
+  for pages in 1..=1 << 18 {
+    id = heap.register(TypeSpec { name: "Buffer", size: 4096 * pages })
+    expect Int(heap.group_of(id)) == pages - 1
+  }
+}
+
 fn bytes_to_register(edit heap: Heap, description: TypeSpec) -> Int {
   sim.bytes_allocated(() => { _ = heap.register(description) })
 }
