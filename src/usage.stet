@@ -23,6 +23,7 @@ pub type Usage {
   pub readonly allocations: SideTable<TypeId, Int> = SideTable.new(),
   pub readonly classes: List<ClassUsage> = [],
   groups: SideTable<GroupId, GroupUsage> = SideTable.new(),
+  class_indexes: Map<SizeClass, Size> = Map(),
 }
   // Each size has one class, and each group is listed once, in its own class.
   claim every i, class in @classes {
@@ -41,6 +42,10 @@ pub type Usage {
         and every earlier in 0..at { class.groups[earlier] != id }
     }
   }
+
+  // The map has just the classes that the list has.
+  claim every index, class in @classes { @class_indexes.get(class.size_class) == index }
+  claim every size_class, index in @class_indexes { @classes.get(index)?.size_class == size_class }
 
   // A class has its groups' objects, both now and at its peak.
   claim every class in @classes {
@@ -69,7 +74,7 @@ pub fn Usage.add_group(edit self, size_class: SizeClass) {
     }
   }
 
-  class_index = @classes.find_where(class => class.size_class == size_class) else @classes.size
+  class_index = @class_indexes.get_or_insert(size_class, @classes.size)
   if class_index == @classes.size { @classes.push(ClassUsage { size_class }) }
   @classes[class_index].groups.push(GroupId(@groups.items.size))
   @groups.push(GroupUsage { class_index })
