@@ -154,6 +154,7 @@ pub fn Heap.register(edit self, description: TypeSpec) -> TypeId fails BadType {
   require @registry.types.size < max_types
 
   claim never panics
+  claim terminates
   claim if succeeds {
     Int(result) == old @registry.types.size and @registry.types.size == Int(result) + 1
   }
@@ -231,6 +232,13 @@ pub fn Heap.allocate(edit self, id: TypeId) -> Address fails OutOfMemory {
     }
   }
 
+  // Nothing else is written, even to a free slot.
+  claim if succeeds {
+    every at, bits in @words {
+      result.first_word() <= at < @end_of(result) or bits == ((old @words).get(at) else 0)
+    }
+  }
+
   claim if succeeds { changes_only(result, old self, self) }
   claim if succeeds {
     @usage.allocations.items
@@ -260,6 +268,9 @@ pub fn Heap.free(edit self, address: Address, group: GroupId) fails Refusal {
   claim @slots.assigned_pages == old @slots.assigned_pages
   claim @usage.allocations.items == old @usage.allocations.items
   claim changes_only(address, old self, self)
+
+  // No record or marker is left in the freed slot, where it might land on a link.
+  claim @words == old @words
 
   if @group_at(address) != group { fail :wrong_group }
   if not @is_live(address) { fail :not_live }

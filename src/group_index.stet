@@ -67,6 +67,8 @@ fn GroupIndex.find_or_add(edit self, groups: [Group], layout: Layout, is_private
       if may_share(layout, is_private, other) { @routes[id].visits.has(group) }
     }
 
+    decreases groups.size - Int(group)
+
     word = first_difference(groups[Int(group)].layout, layout) else return group
     prove every other in groups {
       if may_share(layout, is_private, other) {
