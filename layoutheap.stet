@@ -345,6 +345,11 @@ pub fn Heap.report(self) -> Report {
   claim never panics
   claim result == reports.build(@registry, @slots, @usage)
 
+  // The totals that a caller asks for are those of the rows.
+  claim result.cost_bytes() == result.groups.sum(row => row.cost_bytes)
+  claim result.rare_cost_bytes()
+    == result.groups.sum(row => if row.is_rare { row.cost_bytes } else { 0 })
+
   reports.build(@registry, @slots, @usage)
 }
 
