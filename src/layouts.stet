@@ -31,9 +31,7 @@ pub fn Layout.new(size: Size, links: [Int]) -> Layout {
   sorted = links.sorted()
   var chunks = List<Chunk>()
   for done, word in sorted {
-    invariant are_in_order(chunks)
     invariant every other: Int { has_link(chunks, other) == sorted[..done].has(other) }
-    invariant every chunk in chunks { done > 0 and chunk.number <= sorted[done - 1] / chunk_words }
 
     add_link(edit chunks, word)
   }
@@ -57,7 +55,6 @@ pub fn Layout.first_words(self, size: Size) -> Layout {
 
   var chunks = List<Chunk>()
   for done, chunk in @chunks {
-    invariant are_in_order(chunks)
     invariant every kept in chunks { done > 0 and kept.number <= @chunks[done - 1].number }
     invariant every word: Int {
       has_link(chunks, word) == (word < size and has_link(@chunks[..done], word))

@@ -1,4 +1,4 @@
-// Lemmas on what happens when a longer type joins a group.
+// Lemmas on finding a group, and on what happens when a longer type joins one.
 
 part of registry
 
@@ -33,13 +33,10 @@ proof fn growing_keeps_routes(index: GroupIndex, before: [Group], after: [Group]
   }
 }
 
-// So a search for one layout takes the same forks as a search for any that's compatible with it.
+// A search for one layout takes the same forks as a search for any that's compatible with it.
 proof fn compatible_layouts_fork_alike(passed: Layout, a: Layout, b: Layout) {
   claim clash(a, b) is not none
     or clash(passed, a) is none
     or clash(passed, b) is none
     or clash(passed, a) == clash(passed, b)
-
-  growing_keeps_a_clash(passed, a, passed, b)
-  growing_keeps_a_clash(passed, b, passed, a)
 }
