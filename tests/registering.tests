@@ -77,3 +77,11 @@ test "a type takes memory for its links, wherever they are, and none for its siz
     expect bytes_to_register(edit heap, description) <= 4096 + 128 * links.size
   }
 }
+
+// Generated lists are too short to show what growing a list wastes.
+test "that holds for many links that are far apart" {
+  var heap = Heap.new(1 << 10)
+  links = List.filled_by(each(1..1100), number => 100 * number)
+  description = TypeSpec { name: "Table", size: 1 << 20, links }
+  expect bytes_to_register(edit heap, description) <= 4096 + 128 * links.size
+}
