@@ -27,7 +27,7 @@ pub spec fn describes(row: GroupReport, registered: Registry, pages: Slots, coun
     and row.live_objects == pages.live_count(row.id)
     and row.objects_at_peak == counts.live_at_peak(row.id)
     and row.held_bytes == 4096 * pages.pools[row.id].pages
-    and row.is_rare == (row.held_bytes == 4096 * group.size_class.run_pages)
+    and row.is_rare == (0 < row.held_bytes <= bytes_for(group.size_class, 16))
 }
 
 // Whether a row lists just those of the first `count` types that are in its group, in order.
@@ -67,7 +67,7 @@ pub spec fn bytes_for(size_class: SizeClass, objects: Int) -> Int {
   opaque
 
   claim if objects == 0 { result == 0 }
-  claim if objects >= 0 { objects <= result }
+  claim if objects >= 0 { objects <= result <= objects * max_pages * 4096 }
 
   4096 * size_class.run_pages * objects.ceil_div(size_class.run_slots)
 }

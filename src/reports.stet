@@ -8,6 +8,9 @@ import ./size_classes { SizeClass, max_pages, page_bytes, word_bytes }
 import ./slots { Slots }
 import ./usage { ClassUsage, Usage }
 
+// A rare group holds no more runs than this many of its objects would need.
+const rare_objects = 16
+
 pub data Report {
   // The pages that have been assigned to groups.
   held_bytes: Int,
@@ -27,7 +30,7 @@ pub data GroupReport {
   objects_at_peak: Int,
   held_bytes: Int,
   cost_bytes: Int,
-  // Whether it has been used, but has never outgrown its first run of pages.
+  // Whether it holds some pages, but no more than 16 of its objects would need, in whole runs.
   is_rare: Bool,
 }
 
@@ -145,6 +148,7 @@ fn list_groups(
     invariant are_fully_charged(groups.items, registered, pages, counts)
     invariant every row in groups.items { row.types.is_empty() }
 
+    held_bytes = pages.pools[id].pages * page_bytes
     groups.push(GroupReport {
       id,
       slot_bytes: group.size_class.slot_words * word_bytes,
@@ -152,9 +156,9 @@ fn list_groups(
       types: [],
       live_objects: counts.live(id),
       objects_at_peak: counts.live_at_peak(id),
-      held_bytes: pages.pools[id].pages * page_bytes,
-      cost_bytes: pages.pools[id].pages * page_bytes,
-      is_rare: pages.pools[id].pages == group.size_class.run_pages,
+      held_bytes,
+      cost_bytes: held_bytes,
+      is_rare: 0 < held_bytes <= bytes_to_hold(group.size_class, rare_objects),
     })
   }
 
@@ -223,9 +227,11 @@ fn share_out_cost(class: ClassUsage, edit groups: SideTable<GroupId, GroupReport
   }
 }
 
-// The limit on the answer is twice the largest heap, and is only there to rule out an overflow.
+// The limit on the answer is only there to rule out an overflow. It's what `rare_objects` would
+// need if each were as large as the largest heap.
 fn bytes_to_hold(size_class: SizeClass, objects: Int) -> Int {
-  proved require objects >= 0 and bytes_for(size_class, objects) <= 2 * max_pages * page_bytes
+  proved require objects >= 0
+  proved require bytes_for(size_class, objects) <= rare_objects * max_pages * page_bytes
 
   claim never panics
   claim result == bytes_for(size_class, objects)

@@ -143,7 +143,7 @@ pub fn PlainHeap.report(self) -> Report {
       objects_at_peak: group.at_peak,
       held_bytes: 4096 * pages,
       cost_bytes: 4096 * pages - group.bytes_for(busier + group.at_peak) + group.bytes_for(busier),
-      is_rare: pages == group.size_class.run_pages,
+      is_rare: pages > 0 and 4096 * pages <= group.bytes_for(16),
     })
   }
 

@@ -53,6 +53,40 @@ test "pages that a common type has left empty are a cost, but not a rare type's"
   expect report.groups.map(group => group.live_objects) == [0, 5 * 128]
 }
 
+const tile = TypeSpec { name: "Tile", size: 65_536 }
+
+// A run of these has 1, 12, 256 and 4 slots, and the last one's is three pages.
+test "a type is rare until it outgrows the runs that 16 objects need, and never again" {
+  (size, most) = each((65_536, 16), (320, 24), (16, 256), (3000, 16))
+  var heap = Heap.new(1000), addresses = List<Address>()
+  id = heap.register(TypeSpec { name: "Buffer", size })
+  expect not heap.report().groups[0].is_rare
+  for count in 1..=most + 1 {
+    addresses.push(heap.allocate(id))
+    expect heap.report().groups[0].is_rare == (count <= most)
+  }
+
+  free_all(edit heap, addresses)
+  expect not heap.report().groups[0].is_rare
+}
+
+test "a type that's allocated a million times, one at a time, is still rare" {
+  var heap = Heap.new(1000)
+  id = heap.register(rectangle)
+  for _ in 0..1_000_000 {
+    address = heap.allocate(id)
+    heap.free(address, heap.group_of(id))
+  }
+
+  expect heap.report().groups[0].is_rare
+}
+
+test "a type can be rare in a heap that's too small for 16 of it" {
+  var heap = Heap.new(32)
+  _ = populate(edit heap, tile, 2)
+  expect heap.report().groups[0].is_rare
+}
+
 const mixed_types: List<TypeSpec> = [
   node,
   comment,
