@@ -27,6 +27,7 @@ pub spec fn describes(row: GroupReport, registered: Registry, pages: Slots, coun
     and row.live_objects == pages.live_count(row.id)
     and row.objects_at_peak == counts.live_at_peak(row.id)
     and row.held_bytes == 4096 * pages.pools[row.id].pages
+    and row.spare_bytes == row.held_bytes - bytes_for(group.size_class, row.live_objects)
     and row.is_rare == (0 < row.held_bytes <= bytes_for(group.size_class, 16))
 }
 

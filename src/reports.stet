@@ -14,6 +14,8 @@ const rare_objects = 16
 pub data Report {
   // The pages that have been assigned to groups.
   held_bytes: Int,
+  // The rest of the heap, which hasn't been given to any group yet.
+  unassigned_bytes: Int,
   // What the same calls would have needed if all types with the same slot size shared their pages.
   unseparated_bytes: Int,
   // Every group, with the costliest first. Their costs add up to the whole cost.
@@ -29,6 +31,8 @@ pub data GroupReport {
   // How many objects it had when those with its slot size, in all groups, were at their most.
   objects_at_peak: Int,
   held_bytes: Int,
+  // What it holds beyond the fewest runs that could hold its live objects, wherever those lie.
+  spare_bytes: Int,
   cost_bytes: Int,
   // Whether it holds some pages, but no more than 16 of its objects would need, in whole runs.
   is_rare: Bool,
@@ -45,6 +49,8 @@ pub fn Report.costly_rare_groups(self) -> List<GroupReport> {
 }
 
 pub fn Report.rare_cost_bytes(self) -> Int { @costly_rare_groups().sum(group => group.cost_bytes) }
+
+pub fn Report.spare_bytes(self) -> Int { @groups.sum(group => group.spare_bytes) }
 
 // Prints the totals, and then a row for each group that costs something.
 pub Report is Shown {
@@ -94,6 +100,7 @@ pub fn build(registered: Registry, pages: Slots, counts: Usage) -> Report {
   claim terminates
   claim lists_groups(result.groups, registered, pages, counts)
   claim result.held_bytes == 4096 * pages.assigned_pages
+  claim result.held_bytes + result.unassigned_bytes == 4096 * pages.page_count
   claim result.unseparated_bytes == bytes_for_peaks(counts.classes)
 
   // The groups' shares add up to the totals, and the costliest comes first.
@@ -124,6 +131,7 @@ pub fn build(registered: Registry, pages: Slots, counts: Usage) -> Report {
 
   Report {
     held_bytes: pages.assigned_pages * page_bytes,
+    unassigned_bytes: (pages.page_count - pages.assigned_pages) * page_bytes,
     unseparated_bytes,
     groups: groups.items.sorted_by(group => -group.cost_bytes),
   }
@@ -157,6 +165,7 @@ fn list_groups(
       live_objects: counts.live(id),
       objects_at_peak: counts.live_at_peak(id),
       held_bytes,
+      spare_bytes: held_bytes - bytes_to_hold(group.size_class, counts.live(id)),
       cost_bytes: held_bytes,
       is_rare: 0 < held_bytes <= bytes_to_hold(group.size_class, rare_objects),
     })

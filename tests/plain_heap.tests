@@ -142,6 +142,7 @@ pub fn PlainHeap.report(self) -> Report {
       live_objects: group.live,
       objects_at_peak: group.at_peak,
       held_bytes: 4096 * pages,
+      spare_bytes: 4096 * pages - group.bytes_for(group.live),
       cost_bytes: 4096 * pages - group.bytes_for(busier + group.at_peak) + group.bytes_for(busier),
       is_rare: pages > 0 and 4096 * pages <= group.bytes_for(16),
     })
@@ -149,6 +150,7 @@ pub fn PlainHeap.report(self) -> Report {
 
   Report {
     held_bytes: 4096 * @owners.size,
+    unassigned_bytes: 4096 * (@pages - @owners.size),
     unseparated_bytes: groups.sum(group => group.held_bytes - group.cost_bytes),
     groups: groups.sorted_by(group => -group.cost_bytes),
   }

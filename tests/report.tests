@@ -1,4 +1,5 @@
 import layoutheap { Address, Heap, TypeId, TypeSpec }
+import /src/size_classes { SizeClass }
 
 // 128 of any of these fill a page.
 const node = TypeSpec { name: "Node", size: 32, links: [0, 1] }
@@ -87,6 +88,20 @@ test "a type can be rare in a heap that's too small for 16 of it" {
   expect heap.report().groups[0].is_rare
 }
 
+// 64 of these fill a page.
+const text = TypeSpec { name: "Text", size: 64 }
+
+test "memory is spare even if every page still has an object" {
+  (live, spare_pages) = each((193, 0), (192, 1), (65, 2), (64, 3), (4, 3))
+  var heap = Heap.new(4)
+  texts = populate(edit heap, text, 256).sorted_by(address => address.offset() % 4096)
+  free_all(edit heap, texts[live..])
+
+  report = heap.report()
+  expect report.groups[0].spare_bytes == 4096 * spare_pages
+  expect report.spare_bytes() == 4096 * spare_pages and report.unassigned_bytes == 0
+}
+
 const mixed_types: List<TypeSpec> = [
   node,
   comment,
@@ -101,9 +116,13 @@ const mixed_types: List<TypeSpec> = [
 type TypeNumber = Int where 0 <= it < 8
 type Step = allocate(TypeNumber, u8) | free(TypeNumber, u8)
 
-fn heap_after(descriptions: [TypeSpec], steps: [Step]) -> Heap {
+fn enough_pages(steps: [Step]) -> Int {
   most_objects = steps.sum(step => if step is :allocate(_, count) { Int(count) } else { 0 })
-  var heap = Heap.new(3 * most_objects + 16)
+  3 * most_objects + 16
+}
+
+fn heap_after(descriptions: [TypeSpec], steps: [Step]) -> Heap {
+  var heap = Heap.new(enough_pages(steps))
   ids = descriptions.map(description => heap.register(description))
   var live = List.filled(ids.size, List<Address>())
   for step in steps {
@@ -127,4 +146,14 @@ test "the cost is what a heap without separation really saves" (steps: List<Step
   expect report.groups.sum(group => group.cost_bytes) == report.cost_bytes()
   expect report.groups.all(group => 0 <= group.cost_bytes <= group.held_bytes)
   expect report.groups.map(group => -group.cost_bytes).is_sorted()
+}
+
+test "spare memory is whole runs, and is all of a group just when it's empty" (steps: List<Step>) {
+  report = heap_after(mixed_types, steps).report()
+  expect report.held_bytes + report.unassigned_bytes == 4096 * enough_pages(steps)
+  for group in report.groups {
+    run_bytes = 4096 * SizeClass.for_words(group.slot_bytes / 8).run_pages
+    expect group.spare_bytes >= 0 and group.spare_bytes % run_bytes == 0
+    expect (group.spare_bytes == group.held_bytes) == (group.live_objects == 0)
+  }
 }
