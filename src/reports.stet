@@ -52,7 +52,7 @@ pub fn Report.rare_cost_bytes(self) -> Int { @costly_rare_groups().sum(group => 
 
 pub fn Report.spare_bytes(self) -> Int { @groups.sum(group => group.spare_bytes) }
 
-// Prints the totals, and then a row for each group that costs something.
+// Prints the totals, and then a row for each group that costs something or has spare memory.
 pub Report is Shown {
   fn text(self) -> Text {
     totals = unicode.format_table(
@@ -61,20 +61,21 @@ pub Report is Shown {
         ["Needed without separation", kibibytes(@unseparated_bytes)],
         ["Cost of separation", kibibytes(@cost_bytes())],
         ["Of that, due to rare types", kibibytes(@rare_cost_bytes())],
+        ["Spare in groups", kibibytes(@spare_bytes())],
+        ["Not yet given to a group", kibibytes(@unassigned_bytes)],
       ],
       [:left, :right],
     )
 
-    if @cost_bytes() == 0 { return totals }
-
     var rows: List<List<Text>> = [
-      ["Cost", "Held", "Slot", "At peak", "Rare", "Types (allocations)"],
+      ["Cost", "Held", "Spare", "Slot", "At peak", "Rare", "Types (allocations)"],
     ]
     for group in @groups {
-      if group.cost_bytes > 0 { rows.push(group.row()) }
+      if group.cost_bytes > 0 or group.spare_bytes > 0 { rows.push(group.row()) }
     }
 
-    "{totals}\n{unicode.format_table(rows, [:right, :right, :right, :right])}"
+    if rows.size == 1 { return totals }
+    "{totals}\n{unicode.format_table(rows, [:right, :right, :right, :right, :right])}"
   }
 }
 
@@ -83,6 +84,7 @@ fn GroupReport.row(self) -> List<Text> {
   [
     kibibytes(@cost_bytes),
     kibibytes(@held_bytes),
+    kibibytes(@spare_bytes),
     "{@slot_bytes.with_commas()} B",
     @objects_at_peak.with_commas(),
     if @is_rare { "yes" } else { "no" },

@@ -1,4 +1,4 @@
-import layoutheap { Address, Heap, TypeId, TypeSpec }
+import layoutheap { Address, Heap, OutOfMemory, TypeId, TypeSpec }
 import /src/size_classes { SizeClass }
 
 // 128 of any of these fill a page.
@@ -23,7 +23,7 @@ test "a type that's never allocated costs nothing" {
   _ = heap.register(origin)
   report = heap.report()
   expect report.held_bytes == 0 and report.cost_bytes() == 0 and not report.groups[0].is_rare
-  expect "{report}".lines().last() == "Of that, due to rare types  0 KiB"
+  expect "{report}".lines().last() == "Not yet given to a group    16 KiB"
 }
 
 test "rare types are blamed for their pages, even after the common ones are freed" {
@@ -100,6 +100,66 @@ test "memory is spare even if every page still has an object" {
   report = heap.report()
   expect report.groups[0].spare_bytes == 4096 * spare_pages
   expect report.spare_bytes() == 4096 * spare_pages and report.unassigned_bytes == 0
+  expect "{report}".lines().size == if spare_pages == 0 { 6 } else { 9 }
+}
+
+test "the report names the type that has the memory when another runs out" {
+  var heap = Heap.new(4)
+  texts = heap.register(text)
+  nodes = heap.register(TypeSpec { name: "Node", size: 64, links: [0] })
+  addresses = List.filled_by(256, _ => heap.allocate(texts))
+  free_all(edit heap, addresses)
+
+  report = heap.report()
+  expect heap.allocate(nodes) fails OutOfMemory {}
+  expect heap.report() == report
+  expect "{report}" == """
+    Held by groups              16 KiB
+    Needed without separation   16 KiB
+    Cost of separation           0 KiB
+    Of that, due to rare types   0 KiB
+    Spare in groups             16 KiB
+    Not yet given to a group     0 KiB
+
+     Cost    Held   Spare  Slot  At peak  Rare  Types (allocations)
+    0 KiB  16 KiB  16 KiB  64 B      256  no    Text (256)
+
+    """
+}
+
+test "a large rare type is blamed, and a group with no cost and nothing spare has no row" {
+  var heap = Heap.new(256)
+  tiles = heap.register(tile)
+  tables = populate(edit heap, TypeSpec { ..tile, name: "Table", links: [0] }, 2)
+  free_all(edit heap, tables)
+  for _ in 0..3 { _ = heap.allocate(tiles) }
+
+  report = heap.report()
+  expect report.groups.map(group => group.is_rare) == [true, true]
+  expect "{report}" == """
+    Held by groups              320 KiB
+    Needed without separation   192 KiB
+    Cost of separation          128 KiB
+    Of that, due to rare types  128 KiB
+    Spare in groups             128 KiB
+    Not yet given to a group    704 KiB
+
+       Cost     Held    Spare      Slot  At peak  Rare  Types (allocations)
+    128 KiB  128 KiB  128 KiB  65,536 B        0  yes   Table (2)
+
+    """
+}
+
+test "a heap of no pages prints six totals and no table" {
+  expect "{Heap.new(0).report()}" == """
+    Held by groups              0 KiB
+    Needed without separation   0 KiB
+    Cost of separation          0 KiB
+    Of that, due to rare types  0 KiB
+    Spare in groups             0 KiB
+    Not yet given to a group    0 KiB
+
+    """
 }
 
 const mixed_types: List<TypeSpec> = [
