@@ -9,7 +9,7 @@ import ./src/layouts { Kind, Layout }
 import ./src/registry { Registry, keeps_kinds }
 import ./src/reports
 import ./src/size_classes {
-  granule_words, max_pages, one_more_run, page_granules, page_words, word_bytes,
+  SizeClass, granule_words, max_pages, one_more_run, page_granules, page_words, word_bytes,
 }
 import ./src/slots { Granule, Slots, keeps_owners, keeps_slots }
 import ./src/usage { Usage, tracks_peaks }
@@ -54,7 +54,7 @@ BadType is Shown {
   fn text(self) -> Text {
     match self {
       :empty => "a type needs a size of at least one byte"
-      :larger_than_heap => "the type is larger than the whole heap"
+      :larger_than_heap => "the heap has too few pages for one run of the type"
       :link_outside(word) => "word {word} can't be a link, as it isn't wholly inside the type"
     }
   }
@@ -161,6 +161,7 @@ pub fn Heap.register(edit self, description: TypeSpec) -> TypeId fails BadType {
 
   claim fails
     == (not 1 <= description.size <= 4096 * @slots.page_count
+      or SizeClass.for_words(description.size.ceil_div(8)).run_pages > @slots.page_count
       or any word in description.links { word < 0 or 8 * word + 8 > description.size })
 
   claim if fails { identical(self, old self) }
@@ -177,11 +178,15 @@ pub fn Heap.register(edit self, description: TypeSpec) -> TypeId fails BadType {
   if description.size < 1 { fail :empty }
   if description.size > @slots.page_count * page_bytes { fail :larger_than_heap }
 
+  // A group only takes whole runs, so it isn't enough that one object would fit.
+  word_count = description.size.ceil_div(word_bytes)
+  if SizeClass.for_words(word_count).run_pages > @slots.page_count { fail :larger_than_heap }
+
   for word in description.links {
     if not 0 <= word < description.size / word_bytes { fail :link_outside(word) }
   }
 
-  layout = Layout.new(description.size.ceil_div(word_bytes), description.links)
+  layout = Layout.new(word_count, description.links)
   id = @registry.add(description.name, layout, description.is_private)
   @usage.add_type()
   group = @registry.group_of[id]

@@ -18,6 +18,45 @@ test "a type that makes no sense is refused" {
   expect heap.register(TypeSpec { ..node, size: 15 }) fails :link_outside(1)
 }
 
+test "a type is refused if one run of its slots is longer than the heap" {
+  (pages, size) = each((2, 3000), (4, 10_240), (0, 1))
+  var heap = Heap.new(pages)
+  expect heap.register(TypeSpec { name: "Buffer", size }) fails :larger_than_heap
+  expect heap.register(TypeSpec { name: "Buffer", size, links: [-1] }) fails :larger_than_heap
+  expect heap.report().groups.is_empty()
+}
+
+expect "{BadType.larger_than_heap}" == "the heap has too few pages for one run of the type"
+
+test "a run can fill the heap, and types still register after that" {
+  (pages, size, slots) = each((2, 2560, 3), (3, 3000, 4), (4, 16_384, 1))
+  var heap = Heap.new(pages)
+  buffers = heap.register(TypeSpec { name: "Buffer", size })
+  for _ in 0..slots { _ = heap.allocate(buffers) }
+  expect heap.allocate(buffers) fails OutOfMemory {}
+  expect heap.report().unassigned_bytes == 0
+
+  points = heap.register(TypeSpec { name: "Point", size: 16 })
+  expect heap.allocate(points) fails OutOfMemory {}
+}
+
+// A larger heap shows how many pages the first object really takes.
+test "a type registers just when a new heap could allocate it" {
+  for size in 1..=6 * 4096 + 1 by 8 {
+    description = TypeSpec { name: "Buffer", size }
+    var larger = Heap.new(8)
+    _ = larger.allocate(larger.register(description))
+    for pages in 0..=6 {
+      var heap = Heap.new(pages)
+      if larger.report().held_bytes <= 4096 * pages {
+        expect heap.allocate(heap.register(description)).offset() == 0
+      } else {
+        expect heap.register(description) fails :larger_than_heap
+      }
+    }
+  }
+}
+
 test "a freed slot goes to a compatible type, and to no other even if memory has run out" {
   var heap = Heap.new(1)
   nodes = heap.register(node)

@@ -26,11 +26,12 @@ pub type PlainHeap {
 
 pub fn PlainHeap.new(pages: Int) -> PlainHeap { PlainHeap { pages } }
 
-// Returns the type's group.
-pub fn PlainHeap.register(edit self, description: TypeSpec) -> Int {
+// Returns the type's group, or none if one run of its slots is longer than the heap.
+pub fn PlainHeap.register(edit self, description: TypeSpec) -> Int? {
   var is_link = List.filled(description.size.ceil_div(8), false)
   for word in description.links { is_link[word] = true }
   size_class = SizeClass.for_words(is_link.size)
+  if size_class.run_pages > @pages { return none }
 
   at = @groups.find_where(
     group => group.size_class == size_class

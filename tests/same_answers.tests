@@ -22,14 +22,14 @@ type Pair {
   history: List<Address> = [],
 }
 
-fn Pair.new(seed: u64) -> Pair {
-  var other = Heap.new(heap_pages + 1)
+fn Pair.new(pages: u8, seed: u64) -> Pair {
+  var other = Heap.new(pages + 1)
   point = other.register(TypeSpec { name: "Point", size: 16 })
   Pair {
-    heap: Heap.new(heap_pages),
-    plain: PlainHeap.new(heap_pages),
+    heap: Heap.new(pages),
+    plain: PlainHeap.new(pages),
     rng: random.new(seed),
-    foreign: List.filled_by(256 * (heap_pages + 1), _ => other.allocate(point)),
+    foreign: List.filled_by(256 * (Int(pages) + 1), _ => other.allocate(point)),
   }
 }
 
@@ -46,12 +46,18 @@ fn Pair.register(edit self) {
 
   name = "Type{@descriptions.size}"
   description = TypeSpec { name, size, links, is_private: @rng.below(8) == 0 }
+  group = @plain.register(description) else {
+    expect @heap.register(description) fails :larger_than_heap
+    return
+  }
+
   id = @heap.register(description)
-  expect Int(@heap.group_of(id)) == @plain.register(description)
+  expect Int(@heap.group_of(id)) == group
   @descriptions.push(description)
 }
 
 fn Pair.allocate(edit self) {
+  if @descriptions.is_empty() { return }
   id = TypeId(@rng.below(1 + @rng.below(@descriptions.size)))
   expected = @plain.allocate(id)
   address = @heap.allocate(id) catch _ {
@@ -113,8 +119,8 @@ fn refusal_of(call: fn() fails Refusal) -> Refusal? {
   none
 }
 
-fn compare_calls(seed: u64, count: Int) {
-  var pair = Pair.new(seed)
+fn compare_calls(pages: u8, seed: u64, count: Int) {
+  var pair = Pair.new(pages, seed)
   pair.register()
   for call in 1..=count {
     match pair.rng.below(100) {
@@ -128,6 +134,12 @@ fn compare_calls(seed: u64, count: Int) {
   }
 }
 
-test "generated calls get the plain heap's answers" (seed: u64) { compare_calls(seed, 3000) }
+test "generated calls get the plain heap's answers" (seed: u64) {
+  compare_calls(heap_pages, seed, 3000)
+}
 
-test "so do long runs that fill the heap" { compare_calls(u64(each(0..4)), 30_000) }
+test "so do long runs that fill the heap" { compare_calls(heap_pages, u64(each(0..4)), 30_000) }
+
+test "and so do heaps that are too small for some types" {
+  compare_calls(u8(each(0..=5)), u64(each(0..8)), 3000)
+}

@@ -4,6 +4,7 @@
 import layoutheap { Address, Heap, TypeId, TypeSpec }
 import random
 import sim
+import /src/size_classes { SizeClass }
 
 // These have runs of one page and of several, with one slot and with many.
 const sizes = [16, 48, 160, 1500, 3000, 4096, 9000, 20_480, 100_000]
@@ -20,7 +21,7 @@ fn allocate_in_reserve(edit heap: Heap, id: TypeId) -> Address? {
 // Registers, allocates and frees at random until every page has been taken.
 fn fill(pages: u16, seed: u64) {
   var heap = Heap.new(pages), rng = random.new(seed), ids = List<TypeId>()
-  fitting = sizes.filter(size => size <= 4096 * Int(pages))
+  fitting = sizes.filter(size => SizeClass.for_words(size.ceil_div(8)).run_pages <= pages)
   for _ in 0..pages {
     size = rng.choice(fitting) else panic("any heap with a page fits the smallest size")
     ids.push(heap.register(TypeSpec { name: "Generated", size, is_private: rng.below(4) > 0 }))
@@ -51,3 +52,5 @@ test "many groups fill a heap of any size without the system's allocator" (
 
 // 512 pages make a huge page, and the largest of these heaps has 6 MB of slot records.
 test "so do the groups of a large heap" { fill(each(511, 512, 513, 65_535), 1) }
+
+test "and those of a heap that's shorter than some runs" { fill(u16(each(1..=4)), u64(each(0..8))) }
