@@ -95,6 +95,9 @@ pub unique type Heap { registry: Registry, slots: Slots, usage: Usage, words: Li
     group.size_class.cuts(@slots.pools[id].pages, @slots.slot_count(id))
   }
 
+  // The heap is long enough for a run of any group.
+  claim every group in @registry.groups { group.size_class.run_pages <= @slots.page_count }
+
   // The counts that the report is made from are those of the real objects.
   claim @usage.allocations.items.size == @registry.types.size
   claim @usage.classes.sum(class => class.live) == @slots.live_total()
@@ -172,6 +175,7 @@ pub fn Heap.register(edit self, description: TypeSpec) -> TypeId fails BadType {
     @usage.allocations.items == old @usage.allocations.items + [0]
   }
 
+  claim @slots.assigned_pages == old @slots.assigned_pages
   claim @words == old @words
   claim every address: Address { @is_live(address) == (old self).is_live(address) }
 
@@ -222,6 +226,9 @@ pub fn Heap.allocate(edit self, id: TypeId) -> Address fails OutOfMemory {
   claim if succeeds {
     @slots.assigned_pages == old @slots.assigned_pages + new_pages
   }
+
+  // Only allocating assigns pages, so a heap's first allocation succeeds whatever its type.
+  claim if old @slots.assigned_pages == 0 { succeeds }
 
   claim if succeeds { @group_at(result) == @group_of(id) }
   claim if succeeds { not (old self).is_live(result) and @is_live(result) }

@@ -50,7 +50,11 @@ pub fn Report.costly_rare_groups(self) -> List<GroupReport> {
 
 pub fn Report.rare_cost_bytes(self) -> Int { @costly_rare_groups().sum(group => group.cost_bytes) }
 
-pub fn Report.spare_bytes(self) -> Int { @groups.sum(group => group.spare_bytes) }
+pub fn Report.spare_bytes(self) -> Int {
+  claim result == @groups.sum(group => group.spare_bytes)
+
+  @groups.sum(group => group.spare_bytes)
+}
 
 // Prints the totals, and then a row for each group that costs something or has spare memory.
 pub Report is Shown {
@@ -137,6 +141,37 @@ pub fn build(registered: Registry, pages: Slots, counts: Usage) -> Report {
     unseparated_bytes,
     groups: groups.items.sorted_by(group => -group.cost_bytes),
   }
+}
+
+// A group's spare memory is whole runs, and is all that it holds just when it has no live object.
+// The rest of its runs have a slot for each of its objects, and one run fewer wouldn't.
+pub proof fn spare_runs_are_unneeded(
+  row: GroupReport,
+  registered: Registry,
+  pages: Slots,
+  counts: Usage,
+) {
+  require are_in_step(registered, pages, counts), describes(row, registered, pages, counts)
+
+  spec size_class = registered.groups[row.id].size_class
+  spec run_bytes = 4096 * size_class.run_pages
+  spec kept_slots = (row.held_bytes - row.spare_bytes) / run_bytes * size_class.run_slots
+  claim row.spare_bytes >= 0 and row.spare_bytes % run_bytes == 0
+  claim (row.spare_bytes == row.held_bytes) == (row.live_objects == 0)
+  claim kept_slots - size_class.run_slots < row.live_objects <= kept_slots
+}
+
+// A group with one run is rare, and so is one with up to 16 slots, however large they are.
+pub proof fn small_groups_are_rare(
+  row: GroupReport,
+  registered: Registry,
+  pages: Slots,
+  counts: Usage,
+) {
+  require are_in_step(registered, pages, counts), describes(row, registered, pages, counts)
+
+  claim if row.held_bytes == 4096 * registered.groups[row.id].size_class.run_pages { row.is_rare }
+  claim if 1 <= pages.slot_count(row.id) <= 16 { row.is_rare }
 }
 
 // Describes each group, and for now charges it for all that it holds.
