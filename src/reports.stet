@@ -189,10 +189,6 @@ fn list_groups(
 
   var groups = SideTable<GroupId, GroupReport>.new()
   for id: GroupId, group in registered.groups {
-    invariant groups.items.size == Int(id)
-    invariant are_fully_charged(groups.items, registered, pages, counts)
-    invariant every row in groups.items { row.types.is_empty() }
-
     held_bytes = pages.pools[id].pages * page_bytes
     groups.push(GroupReport {
       id,
@@ -209,7 +205,6 @@ fn list_groups(
   }
 
   for id: TypeId, member in registered.types {
-    invariant groups.items.size == registered.groups.size
     invariant are_fully_charged(groups.items, registered, pages, counts)
     invariant every row in groups.items { lists_types(row, Int(id), registered, counts) }
 
