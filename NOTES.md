@@ -1,9 +1,14 @@
 # Notes
 
 ## Open questions
-None.
+- Should resizing refuse an array that was made as another type? The ticket only asks that the
+  address be in one of the given type's groups, so it's accepted. But two types that share one group
+  may disagree about a word in the next, and keeping that word in a move would turn plain data into a
+  link, or the reverse. Rule 1 outranks "kept whole", so just those words start as zero.
 
 ## Rules that always hold
+An array of any allowed length is an object, and these hold for it too.
+
 1. A word of memory that has been a link is never plain data, or the reverse.
 2. A page that has been given to a group stays with it, and holds only that group's objects.
 3. A private type never shares a page with another type.
@@ -13,15 +18,18 @@ None.
 6. Nothing that's written to an object can change which slots are free.
 7. Allocating takes no more work in a large, full or fragmented heap than in a new one, however many
    types and groups it has. This constant time leaves out zeroing and the system's page faults.
-   Allocating never calls the system's allocator, and nor does freeing.
+   Allocating never calls the system's allocator, and nor does freeing or resizing.
 8. A group takes new pages, or runs out of memory, only when it has no free slot.
-9. No call changes any object but the one that it makes, frees or writes to.
+9. No call changes any object but the one that it makes, frees, resizes or writes to.
 10. Registering a type takes time and memory for its links, and not for its size or for each type
-    before it.
+    before it. An array type takes them for each of its slot sizes, and its longest array's links.
 11. Any type that registers can be allocated in a heap where nothing has been allocated yet.
 12. A group's spare memory is whole runs, is never negative, and is all that the group holds just
     when it has no live object. The groups' amounts add up to the total.
 13. The memory that groups hold and the memory not yet given to one add up to the heap's size.
+14. No address, however stale, reaches a word past the end of the array that's there now.
+15. No write can change a length.
+16. An array never shares a group with a fixed type.
 
 ## Other rules
 - Two layouts are compatible if they round up to the same slot size, and agree on every word that
@@ -32,16 +40,17 @@ None.
   if it also has a bad link. How much of the heap is in use doesn't matter.
 - A type's links may be listed in any order, or more than once. Two types may have the same name.
 - Slots are multiples of 16 bytes. Above 128 bytes there are four sizes to each doubling, and above
-  16 KiB they're whole pages.
+  16 KiB a fixed type's are whole pages. An array's go on at four sizes to each doubling.
 - A run is the fewest pages that leave at most an eighth over when they're cut into slots. A group
   takes a whole run or nothing.
-- A group's layout is that of its longest type, and any of its objects can use all of those words.
+- A group's layout is that of its longest type, and any fixed object can use all of those words.
   The rest of a slot can't be used until a longer type joins the group and says what kind it is.
 - A free that's under the wrong group is reported as that, even if the slot is also free.
 - A link may be set to any address, including one that has been freed.
 - A stale address reaches the next object in its slot.
 - Addresses and ids belong to one heap, and keeping heaps apart is the caller's job.
-- A heap has at most 2^30 pages, and 2^32 types. The program stops if the system won't reserve it.
+- A heap has at most 2^30 pages, and 2^32 types, where an array type counts once for each of its
+  groups. The program stops if the system won't reserve it.
 - The cost of separation is measured against this same allocator with one group for each slot size,
   given the same calls. Refused allocations aren't counted.
 - Between groups that were equally busy, the report charges the one that was registered later.
@@ -51,3 +60,22 @@ None.
   now, wherever those lie.
 - The printed report has a row for each group that costs something or has spare memory. The table
   is left out only if it has no rows.
+
+### Arrays
+- An array is its header and then its elements, without gaps. It takes the slot size that its bytes
+  need, or with no bytes, that of length 1.
+- Registering fails with the first of `empty`, `larger_than_heap` (for any allowed length),
+  `link_outside` (the header's links, then the element's) and `misaligned`.
+- An array type gets a group for each slot size that some length of it takes, smallest first. There
+  it counts as its longest array of that slot size.
+- A length is from 0 to the type's greatest, and any other is `bad_length`. A call that gives none
+  means 0, and a fixed type allows only 0.
+- Resizing fails with the first of `bad_length`, `wrong_group`, `not_live` and out of memory.
+- Resizing keeps whole the words that the array has both before and after, and new words are zero.
+  Resizing a fixed object to 0 changes nothing.
+- If the new length has the same group, the array stays put, and the work depends only on the words
+  added or dropped. Otherwise it moves, which counts as an allocation and then a free, so even
+  shrinking can run out of memory. Links to it aren't updated.
+- The report lists an array type in each of its groups, and prints both lengths even if they're
+  equal, as in `Pairs[1-1]`. Without separation, arrays and fixed types of one slot size would share
+  pages.
