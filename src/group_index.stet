@@ -42,7 +42,7 @@ fn GroupIndex.find_or_add(edit self, groups: [Group], layout: Layout, is_private
   prove every id, other in groups {
     if may_share(layout, is_private, other) { @routes[id].prefix == prefix }
   } by {
-    same_slot_same_prefix(layout.size, other.layout.size)
+    same_slot_same_prefix(layout.size, other.layout.size, false)
     same_kinds_are_equal(@routes[id].prefix, prefix)
   }
 

@@ -65,7 +65,7 @@ pub type Registry {
   // A slot holds its group's layout, and isn't much larger than any member needs.
   claim have_their_slots(@groups)
   claim every i, member in @types {
-    @groups[@group_of.items[i]].size_class.slot_words == slot_size(member.layout.size)
+    @groups[@group_of.items[i]].size_class.slot_words == slot_size(member.layout.size, false)
   }
   claim every i, member in @types {
     @groups[@group_of.items[i]].size_class.slot_words <= 2 * member.layout.size

@@ -8,13 +8,13 @@ spec fn may_share(layout: Layout, is_private: Bool, group: Group) -> Bool {
 
   not is_private
     and not group.is_private
-    and slot_size(layout.size) == group.size_class.slot_words
+    and slot_size(layout.size, false) == group.size_class.slot_words
     and (covers(layout, group.layout) or covers(group.layout, layout))
 }
 
 // Whether a prefix has just those words of a layout that every type with its slot size has.
 spec fn is_prefix_of(prefix: Layout, layout: Layout) -> Bool {
-  prefix.size == shared_words(layout.size) and covers(layout, prefix)
+  prefix.size == shared_words(layout.size, false) and covers(layout, prefix)
 }
 
 // Whether each group still has the same slots, and every word of them that had a kind has kept it.
@@ -28,7 +28,7 @@ pub spec fn keeps_kinds(before: [Group], after: [Group]) -> Bool {
 spec fn have_their_slots(groups: [Group]) -> Bool {
   every group in groups {
     1 <= group.layout.size <= group.size_class.slot_words
-      and group.size_class.slot_words == slot_size(group.layout.size)
+      and group.size_class.slot_words == slot_size(group.layout.size, false)
   }
 }
 

@@ -31,39 +31,49 @@ pub type SizeClass {
   claim 1 <= @run_slots <= page_granules
   claim @run_pages <= @slot_words.ceil_div(64)
 
-pub fn SizeClass.for_words(words: WordCount) -> SizeClass {
+// An array and a fixed type whose slots are of one size have the same class.
+pub fn SizeClass.for_words(words: WordCount, is_array: Bool = false) -> SizeClass {
   claim words <= result.slot_words <= 2 * words
-  claim result.slot_words == slot_size(words)
+  claim result.slot_words == slot_size(words, is_array)
 
-  slot_words = slot_words_for(words)
+  slot_words = slot_words_for(words, is_array)
   run_pages = run_pages_for(slot_words)
   SizeClass { slot_words, run_pages, run_slots: run_pages * page_words / slot_words }
 }
 
 // Returns the size of the next smaller slot, or 0 if there's none. Every type with the same slot
 // size as one of this many words is longer than that.
-pub fn next_smaller_slot(words: WordCount) -> Size {
+pub fn next_smaller_slot(words: WordCount, is_array: Bool = false) -> Size {
   claim result < words
-  claim result == shared_words(words)
+  claim result == shared_words(words, is_array)
 
-  slot_words_for(words) - step_for(words)
+  slot_words_for(words, is_array) - step_for(words, is_array)
 }
 
-fn slot_words_for(words: WordCount) -> WordCount {
+fn slot_words_for(words: WordCount, is_array: Bool) -> WordCount {
+  claim never panics
   claim words <= result <= 2 * words and result % granule_words == 0
-  claim result == slot_size(words)
+  claim result == slot_size(words, is_array)
 
-  words.round_up(step_for(words))
+  proof steps_double(words, max_pages * page_words, is_array)
+  words.round_up(step_for(words, is_array))
 }
 
-// There are four sizes to each doubling, but they're at least a granule and at most a page apart.
-fn step_for(words: WordCount) -> Size {
+// There are four sizes to each doubling, but they're at least a granule apart. A fixed type's are
+// at most a page apart, which would give an array type too many groups.
+fn step_for(words: WordCount, is_array: Bool) -> Size {
   claim granule_words <= result <= words + 1 and result % granule_words == 0
-  claim result == slot_step(words)
+  claim result == slot_step(words, is_array)
 
   var step = granule_words
-  while step < page_words and words > 8 * step { step *= 2 }
+  while (is_array or step < page_words) and words > 8 * step {
+    invariant step == slot_step(8 * step, is_array) and (step == 2 or words > 4 * step)
+    decreases words - step
 
+    step *= 2
+  }
+
+  proof steps_double(words, 8 * step, is_array)
   step
 }
 
@@ -88,7 +98,13 @@ fn run_pages_for(slot_words: WordCount) -> PageCount {
 }
 
 // How far apart the sizes of slots are, around an object of this many words.
-spec fn slot_step(words: Int) -> Int {
+spec fn slot_step(words: Int, is_array: Bool) -> Int {
+  decreases max(words, 0)
+
+  claim result >= 2 and result % 2 == 0 and (result == 2 or 4 * result < words)
+  claim words <= 8 * result or not is_array
+  claim words <= 4096 or result >= if is_array { 1024 } else { 512 }
+
   match words {
     ..=16 => 2
     17..=32 => 4
@@ -98,18 +114,45 @@ spec fn slot_step(words: Int) -> Int {
     257..=512 => 64
     513..=1024 => 128
     1025..=2048 => 256
-    else => 512
+    2049..=4096 => 512
+    else => if is_array { 2 * slot_step(words.ceil_div(2), is_array) } else { 512 }
   }
 }
 
 // The words in the slot for an object of this many.
-pub spec fn slot_size(words: Int) -> Int { words.ceil_div(slot_step(words)) * slot_step(words) }
+pub spec fn slot_size(words: Int, is_array: Bool) -> Int {
+  opaque
+
+  words.ceil_div(slot_step(words, is_array)) * slot_step(words, is_array)
+}
 
 // Every type with the same slot size as one of this many words is longer than this.
-pub spec fn shared_words(words: Int) -> Int { slot_size(words) - slot_step(words) }
+pub spec fn shared_words(words: Int, is_array: Bool) -> Int {
+  opaque
 
-pub proof fn same_slot_same_prefix(a: WordCount, b: WordCount) {
-  claim if slot_size(a) == slot_size(b) { shared_words(a) == shared_words(b) }
+  slot_size(words, is_array) - slot_step(words, is_array)
+}
+
+// An object has the same slot size as another just if it's too long for the next smaller one, and
+// fits in that one.
+pub proof fn same_slot_same_prefix(a: WordCount, b: WordCount, is_array: Bool) {
+  claim (slot_size(a, is_array) == slot_size(b, is_array))
+    == (shared_words(a, is_array) < b <= slot_size(a, is_array))
+  claim if slot_size(a, is_array) == slot_size(b, is_array) {
+    shared_words(a, is_array) == shared_words(b, is_array)
+  }
+
+  steps_double(a, b, is_array)
+}
+
+proof fn steps_double(a: Int, b: Int, is_array: Bool) {
+  decreases max(a, 0)
+
+  spec a_step = slot_step(a, is_array)
+  spec b_step = slot_step(b, is_array)
+  claim a_step == b_step or 2 * min(a_step, b_step) <= max(a_step, b_step)
+
+  if a > 4096 and b > 4096 { steps_double(a.ceil_div(2), b.ceil_div(2), is_array) }
 }
 
 // Whether cutting some pages into slots leaves at most an eighth of them over.

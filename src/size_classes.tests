@@ -22,3 +22,25 @@ test "the next smaller slot is where the previous size class ended" {
     if SizeClass.for_words(words).slot_words == words { previous = words }
   }
 }
+
+test "an array's slot is a fixed type's, up to 32 KiB" {
+  for words in 1..=4096 {
+    expect SizeClass.for_words(words, is_array: true) == SizeClass.for_words(words)
+  }
+}
+
+test "an array's slots go on at four sizes to each doubling, up to the largest heap" {
+  var previous = 2048
+  for doubling in 11..39 {
+    for quarters in 5..=8 {
+      slot_words = quarters << (doubling - 2)
+      for words in [previous + 1, slot_words] {
+        expect SizeClass.for_words(words, is_array: true)
+          == SizeClass { slot_words, run_pages: slot_words / 512, run_slots: 1 }
+        expect next_smaller_slot(words, is_array: true) == previous
+      }
+
+      previous = slot_words
+    }
+  }
+}

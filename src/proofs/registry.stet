@@ -17,9 +17,9 @@ proof fn growing_keeps_routes(index: GroupIndex, before: [Group], after: [Group]
   claim index.lists(after)
 
   prove every id, group in before {
-    shared_words(after[id].layout.size) == shared_words(group.layout.size)
+    shared_words(after[id].layout.size, false) == shared_words(group.layout.size, false)
   } by {
-    same_slot_same_prefix(after[id].layout.size, group.layout.size)
+    same_slot_same_prefix(after[id].layout.size, group.layout.size, false)
   }
 
   prove every a in 0..before.size {
