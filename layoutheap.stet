@@ -6,7 +6,7 @@ pub module
 part src/heap_rules
 
 import ./src/layouts { Kind, Layout }
-import ./src/registry { Registry, keeps_kinds }
+import ./src/registry { MemberId, ObjectType, Registry, keeps_kinds }
 import ./src/reports
 import ./src/size_classes {
   SizeClass, granule_words, max_pages, one_more_run, page_granules, page_words, word_bytes,
@@ -83,7 +83,7 @@ Refusal is Shown {
 
 // `words` holds the pages that have been assigned, and has the capacity for the rest.
 pub unique type Heap { registry: Registry, slots: Slots, usage: Usage, words: List<u64> }
-  claim @registry.types.size <= max_types
+  claim @registry.members.size <= max_types
   claim @words.size == @slots.assigned_pages * page_words
   claim @slots.pools.items.size == @registry.groups.size
   claim every id, group in @registry.groups {
@@ -99,7 +99,7 @@ pub unique type Heap { registry: Registry, slots: Slots, usage: Usage, words: Li
   claim every group in @registry.groups { group.size_class.run_pages <= @slots.page_count }
 
   // The counts that the report is made from are those of the real objects.
-  claim @usage.allocations.items.size == @registry.types.size
+  claim @usage.allocations.items.size == @registry.members.size
   claim @usage.classes.sum(class => class.live) == @slots.live_total()
   claim @usage.group_count() == @registry.groups.size
   claim every id: GroupId, group in @registry.groups {
@@ -122,6 +122,7 @@ pub unique type Heap { registry: Registry, slots: Slots, usage: Usage, words: Li
 
   // A type never changes its layout, its privacy or its group.
   claim every pub method { (old @registry.types).is_prefix_of(@registry.types) }
+  claim every pub method { (old @registry.members).is_prefix_of(@registry.members) }
   claim every pub method {
     (old @registry.group_of.items).is_prefix_of(@registry.group_of.items)
   }
@@ -154,7 +155,7 @@ pub fn Heap.new(pages: PageCount) -> Heap {
 
 // Adds a type, and puts it in a group. Types can be added at any time.
 pub fn Heap.register(edit self, description: TypeSpec) -> TypeId fails BadType {
-  require @registry.types.size < max_types
+  require @registry.members.size < max_types
 
   claim never panics
   claim terminates
@@ -168,9 +169,9 @@ pub fn Heap.register(edit self, description: TypeSpec) -> TypeId fails BadType {
       or any word in description.links { word < 0 or 8 * word + 8 > description.size })
 
   claim if fails { identical(self, old self) }
-  claim if succeeds { @registry.types[result].is_private == description.is_private }
-  claim if succeeds { is_layout_of(description, @registry.types[result].layout) }
-  claim if succeeds { @registry.types[result].name == description.name }
+  claim if succeeds { @first_member(result).is_private == description.is_private }
+  claim if succeeds { is_layout_of(description, @first_member(result).layout) }
+  claim if succeeds { @first_member(result).name == description.name }
   claim if succeeds {
     @usage.allocations.items == old @usage.allocations.items + [0]
   }
@@ -191,30 +192,23 @@ pub fn Heap.register(edit self, description: TypeSpec) -> TypeId fails BadType {
   }
 
   layout = Layout.new(word_count, description.links)
-  id = @registry.add(description.name, layout, description.is_private)
-  @usage.add_type()
-  group = @registry.group_of[id]
-  if @slots.pools.get(group) is none {
-    @slots.add_group(@registry.groups[group].size_class)
-    @usage.add_group(@registry.groups[group].size_class)
-  }
-
-  id
+  first_member = @add_member(description.name, layout, description.is_private)
+  @registry.add_type(ObjectType { first_member })
 }
 
 // A type's group never changes, so the answer can be kept.
 pub fn Heap.group_of(self, id: TypeId) -> GroupId {
-  require Int(id) < @registry.group_of.items.size
+  require Int(id) < @registry.types.size
 
   claim never panics
 
-  @registry.group_of[id]
+  @registry.group_of[@registry.types[id].first_member]
 }
 
 // Returns a new object, whose links are none and whose data is 0. The work is to zero one slot,
 // and at worst to cut one run into at most 256.
 pub fn Heap.allocate(edit self, id: TypeId) -> Address fails OutOfMemory {
-  require Int(id) < @registry.group_of.items.size
+  require Int(id) < @registry.types.size
 
   claim never panics except [usage.too_many_allocations]
   claim terminates
@@ -233,8 +227,8 @@ pub fn Heap.allocate(edit self, id: TypeId) -> Address fails OutOfMemory {
   claim if succeeds { @group_at(result) == @group_of(id) }
   claim if succeeds { not (old self).is_live(result) and @is_live(result) }
   claim if succeeds {
-    every word in 0..@registry.types[id].layout.size {
-      @kind_at(result, word) == @registry.types[id].layout.kind_of(word)
+    every word in 0..@first_member(id).layout.size {
+      @kind_at(result, word) == @first_member(id).layout.kind_of(word)
     }
   }
 
@@ -253,11 +247,14 @@ pub fn Heap.allocate(edit self, id: TypeId) -> Address fails OutOfMemory {
 
   claim if succeeds { changes_only(result, old self, self) }
   claim if succeeds {
-    @usage.allocations.items
-      == (old @usage.allocations.items).with_item_at(Int(id), old @usage.allocations[id] + 1)
+    @usage.allocations.items == (old @usage.allocations.items).with_item_at(
+      Int(@registry.types[id].first_member),
+      (old @usage.allocations)[@registry.types[id].first_member] + 1,
+    )
   }
 
-  group = @group_of(id)
+  member = @registry.types[id].first_member
+  group = @registry.group_of[member]
 
   // Without this, the proof that the group has a pool is slow to find.
   prove Int(group) < @slots.pools.items.size
@@ -266,7 +263,7 @@ pub fn Heap.allocate(edit self, id: TypeId) -> Address fails OutOfMemory {
     @add_run(group)
   }
 
-  @fill_vacancy(id, group)
+  @fill_vacancy(member, group)
 }
 
 // Frees an object, so that any type in its group can reuse the slot.
@@ -365,6 +362,19 @@ pub fn Heap.report(self) -> Report {
   reports.build(@registry, @slots, @usage)
 }
 
+// Puts the type that's being registered in a group, and starts that group's records if it's new.
+fn Heap.add_member(edit self, name: Str, layout: Layout, is_private: Bool) -> MemberId {
+  member = @registry.add_member(name, layout, is_private)
+  @usage.add_member()
+  group = @registry.group_of[member]
+  if @slots.pools.get(group) is none {
+    @slots.add_group(@registry.groups[group].size_class)
+    @usage.add_group(@registry.groups[group].size_class)
+  }
+
+  member
+}
+
 // Gives a group more pages. They fit in the capacity that `new` reserved, so nothing is moved.
 fn Heap.add_run(edit self, group: GroupId) {
   proved require Int(group) < @slots.pools.items.size and @slots.has_pages_for(group)
@@ -379,17 +389,15 @@ fn Heap.add_run(edit self, group: GroupId) {
 }
 
 // Makes an object in one of its group's free slots.
-inline fn Heap.fill_vacancy(edit self, id: TypeId, group: GroupId) -> Address {
-  proved require Int(id) < @registry.types.size
-    and group == @group_of(id)
-    and @slots.has_vacancy(group)
+inline fn Heap.fill_vacancy(edit self, member: MemberId, group: GroupId) -> Address {
+  proved require @registry.group_of.get(member) == group and @slots.has_vacancy(group)
 
   claim never panics except [usage.too_many_allocations]
   claim never allocates
   claim never frees
 
   slot = @slots.acquire(group)
-  @usage.count_allocation(id, group)
+  @usage.count_allocation(member, group)
 
   address = Address { slot }
   start = address.first_word()
@@ -477,7 +485,7 @@ pub proof fn private_types_share_no_page(
   other: TypeId,
   b: Address,
 ) {
-  require Int(secret) < heap.registry.types.size, heap.registry.types[secret].is_private
+  require Int(secret) < heap.registry.types.size, heap.first_member(secret).is_private
   require Int(other) < heap.registry.types.size, other != secret
   require heap.slots.is_slot(a.slot), heap.group_at(a) == heap.group_of(secret)
   require heap.slots.is_slot(b.slot), heap.group_at(b) == heap.group_of(other)

@@ -50,3 +50,9 @@ spec fn is_layout_of(description: TypeSpec, layout: Layout) -> Bool {
     (layout.kind_of(word) == Kind.link) == description.links.has(word)
   }
 }
+
+spec fn Heap.first_member(self, id: TypeId) -> registry.Member {
+  require Int(id) < @registry.types.size
+
+  @registry.members[@registry.types[id].first_member]
+}

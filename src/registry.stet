@@ -10,39 +10,47 @@ import ./size_classes {
 }
 
 pub type TypeId = index of Registry.types
+pub type MemberId = index of Registry.members
 pub type GroupId = index of Registry.groups
 
-pub data ObjectType { name: Text, layout: Layout, is_private: Bool }
+pub data ObjectType { first_member: MemberId }
+
+// A type's place in a group. Once it has joined, the code only needs the group's layout.
+pub data Member { type_id: TypeId, name: Text, layout: ProofOnly<Layout>, is_private: Bool }
 
 // A group's layout is that of its longest member.
 pub data Group { layout: Layout, is_private: Bool, size_class: SizeClass }
 
 pub type Registry {
   pub readonly types: List<ObjectType> = [],
+  pub readonly members: List<Member> = [],
   pub readonly groups: List<Group> = [],
-  // This is apart from `types` so that allocation, which reads nothing else here, stays in the
-  // cache.
-  pub readonly group_of: SideTable<TypeId, GroupId> = SideTable.new(),
+  // This is apart from `members` so that what allocation reads stays in the cache.
+  pub readonly group_of: SideTable<MemberId, GroupId> = SideTable.new(),
   index: GroupIndex = GroupIndex {},
 }
-  claim @group_of.items.size == @types.size and @groups.size <= @types.size
+  claim @group_of.items.size == @members.size and @groups.size <= @members.size
+  claim @types.size <= @members.size
+  claim every id, described in @types {
+    @members.get(Int(described.first_member)) is some(member) and Int(member.type_id) == id
+  }
 
   // A type agrees with its group about each of its words.
-  claim every i, member in @types {
+  claim every i, member in @members {
     Int(@group_of.items[i]) < @groups.size
       and covers(@groups[@group_of.items[i]].layout, member.layout)
       and @groups[@group_of.items[i]].is_private == member.is_private
   }
 
   // A private type has its group to itself.
-  claim every i, a in @types {
-    every j in 0..@types.size {
+  claim every i, a in @members {
+    every j in 0..@members.size {
       if a.is_private and i != j { @group_of.items[i] != @group_of.items[j] }
     }
   }
 
   // A type is in the first group that it fits, so it only starts one if it fits none.
-  claim every i, member in @types {
+  claim every i, member in @members {
     every earlier in 0..Int(@group_of.items[i]) {
       not may_share(member.layout, member.is_private, @groups[earlier])
     }
@@ -51,7 +59,7 @@ pub type Registry {
   // Each group has a type with its whole layout, and no two of those could share a group. So there
   // couldn't be fewer groups.
   claim every id, group in @groups {
-    (any i, member in @types {
+    (any i, member in @members {
       Int(@group_of.items[i]) == id and member.layout == group.layout
     })
       and every earlier in 0..id {
@@ -64,24 +72,30 @@ pub type Registry {
 
   // A slot holds its group's layout, and isn't much larger than any member needs.
   claim have_their_slots(@groups)
-  claim every i, member in @types {
+  claim every i, member in @members {
     @groups[@group_of.items[i]].size_class.slot_words == slot_size(member.layout.size, false)
   }
-  claim every i, member in @types {
+  claim every i, member in @members {
     @groups[@group_of.items[i]].size_class.slot_words <= 2 * member.layout.size
   }
 
 pub fn Registry.new() -> Registry { Registry {} }
 
-// Puts a type in the first group that it fits, or in a new one. A group only ever holds layouts
-// that begin one another, so this makes the fewest groups possible, in any order of registration.
-pub fn Registry.add(edit self, name: Str, layout: Layout, is_private: Bool) -> TypeId {
+// Adds a type, once its member has been added.
+pub fn Registry.add_type(edit self, take described: ObjectType) -> TypeId {
+  @types.push(described)
+  TypeId(@types.size - 1)
+}
+
+// Puts the next type in the first group that it fits, or in a new one. A group only ever holds
+// layouts that begin one another, so this makes the fewest groups possible, in any order.
+pub fn Registry.add_member(edit self, name: Str, layout: Layout, is_private: Bool) -> MemberId {
   require WordCount.of(layout.size) is not none
 
-  claim Int(result) == old @types.size and @types.size == old @types.size + 1
-  claim @types[..old @types.size] == old @types
-  claim @group_of.items[..old @types.size] == old @group_of.items
-  claim @types[result].layout == layout and @types[result].is_private == is_private
+  claim Int(result) == old @members.size and @members.size == old @members.size + 1
+  claim @members[..old @members.size] == old @members
+  claim @group_of.items[..old @members.size] == old @group_of.items
+  claim @members[result].layout == layout and @members[result].is_private == is_private
   claim keeps_kinds(old @groups, @groups)
 
   own_group = Group { layout, is_private, size_class: SizeClass.for_words(layout.size) }
@@ -95,7 +109,7 @@ pub fn Registry.add(edit self, name: Str, layout: Layout, is_private: Bool) -> T
 
   prove keeps_kinds(old @groups, @groups)
   prove every id, before in old @groups { @groups[id].is_private == before.is_private }
-  prove every i, member in @types {
+  prove every i, member in @members {
     every earlier in 0..Int(@group_of.items[i]) {
       not may_share(member.layout, member.is_private, @groups[earlier])
     }
@@ -109,25 +123,31 @@ pub fn Registry.add(edit self, name: Str, layout: Layout, is_private: Bool) -> T
   }
 
   prove every earlier in 0..Int(group) { not may_share(layout, is_private, @groups[earlier]) }
-  @types.push(ObjectType { name, layout, is_private })
+  @members.push(Member {
+    type_id: TypeId(@types.size),
+    name,
+    layout: proof_only(layout),
+    is_private,
+  })
+
   @group_of.push(group)
-  TypeId(@types.size - 1)
+  MemberId(@members.size - 1)
 }
 
 // No two types that can be given the same slot disagree about a word of it.
-pub proof fn members_agree(registry: Registry, a: TypeId, b: TypeId, word: Size) {
-  require Int(a) < registry.types.size, Int(b) < registry.types.size
+pub proof fn members_agree(registry: Registry, a: MemberId, b: MemberId, word: Size) {
+  require Int(a) < registry.members.size, Int(b) < registry.members.size
   require registry.group_of[a] == registry.group_of[b]
-  require word < registry.types[a].layout.size, word < registry.types[b].layout.size
+  require word < registry.members[a].layout.size, word < registry.members[b].layout.size
 
-  claim registry.types[a].layout.kind_of(word) == registry.types[b].layout.kind_of(word)
+  claim registry.members[a].layout.kind_of(word) == registry.members[b].layout.kind_of(word)
 }
 
 // Two types with one layout are always in one group, whatever was registered between them.
-pub proof fn twins_share_a_group(registry: Registry, a: TypeId, b: TypeId) {
-  require Int(a) < registry.types.size, Int(b) < registry.types.size
-  require not registry.types[a].is_private, not registry.types[b].is_private
-  require registry.types[a].layout == registry.types[b].layout
+pub proof fn twins_share_a_group(registry: Registry, a: MemberId, b: MemberId) {
+  require Int(a) < registry.members.size, Int(b) < registry.members.size
+  require not registry.members[a].is_private, not registry.members[b].is_private
+  require registry.members[a].layout == registry.members[b].layout
 
   claim registry.group_of[a] == registry.group_of[b]
 }

@@ -4,7 +4,7 @@ fn Registry.group_for(edit self, kinds: [layouts.Kind], is_private: Bool = false
     if kind is :link { links.push(word) }
   }
 
-  id = @add("Example", Layout.new(kinds.size, links), is_private)
+  id = @add_member("Example", Layout.new(kinds.size, links), is_private)
   @group_of[id]
 }
 

@@ -4,11 +4,11 @@ part of reports
 
 // Whether the three parts of a heap are about the same types, groups and objects.
 pub spec fn are_in_step(registered: Registry, pages: Slots, counts: Usage) -> Bool {
-  counts.allocations.items.size == registered.types.size
+  counts.allocations.items.size == registered.members.size
     and counts.group_count() == registered.groups.size
     and pages.pools.items.size == registered.groups.size
     and registered.groups.size <= 1 << 32
-    and registered.types.size <= 1 << 32
+    and registered.members.size <= 1 << 32
     and every id: GroupId, group in registered.groups {
       counts.class_of(id).size_class == group.size_class
         and counts.live(id) == pages.live_count(id)
@@ -31,20 +31,15 @@ pub spec fn describes(row: GroupReport, registered: Registry, pages: Slots, coun
     and row.is_rare == (0 < row.held_bytes <= bytes_for(group.size_class, 16))
 }
 
-// Whether a row lists just those of the first `count` types that are in its group, in order.
+// Whether a row lists just those of the first `count` members that are in its group, in order.
 pub spec fn lists_types(row: GroupReport, count: Int, registered: Registry, counts: Usage) -> Bool {
-  (every at, member in row.types {
-    Int(member.id) < count
-      and registered.group_of.get(member.id) == row.id
-      and registered.types.get(Int(member.id))?.name == member.name
-      and counts.allocations.get(member.id) == member.allocations
-      and every earlier in 0..at { row.types[earlier].id < member.id }
-  })
-    and every id, group in registered.group_of.items {
-      if id < count and group == row.id {
-        any member in row.types { Int(member.id) == id }
-      }
-    }
+  ids = range_list(0, count).filter(id => registered.group_of.items.get(id) == row.id)
+  row.types.size == ids.size and every at, listed in row.types {
+    registered.members.get(ids[at]) is some(member)
+      and listed.id == member.type_id
+      and listed.name == member.name
+      and counts.allocations.items.get(ids[at]) == listed.allocations
+  }
 }
 
 // Whether a report has one row for each group, and all but their costs are right.
@@ -58,7 +53,7 @@ pub spec fn lists_groups(
 
   rows.size == registered.groups.size and every at, row in rows {
     describes(row, registered, pages, counts)
-      and lists_types(row, registered.types.size, registered, counts)
+      and lists_types(row, registered.members.size, registered, counts)
       and every earlier in 0..at { rows[earlier].id != row.id }
   }
 }

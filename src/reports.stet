@@ -3,7 +3,7 @@
 part report_rules, proofs/reports
 
 import unicode
-import ./registry { GroupId, Registry, TypeId }
+import ./registry { GroupId, MemberId, Registry, TypeId }
 import ./size_classes { SizeClass, max_pages, page_bytes, word_bytes }
 import ./slots { Slots }
 import ./usage { ClassUsage, Usage }
@@ -185,7 +185,9 @@ fn list_groups(
   claim never panics
   claim result.items.size == registered.groups.size
   claim are_fully_charged(result.items, registered, pages, counts)
-  claim every row in result.items { lists_types(row, registered.types.size, registered, counts) }
+  claim every row in result.items {
+    lists_types(row, registered.members.size, registered, counts)
+  }
 
   var groups = SideTable<GroupId, GroupReport>.new()
   for id: GroupId, group in registered.groups {
@@ -204,12 +206,12 @@ fn list_groups(
     })
   }
 
-  for id: TypeId, member in registered.types {
+  for id: MemberId, member in registered.members {
     invariant are_fully_charged(groups.items, registered, pages, counts)
     invariant every row in groups.items { lists_types(row, Int(id), registered, counts) }
 
     groups[registered.group_of[id]].types.push(TypeReport {
-      id,
+      id: member.type_id,
       name: member.name,
       allocations: counts.allocations[id],
     })

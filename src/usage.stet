@@ -5,7 +5,7 @@
 
 part usage_rules
 
-import ./registry { GroupId, TypeId }
+import ./registry { GroupId, MemberId }
 import ./size_classes { SizeClass }
 
 pub data ClassUsage {
@@ -20,7 +20,7 @@ pub data ClassUsage {
 type GroupUsage { class_index: Size, live: Int = 0, peak_seen: Int = 0, live_at_peak_seen: Int = 0 }
 
 pub type Usage {
-  pub readonly allocations: SideTable<TypeId, Int> = SideTable.new(),
+  pub readonly allocations: SideTable<MemberId, Int> = SideTable.new(),
   pub readonly classes: List<ClassUsage> = [],
   groups: SideTable<GroupId, GroupUsage> = SideTable.new(),
   class_indexes: Map<SizeClass, Size> = Map(),
@@ -58,8 +58,8 @@ pub type Usage {
 
 pub fn Usage.new() -> Usage { Usage {} }
 
-// Types and groups have to be added in the order of their ids.
-pub fn Usage.add_type(edit self) { @allocations.push(0) }
+// Members and groups have to be added in the order of their ids.
+pub fn Usage.add_member(edit self) { @allocations.push(0) }
 
 pub fn Usage.add_group(edit self, size_class: SizeClass) {
   claim @group_count() == (old self).group_count() + 1
@@ -80,7 +80,7 @@ pub fn Usage.add_group(edit self, size_class: SizeClass) {
   @groups.push(GroupUsage { class_index })
 }
 
-pub fn Usage.count_allocation(edit self, id: TypeId, group: GroupId) {
+pub fn Usage.count_allocation(edit self, id: MemberId, group: GroupId) {
   claim @allocations.items
     == (old @allocations.items).with_item_at(Int(id), old @allocations[id] + 1)
   claim changes_count(old self, self, group, 1)

@@ -4,13 +4,13 @@ type Step = allocate(GroupNumber) | free(GroupNumber)
 
 test "the counts at a peak are those that copying them all would give" (steps: List<Step>) {
   var usage = Usage.new(), live = [0; 4], at_peak = [0; 4]
-  usage.add_type()
+  usage.add_member()
   for words in [2, 2, 2, 4] { usage.add_group(SizeClass.for_words(words)) }
 
   for step in steps {
     match step {
       :allocate(group) => {
-        usage.count_allocation(TypeId(0), GroupId(group))
+        usage.count_allocation(MemberId(0), GroupId(group))
         live[group] += 1
       }
       :free(group) => if live[group] > 0 {
