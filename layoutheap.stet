@@ -8,6 +8,7 @@ part src/heap_rules
 import ./src/layouts { Kind, Layout }
 import ./src/registry { MemberId, ObjectType, Registry, keeps_kinds }
 import ./src/reports
+import ./src/shapes { ArrayType, Shape }
 import ./src/size_classes {
   SizeClass, granule_words, max_pages, one_more_run, page_granules, page_words, word_bytes,
 }
@@ -17,6 +18,7 @@ import ./src/usage { Usage, tracks_peaks }
 pub type TypeId = registry.TypeId
 pub type GroupId = registry.GroupId
 pub type PageCount = size_classes.PageCount
+pub type LengthRange = shapes.LengthRange
 pub type Report = reports.Report
 pub type GroupReport = reports.GroupReport
 pub type TypeReport = reports.TypeReport
@@ -25,12 +27,24 @@ pub const page_bytes = size_classes.page_bytes
 
 const cache_line_words = 8
 
-// An id has 32 bits.
+// An id has 32 bits. An array type counts once for each of its groups.
 const max_types = 1 << 32
 
 // Describes a type of object. Its size is in bytes, and `links` lists the 8-byte words that hold
 // links, counting from 0. Every other word holds plain data. The name is only for reports.
 pub data TypeSpec { name: Text, size: Int, links: List<Int> = [], is_private: Bool = false }
+
+// Describes a type of array, which is a header and then up to `max_length` elements, without gaps.
+pub data ArraySpec {
+  name: Text,
+  header: PartSpec = PartSpec { size: 0 },
+  element: PartSpec,
+  max_length: Int,
+  is_private: Bool = false,
+}
+
+// An array's header or element. Its size is in bytes, and its links count from its own start.
+pub data PartSpec { size: Int, links: List<Int> = [] }
 
 // Refers to an object. Like a pointer it's only a position, so once its object is freed it may come
 // to refer to another of the same group. There's no way to make one from a number.
@@ -48,7 +62,7 @@ pub fn Address.offset(self) -> Int {
 
 fn Address.first_word(self) -> Size { @slot * granule_words }
 
-pub type BadType = empty | larger_than_heap | link_outside(Int)
+pub type BadType = empty | larger_than_heap | link_outside(Int) | misaligned
 
 BadType is Shown {
   fn text(self) -> Text {
@@ -56,6 +70,7 @@ BadType is Shown {
       :empty => "a type needs a size of at least one byte"
       :larger_than_heap => "the heap has too few pages for one run of the type"
       :link_outside(word) => "word {word} can't be a link, as it isn't wholly inside the type"
+      :misaligned => "an element with links, and its header, need sizes that are multiples of 8"
     }
   }
 }
@@ -68,7 +83,7 @@ OutOfMemory is Shown {
   }
 }
 
-pub type Refusal = wrong_group | not_live | no_such_word | wrong_kind
+pub type Refusal = wrong_group | not_live | no_such_word | wrong_kind | bad_length
 
 Refusal is Shown {
   fn text(self) -> Text {
@@ -77,6 +92,7 @@ Refusal is Shown {
       :not_live => "there's no live object at the address"
       :no_such_word => "the object's layout has no such word"
       :wrong_kind => "a link can't be used as plain data, or plain data as a link"
+      :bad_length => "the type doesn't allow that length"
     }
   }
 }
@@ -187,22 +203,55 @@ pub fn Heap.register(edit self, description: TypeSpec) -> TypeId fails BadType {
   word_count = description.size.ceil_div(word_bytes)
   if SizeClass.for_words(word_count).run_pages > @slots.page_count { fail :larger_than_heap }
 
-  for word in description.links {
-    if not 0 <= word < description.size / word_bytes { fail :link_outside(word) }
-  }
-
+  check_links(description.size, description.links)
   layout = Layout.new(word_count, description.links)
-  first_member = @add_member(description.name, layout, description.is_private)
+  first_member = @add_member(description.name, layout, description.is_private, none)
   @registry.add_type(ObjectType { first_member })
 }
 
-// A type's group never changes, so the answer can be kept.
+// Adds a type of array, and puts it in a group for each of its sizes of slot, smallest first.
+pub fn Heap.register_array(edit self, description: ArraySpec) -> TypeId fails BadType {
+  ArraySpec { name, header, element, max_length, is_private } = description
+  if element.size < 1 or max_length < 1 or header.size < 0 { fail :empty }
+  shape = Shape.of(header.size, element.size, max_length) else fail :larger_than_heap
+
+  // A smaller slot can have a longer run, so it isn't enough that the longest array's would fit.
+  array = ArrayType.new(shape)
+  for range in array.ranges {
+    if shape.class_for(range.greatest).run_pages > @slots.page_count { fail :larger_than_heap }
+  }
+
+  check_links(header.size, header.links)
+  check_links(element.size, element.links)
+  is_aligned = header.size % word_bytes == 0 and element.size % word_bytes == 0
+  if not element.links.is_empty() and not is_aligned { fail :misaligned }
+  if @registry.members.size + array.ranges.size > max_types { too_many_types() }
+
+  longest = shape.longest_layout(header.links, element.links)
+  first_member = MemberId(@registry.members.size)
+  for range in array.ranges {
+    _ = @add_member(name, longest.first_words(shape.words_for(range.greatest)), is_private, range)
+  }
+
+  @registry.add_type(ObjectType { first_member, array: Box.of(array) })
+}
+
+// A type's group never changes, so the answer can be kept. For an array type, it's that of
+// length 0.
 pub fn Heap.group_of(self, id: TypeId) -> GroupId {
   require Int(id) < @registry.types.size
 
   claim never panics
 
   @registry.group_of[@registry.types[id].first_member]
+}
+
+// Returns the group that a type's arrays of some length are in, which never changes either.
+pub fn Heap.group_for(self, id: TypeId, length: Int) -> GroupId fails Refusal {
+  require Int(id) < @registry.types.size
+
+  member = @registry.types[id].member_for(length) else fail :bad_length
+  @registry.group_of[member]
 }
 
 // Returns a new object, whose links are none and whose data is 0. The work is to zero one slot,
@@ -362,9 +411,23 @@ pub fn Heap.report(self) -> Report {
   reports.build(@registry, @slots, @usage)
 }
 
+fn check_links(size: Int, links: [Int]) fails BadType {
+  for word in links {
+    if not 0 <= word < size / word_bytes { fail :link_outside(word) }
+  }
+}
+
+fn too_many_types() -> never { panic("a heap can't have more than 2^32 types") }
+
 // Puts the type that's being registered in a group, and starts that group's records if it's new.
-fn Heap.add_member(edit self, name: Str, layout: Layout, is_private: Bool) -> MemberId {
-  member = @registry.add_member(name, layout, is_private)
+fn Heap.add_member(
+  edit self,
+  name: Str,
+  layout: Layout,
+  is_private: Bool,
+  lengths: LengthRange?,
+) -> MemberId {
+  member = @registry.add_member(name, layout, is_private, lengths)
   @usage.add_member()
   group = @registry.group_of[member]
   if @slots.pools.get(group) is none {

@@ -8,8 +8,8 @@
 part of registry
 
 type GroupIndex {
-  // The key is the words in a slot, and the prefix.
-  starts: Map<(Int, Layout), GroupId> = Map(),
+  // The key is the words in a slot, whether it's for arrays, and the prefix.
+  starts: Map<(Int, Bool, Layout), GroupId> = Map(),
   forks: Map<(GroupId, Int), GroupId> = Map(),
   routes: ProofOnly<List<Route>> = proof_only([]),
 }
@@ -19,16 +19,34 @@ spec data Route { prefix: Layout, visits: List<GroupId> }
 
 // Returns the oldest group that a layout fits. If there's none, it lists the next id for it, and
 // returns that.
-fn GroupIndex.find_or_add(edit self, groups: [Group], layout: Layout, is_private: Bool) -> GroupId {
+fn GroupIndex.find_or_add(
+  edit self,
+  groups: [Group],
+  layout: Layout,
+  is_private: Bool,
+  is_array: Bool,
+) -> GroupId {
   proved require @lists(groups) and have_their_slots(groups)
   proved require WordCount.of(layout.size) is not none
 
   claim Int(result) <= groups.size
-  claim every earlier in 0..Int(result) { not may_share(layout, is_private, groups[earlier]) }
+  claim every earlier in 0..Int(result) {
+    not may_share(layout, is_private, is_array, groups[earlier])
+  }
+
   claim if Int(result) < groups.size {
-    may_share(layout, is_private, groups[Int(result)]) and identical(self, old self)
+    may_share(layout, is_private, is_array, groups[Int(result)]) and identical(self, old self)
   } else {
-    @lists(groups + [Group { layout, is_private, size_class: SizeClass.for_words(layout.size) }])
+    @lists(
+      groups + [
+        Group {
+          layout,
+          is_private,
+          is_array,
+          size_class: SizeClass.for_words(layout.size, is_array),
+        },
+      ]
+    )
   }
 
   next_id = GroupId(groups.size)
@@ -37,26 +55,27 @@ fn GroupIndex.find_or_add(edit self, groups: [Group], layout: Layout, is_private
     return next_id
   }
 
-  slot_words = SizeClass.for_words(layout.size).slot_words
-  prefix = layout.first_words(next_smaller_slot(layout.size))
+  slot_words = SizeClass.for_words(layout.size, is_array).slot_words
+  prefix = layout.first_words(next_smaller_slot(layout.size, is_array))
   prove every id, other in groups {
-    if may_share(layout, is_private, other) { @routes[id].prefix == prefix }
+    if may_share(layout, is_private, is_array, other) { @routes[id].prefix == prefix }
   } by {
-    same_slot_same_prefix(layout.size, other.layout.size, false)
+    same_slot_same_prefix(layout.size, other.layout.size, is_array)
     same_kinds_are_equal(@routes[id].prefix, prefix)
   }
 
   spec key_prefix = prefix
-  var group = copy @starts.get_or_insert((slot_words, prefix), next_id)
+  var group = copy @starts.get_or_insert((slot_words, is_array, prefix), next_id)
   spec start = group
   spec var visits: List<GroupId> = [group]
   while group != next_id {
     invariant visits.has(start) and visits.has(group)
     invariant group == next_id
-      or (is_shared(groups, group, slot_words) and identical(self, old self))
+      or (is_shared(groups, group, slot_words, is_array) and identical(self, old self))
     invariant every key, id in old @forks { @forks.get(key) == id }
     invariant every key, id in @forks {
-      (old @forks).get(key) == id or (id == next_id and is_shared(groups, key.0, slot_words))
+      (old @forks).get(key) == id
+        or (id == next_id and is_shared(groups, key.0, slot_words, is_array))
     }
 
     invariant every passed in visits {
@@ -64,14 +83,14 @@ fn GroupIndex.find_or_add(edit self, groups: [Group], layout: Layout, is_private
     }
 
     invariant every id, other in groups {
-      if may_share(layout, is_private, other) { @routes[id].visits.has(group) }
+      if may_share(layout, is_private, is_array, other) { @routes[id].visits.has(group) }
     }
 
     decreases groups.size - Int(group)
 
     word = first_difference(groups[Int(group)].layout, layout) else return group
     prove every other in groups {
-      if may_share(layout, is_private, other) {
+      if may_share(layout, is_private, is_array, other) {
         clash(groups[Int(group)].layout, other.layout) == word
       }
     } by {

@@ -39,6 +39,21 @@ pub fn Layout.new(size: Size, links: [Int]) -> Layout {
   Layout { size, first_links: links_in(chunks, 0), chunks }
 }
 
+// Returns the layout of a header and then `count` elements. The time that it takes doesn't depend
+// on how much plain data each has.
+pub fn Layout.followed_by(self, count: Size, element_size: Size, element_links: [Int]) -> Layout {
+  proved require every word in element_links { 0 <= word < element_size }
+
+  var links = element_links.sorted(), chunks = @chunks
+  links.dedup()
+  for element in 0..count {
+    start = @size + element * element_size
+    for word in links { add_link(edit chunks, start + word) }
+  }
+
+  Layout { size: @size + count * element_size, first_links: links_in(chunks, 0), chunks }
+}
+
 // Returns the kind of a word, or none if there's no such word.
 pub inline fn Layout.get(self, word: Int) -> Kind? {
   claim result == @kind_of(word)
@@ -60,6 +75,7 @@ pub fn Layout.first_words(self, size: Size) -> Layout {
       has_link(chunks, word) == (word < size and has_link(@chunks[..done], word))
     }
 
+    if chunk.number * chunk_words >= size { break }
     links = lowest_bits(chunk.links, size - chunk.number * chunk_words)
     if links != 0 { chunks.push(Chunk { ..chunk, links }) }
   }

@@ -32,3 +32,13 @@ test "the first difference is the one that a scan finds" (a: Example, more: Exam
   expect first_difference(a.layout(), b.layout()) == expected
   expect first_difference(b.layout(), a.layout()) == expected
 }
+
+test "elements repeat their kinds after a header" (header: Example, element: Example) {
+  count = each(0, 1, 5)
+  var kinds = header.kinds()
+  for _ in 0..count { kinds += element.kinds() }
+
+  links = element.links.filter(word => word < element.size).map(word => Int(word))
+  layout = header.layout().followed_by(count, element.size, links)
+  for word in -1..=kinds.size { expect layout.get(word) == kinds.get(word) }
+}

@@ -5,6 +5,7 @@ part group_index, registry_rules, proofs/registry
 import ./layouts {
   Layout, clash, covers, first_difference, growing_keeps_a_clash, same_kinds_are_equal,
 }
+import ./shapes { ArrayType, LengthRange }
 import ./size_classes {
   SizeClass, WordCount, next_smaller_slot, same_slot_same_prefix, shared_words, slot_size,
 }
@@ -13,13 +14,22 @@ pub type TypeId = index of Registry.types
 pub type MemberId = index of Registry.members
 pub type GroupId = index of Registry.groups
 
-pub data ObjectType { first_member: MemberId }
+// A fixed type has one member, and an array type has one for each of its ranges, in their order.
+// The box keeps this small, so that the types that allocation reads stay in the cache.
+pub data ObjectType { first_member: MemberId, array: Box<ArrayType>? = none }
 
-// A type's place in a group. Once it has joined, the code only needs the group's layout.
-pub data Member { type_id: TypeId, name: Text, layout: ProofOnly<Layout>, is_private: Bool }
+// A type's place in a group. An array type counts there as its longest array of that slot size.
+// Once a member has joined, the code only needs the group's layout.
+pub data Member {
+  type_id: TypeId,
+  name: Text,
+  layout: ProofOnly<Layout>,
+  is_private: Bool,
+  lengths: LengthRange?,
+}
 
 // A group's layout is that of its longest member.
-pub data Group { layout: Layout, is_private: Bool, size_class: SizeClass }
+pub data Group { layout: Layout, is_private: Bool, is_array: Bool, size_class: SizeClass }
 
 pub type Registry {
   pub readonly types: List<ObjectType> = [],
@@ -52,7 +62,7 @@ pub type Registry {
   // A type is in the first group that it fits, so it only starts one if it fits none.
   claim every i, member in @members {
     every earlier in 0..Int(@group_of.items[i]) {
-      not may_share(member.layout, member.is_private, @groups[earlier])
+      not may_share(member.layout, member.is_private, member.is_array(), @groups[earlier])
     }
   }
 
@@ -63,7 +73,7 @@ pub type Registry {
       Int(@group_of.items[i]) == id and member.layout == group.layout
     })
       and every earlier in 0..id {
-        not may_share(group.layout, group.is_private, @groups[earlier])
+        not may_share(group.layout, group.is_private, group.is_array, @groups[earlier])
       }
   }
 
@@ -73,15 +83,22 @@ pub type Registry {
   // A slot holds its group's layout, and isn't much larger than any member needs.
   claim have_their_slots(@groups)
   claim every i, member in @members {
-    @groups[@group_of.items[i]].size_class.slot_words == slot_size(member.layout.size, false)
+    @groups[@group_of.items[i]].size_class.slot_words
+      == slot_size(member.layout.size, member.is_array())
   }
   claim every i, member in @members {
     @groups[@group_of.items[i]].size_class.slot_words <= 2 * member.layout.size
   }
 
+// Returns none if the type doesn't allow the length.
+pub fn ObjectType.member_for(self, length: Int) -> MemberId? {
+  array = @array else return if length == 0 { @first_member } else { none }
+  MemberId(Int(@first_member) + (try array.find_range(length)))
+}
+
 pub fn Registry.new() -> Registry { Registry {} }
 
-// Adds a type, once its member has been added.
+// Adds a type, once its members have been added.
 pub fn Registry.add_type(edit self, take described: ObjectType) -> TypeId {
   @types.push(described)
   TypeId(@types.size - 1)
@@ -89,7 +106,13 @@ pub fn Registry.add_type(edit self, take described: ObjectType) -> TypeId {
 
 // Puts the next type in the first group that it fits, or in a new one. A group only ever holds
 // layouts that begin one another, so this makes the fewest groups possible, in any order.
-pub fn Registry.add_member(edit self, name: Str, layout: Layout, is_private: Bool) -> MemberId {
+pub fn Registry.add_member(
+  edit self,
+  name: Str,
+  layout: Layout,
+  is_private: Bool,
+  lengths: LengthRange? = none,
+) -> MemberId {
   require WordCount.of(layout.size) is not none
 
   claim Int(result) == old @members.size and @members.size == old @members.size + 1
@@ -98,8 +121,15 @@ pub fn Registry.add_member(edit self, name: Str, layout: Layout, is_private: Boo
   claim @members[result].layout == layout and @members[result].is_private == is_private
   claim keeps_kinds(old @groups, @groups)
 
-  own_group = Group { layout, is_private, size_class: SizeClass.for_words(layout.size) }
-  group = @index.find_or_add(@groups, layout, is_private)
+  is_array = lengths is not none
+  own_group = Group {
+    layout,
+    is_private,
+    is_array,
+    size_class: SizeClass.for_words(layout.size, is_array),
+  }
+
+  group = @index.find_or_add(@groups, layout, is_private, is_array)
   if Int(group) == @groups.size {
     @groups.push(own_group)
   } else if layout.size > @groups[group].layout.size {
@@ -111,23 +141,28 @@ pub fn Registry.add_member(edit self, name: Str, layout: Layout, is_private: Boo
   prove every id, before in old @groups { @groups[id].is_private == before.is_private }
   prove every i, member in @members {
     every earlier in 0..Int(@group_of.items[i]) {
-      not may_share(member.layout, member.is_private, @groups[earlier])
+      not may_share(member.layout, member.is_private, member.is_array(), @groups[earlier])
     }
   } by {
     growing_admits_no_more(
       member.layout,
       member.is_private,
+      member.is_array(),
       (old @groups)[earlier],
       @groups[earlier],
     )
   }
 
-  prove every earlier in 0..Int(group) { not may_share(layout, is_private, @groups[earlier]) }
+  prove every earlier in 0..Int(group) {
+    not may_share(layout, is_private, is_array, @groups[earlier])
+  }
+
   @members.push(Member {
     type_id: TypeId(@types.size),
     name,
     layout: proof_only(layout),
     is_private,
+    lengths,
   })
 
   @group_of.push(group)

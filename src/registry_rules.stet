@@ -2,25 +2,30 @@
 
 part of registry
 
+pub spec fn Member.is_array(self) -> Bool { @lengths is not none }
+
 // Whether a type with some layout could be in a group.
-spec fn may_share(layout: Layout, is_private: Bool, group: Group) -> Bool {
+spec fn may_share(layout: Layout, is_private: Bool, is_array: Bool, group: Group) -> Bool {
   opaque
 
   not is_private
     and not group.is_private
-    and slot_size(layout.size, false) == group.size_class.slot_words
+    and is_array == group.is_array
+    and slot_size(layout.size, is_array) == group.size_class.slot_words
     and (covers(layout, group.layout) or covers(group.layout, layout))
 }
 
 // Whether a prefix has just those words of a layout that every type with its slot size has.
-spec fn is_prefix_of(prefix: Layout, layout: Layout) -> Bool {
-  prefix.size == shared_words(layout.size, false) and covers(layout, prefix)
+spec fn is_prefix_of(prefix: Layout, layout: Layout, is_array: Bool) -> Bool {
+  prefix.size == shared_words(layout.size, is_array) and covers(layout, prefix)
 }
 
 // Whether each group still has the same slots, and every word of them that had a kind has kept it.
 pub spec fn keeps_kinds(before: [Group], after: [Group]) -> Bool {
   before.size <= after.size and every i, group in before {
-    after[i].size_class == group.size_class and covers(after[i].layout, group.layout)
+    after[i].size_class == group.size_class
+      and after[i].is_array == group.is_array
+      and covers(after[i].layout, group.layout)
   }
 }
 
@@ -28,31 +33,32 @@ pub spec fn keeps_kinds(before: [Group], after: [Group]) -> Bool {
 spec fn have_their_slots(groups: [Group]) -> Bool {
   every group in groups {
     1 <= group.layout.size <= group.size_class.slot_words
-      and group.size_class.slot_words == slot_size(group.layout.size, false)
+      and group.size_class.slot_words == slot_size(group.layout.size, group.is_array)
   }
 }
 
 // Whether an id is that of a group which isn't private, and has slots of some size.
-spec fn is_shared(groups: [Group], id: GroupId, slot_words: Int) -> Bool {
+spec fn is_shared(groups: [Group], id: GroupId, slot_words: Int, is_array: Bool) -> Bool {
   groups.get(Int(id)) is some(group)
     and not group.is_private
+    and group.is_array == is_array
     and group.size_class.slot_words == slot_words
 }
 
 // Whether a search only meets shared groups of its own slot size, and there's a route to each.
 spec fn GroupIndex.lists(self, groups: [Group]) -> Bool {
   @routes.size == groups.size
-    and (every key, id in @starts { is_shared(groups, id, key.0) })
+    and (every key, id in @starts { is_shared(groups, id, key.0, key.1) })
     and (every key, id in @forks {
       key.0 < id
         and groups.get(Int(key.0)) is some(parent)
-        and is_shared(groups, id, parent.size_class.slot_words)
+        and is_shared(groups, id, parent.size_class.slot_words, parent.is_array)
     })
     and every id, group in groups {
       Route { prefix, visits } = @routes[id]
       group.is_private
-        or (is_prefix_of(prefix, group.layout)
-          and @starts.get((group.size_class.slot_words, prefix)) is some(start)
+        or (is_prefix_of(prefix, group.layout, group.is_array)
+          and @starts.get((group.size_class.slot_words, group.is_array, prefix)) is some(start)
           and visits.has(start)
           and every passed in visits {
             Int(passed) == id or @leads_on(passed, id, group.layout, visits, groups)

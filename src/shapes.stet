@@ -1,5 +1,6 @@
 // Works out how large an array of each length is, and which lengths have the same size of slot.
 
+import ./layouts { Layout }
 import ./size_classes { SizeClass, max_pages, page_bytes, slot_size, word_bytes }
 
 // The sizes of an array type's parts.
@@ -38,6 +39,13 @@ pub fn Shape.class_for(self, length: Int) -> SizeClass {
 
   words = @words_for(if length == 0 and @header_bytes == 0 { 1 } else { length })
   SizeClass.for_words(words, is_array: true)
+}
+
+// Returns the layout of the longest array. That of any shorter one is its first words.
+pub fn Shape.longest_layout(self, header_links: [Int], element_links: [Int]) -> Layout {
+  if element_links.is_empty() { return Layout.new(@words_for(@max_length), header_links) }
+  header = Layout.new(@header_bytes / word_bytes, header_links)
+  header.followed_by(@max_length, @element_bytes / word_bytes, element_links)
 }
 
 pub fn ArrayType.new(shape: Shape) -> ArrayType {

@@ -1,6 +1,6 @@
 // Checks that the cost of registering a type follows the length of its description.
 
-import layoutheap { Heap, TypeSpec }
+import layoutheap { ArraySpec, Heap, PartSpec, TypeSpec }
 import sim
 
 // Returns a layout's links, which spell out a number in the 16 words from `first`.
@@ -84,4 +84,32 @@ test "that holds for many links that are far apart" {
   links = List.filled_by(each(1..1100), number => 100 * number)
   description = TypeSpec { name: "Table", size: 1 << 20, links }
   expect bytes_to_register(edit heap, description) <= 4096 + 128 * links.size
+}
+
+fn bytes_to_register_array(edit heap: Heap, description: ArraySpec) -> Int {
+  sim.bytes_allocated(() => { _ = heap.register_array(description) })
+}
+
+// Visiting each element of these would take 250 billion steps.
+test "an array type takes time and memory for each slot size, and none for its plain data" {
+  set_time_limit(15s)
+  var heap = Heap.new(1 << 16)
+  text = ArraySpec {
+    name: "Text",
+    header: PartSpec { size: 12, links: [0] },
+    element: PartSpec { size: 1 },
+    max_length: 250_000_000,
+  }
+
+  expect bytes_to_register_array(edit heap, text) <= 4096 * heap.report().groups.size
+  for _ in 0..1000 { _ = heap.register_array(text) }
+}
+
+test "and it takes them for its longest array's links, however often each is listed" {
+  set_time_limit(15s)
+  var heap = Heap.new(1 << 16)
+  (size, max_length) = each((8, 1_000_000), (1024, 200_000))
+  element = PartSpec { size, links: List.filled(100_000, 0) }
+  description = ArraySpec { name: "Rows", element, max_length }
+  expect bytes_to_register_array(edit heap, description) <= 1024 * max_length
 }

@@ -2,11 +2,19 @@
 
 part of registry
 
-proof fn growing_admits_no_more(layout: Layout, is_private: Bool, before: Group, after: Group) {
+proof fn growing_admits_no_more(
+  layout: Layout,
+  is_private: Bool,
+  is_array: Bool,
+  before: Group,
+  after: Group,
+) {
   require before.size_class == after.size_class, before.is_private == after.is_private
-  require covers(after.layout, before.layout)
+  require before.is_array == after.is_array, covers(after.layout, before.layout)
 
-  claim if may_share(layout, is_private, after) { may_share(layout, is_private, before) }
+  claim if may_share(layout, is_private, is_array, after) {
+    may_share(layout, is_private, is_array, before)
+  }
 }
 
 proof fn growing_keeps_routes(index: GroupIndex, before: [Group], after: [Group]) {
@@ -17,9 +25,10 @@ proof fn growing_keeps_routes(index: GroupIndex, before: [Group], after: [Group]
   claim index.lists(after)
 
   prove every id, group in before {
-    shared_words(after[id].layout.size, false) == shared_words(group.layout.size, false)
+    shared_words(after[id].layout.size, group.is_array)
+      == shared_words(group.layout.size, group.is_array)
   } by {
-    same_slot_same_prefix(after[id].layout.size, group.layout.size, false)
+    same_slot_same_prefix(after[id].layout.size, group.layout.size, group.is_array)
   }
 
   prove every a in 0..before.size {
