@@ -5,6 +5,7 @@ pub module
 
 part src/heap_rules
 
+import ./src/extents { Extent, Extents }
 import ./src/layouts { Kind, Layout }
 import ./src/registry { MemberId, ObjectType, Registry, keeps_kinds }
 import ./src/reports
@@ -98,7 +99,13 @@ Refusal is Shown {
 }
 
 // `words` holds the pages that have been assigned, and has the capacity for the rest.
-pub unique type Heap { registry: Registry, slots: Slots, usage: Usage, words: List<u64> }
+pub unique type Heap {
+  registry: Registry,
+  slots: Slots,
+  extents: Extents,
+  usage: Usage,
+  words: List<u64>,
+}
   claim @registry.members.size <= max_types
   claim @words.size == @slots.assigned_pages * page_words
   claim @slots.pools.items.size == @registry.groups.size
@@ -166,7 +173,13 @@ pub fn Heap.new(pages: PageCount) -> Heap {
   // Spare capacity gets huge pages where the system has them, and a large list of zeros doesn't.
   var words = List<u64>()
   words.reserve_exact(pages * page_words)
-  Heap { registry: Registry.new(), slots: Slots.new(pages), usage: Usage.new(), words }
+  Heap {
+    registry: Registry.new(),
+    slots: Slots.new(pages),
+    extents: Extents.new(pages),
+    usage: Usage.new(),
+    words,
+  }
 }
 
 // Adds a type, and puts it in a group. Types can be added at any time.
@@ -255,7 +268,7 @@ pub fn Heap.group_for(self, id: TypeId, length: Int) -> GroupId fails Refusal {
 }
 
 // Returns a new object, whose links are none and whose data is 0. The work is to zero one slot,
-// and at worst to cut one run into at most 256.
+// and at worst to cut one run into at most 256. An array gets length 0.
 pub fn Heap.allocate(edit self, id: TypeId) -> Address fails OutOfMemory {
   require Int(id) < @registry.types.size
 
@@ -302,17 +315,16 @@ pub fn Heap.allocate(edit self, id: TypeId) -> Address fails OutOfMemory {
     )
   }
 
-  member = @registry.types[id].first_member
-  group = @registry.group_of[member]
+  @create(@registry.types[id].first_member, @registry.types[id].extent_for(0))
+}
 
-  // Without this, the proof that the group has a pool is slow to find.
-  prove Int(group) < @slots.pools.items.size
-  if not @slots.has_vacancy(group) {
-    if not @slots.has_pages_for(group) { fail OutOfMemory {} }
-    @add_run(group)
-  }
+// Returns a new array of some length, and is otherwise like `allocate`.
+pub fn Heap.allocate_array(edit self, id: TypeId, length: Int) -> Address
+    fails Refusal | OutOfMemory {
+  require Int(id) < @registry.types.size
 
-  @fill_vacancy(member, group)
+  member = @registry.types[id].member_for(length) else fail Refusal.bad_length
+  @create(member, @registry.types[id].extent_for(length))
 }
 
 // Frees an object, so that any type in its group can reuse the slot.
@@ -348,6 +360,12 @@ pub fn Heap.is_live(self, address: Address) -> Bool {
   claim never panics
 
   @slots.is_live(address.slot)
+}
+
+// Returns the length of whatever is at an address now. A fixed object's is 0.
+pub fn Heap.length_at(self, address: Address) -> Int fails Refusal {
+  group = @slots.live_owner(address.slot) else fail :not_live
+  if @registry.groups[group].is_array { @extent_at(address, group).length } else { 0 }
 }
 
 pub fn Heap.read_link(self, address: Address, word: Int) -> Address? fails Refusal {
@@ -438,6 +456,20 @@ fn Heap.add_member(
   member
 }
 
+// Makes an object in a member's group, which first takes more pages if it has no free slot.
+inline fn Heap.create(edit self, member: MemberId, extent: Extent?) -> Address fails OutOfMemory {
+  group = @registry.group_of[member]
+
+  // Without this, the proof that the group has a pool is slow to find.
+  prove Int(group) < @slots.pools.items.size
+  if not @slots.has_vacancy(group) {
+    if not @slots.has_pages_for(group) { fail OutOfMemory {} }
+    @add_run(group)
+  }
+
+  @fill_vacancy(member, group, extent)
+}
+
 // Gives a group more pages. They fit in the capacity that `new` reserved, so nothing is moved.
 fn Heap.add_run(edit self, group: GroupId) {
   proved require Int(group) < @slots.pools.items.size and @slots.has_pages_for(group)
@@ -447,12 +479,24 @@ fn Heap.add_run(edit self, group: GroupId) {
     @slots.pools[group].pages,
     @slots.slot_count(group),
   )
+  first_page = @slots.assigned_pages
   @slots.assign_run(group)
   @words.grow_to(@slots.assigned_pages * page_words, 0)
+
+  // An array's extent is in the record of the page that it starts on.
+  if @registry.groups[group].is_array {
+    size_class = @registry.groups[group].size_class
+    @extents.add_pages(first_page, if size_class.run_slots == 1 { 1 } else { size_class.run_pages })
+  }
 }
 
 // Makes an object in one of its group's free slots.
-inline fn Heap.fill_vacancy(edit self, member: MemberId, group: GroupId) -> Address {
+inline fn Heap.fill_vacancy(
+  edit self,
+  member: MemberId,
+  group: GroupId,
+  extent: Extent?,
+) -> Address {
   proved require @registry.group_of.get(member) == group and @slots.has_vacancy(group)
 
   claim never panics except [usage.too_many_allocations]
@@ -462,9 +506,12 @@ inline fn Heap.fill_vacancy(edit self, member: MemberId, group: GroupId) -> Addr
   slot = @slots.acquire(group)
   @usage.count_allocation(member, group)
 
+  slot_words = @slots.pools[group].size_class.slot_words
+  if extent is some(array) { @extents.set(slot, slot_words, array) }
+
   address = Address { slot }
   start = address.first_word()
-  end = start + @slots.pools[group].size_class.slot_words
+  end = start + slot_words
 
   // The group's next objects will probably go just after this one.
   for line in 3..5 { @words.prefetch(start + line * cache_line_words) }
@@ -478,8 +525,16 @@ inline fn Heap.fill_vacancy(edit self, member: MemberId, group: GroupId) -> Addr
 inline fn Heap.locate(self, address: Address, word: Int, kind: Kind) -> Size fails Refusal {
   group = @slots.live_owner(address.slot) else fail :not_live
   actual_kind = @registry.groups[group].layout.get(word) else fail :no_such_word
+  if @registry.groups[group].is_array and word >= @extent_at(address, group).words {
+    fail :no_such_word
+  }
+
   if actual_kind != kind { fail :wrong_kind }
   address.first_word() + word
+}
+
+fn Heap.extent_at(self, address: Address, group: GroupId) -> Extent {
+  @extents.get(address.slot, @registry.groups[group].size_class.slot_words)
 }
 
 // A link that's read is usually followed, and the object's neighbors were probably made just after

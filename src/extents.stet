@@ -27,7 +27,7 @@ type Span = Int where it == 1 or it == 2 or it == 4
 type Record { cells: [u64; record_cells] = [0; record_cells] }
 
 pub type Extents {
-  // One more than the position of each page's record, or 0 until an array starts on that page.
+  // One more than the position of each page's record, or 0 if no array can start on that page.
   record_numbers: List<u32>,
   // This has the capacity for every page.
   records: List<Record>,
@@ -39,6 +39,14 @@ pub fn Extents.new(pages: PageCount) -> Extents {
   Extents { record_numbers: List.filled(pages, 0), records }
 }
 
+// Gives some pages a record each. They fit in the capacity that `new` reserved.
+pub fn Extents.add_pages(edit self, first_page: Size, count: Size) {
+  for page in first_page..first_page + count {
+    @records.push(Record {})
+    @record_numbers[page] = u32(@records.size)
+  }
+}
+
 // Returns what was last set for a slot.
 pub inline fn Extents.get(self, slot: Granule, slot_words: Size) -> Extent {
   number = @record_numbers[slot / page_granules]
@@ -46,13 +54,8 @@ pub inline fn Extents.get(self, slot: Granule, slot_words: Size) -> Extent {
 }
 
 pub fn Extents.set(edit self, slot: Granule, slot_words: Size, extent: Extent) {
-  page = slot / page_granules
-  if @record_numbers[page] == 0 {
-    @records.push(Record {})
-    @record_numbers[page] = u32(@records.size)
-  }
-
-  @records[@record_numbers[page] - 1].set(slot % page_granules, slot_words / granule_words, extent)
+  number = @record_numbers[slot / page_granules]
+  @records[number - 1].set(slot % page_granules, slot_words / granule_words, extent)
 }
 
 inline fn Record.get(self, slot: PageGranule, slot_granules: Size) -> Extent {

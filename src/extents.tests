@@ -1,10 +1,16 @@
 import random
 
+fn extents_for(pages: PageCount) -> Extents {
+  var extents = Extents.new(pages)
+  extents.add_pages(0, pages)
+  extents
+}
+
 test "every extent that a slot can hold is read back, and leaves its neighbors alone" {
   slot_words = 2 * each(1..=26)
   full = Extent { length: 8 * slot_words, words: slot_words }
   slots = List.filled_by(3, index => index * slot_words / 2)
-  var extents = Extents.new(1)
+  var extents = extents_for(1)
   for slot in slots { extents.set(slot, slot_words, full) }
 
   for words in 0..=slot_words {
@@ -17,7 +23,7 @@ test "every extent that a slot can hold is read back, and leaves its neighbors a
 }
 
 test "each slot of a run keeps its own extent, in whatever order they're set" (seed: u64) {
-  var rng = random.new(seed), extents = Extents.new(3), expected = Map<Granule, Extent>()
+  var rng = random.new(seed), extents = extents_for(3), expected = Map<Granule, Extent>()
   slot_words = 2 + 2 * rng.below(32)
   for _ in 0..2000 {
     slot = rng.below(3 * 512 / slot_words) * slot_words / 2
@@ -30,7 +36,7 @@ test "each slot of a run keeps its own extent, in whatever order they're set" (s
 }
 
 test "an array that fills the largest heap takes one record" {
-  var extents = Extents.new(1)
+  var extents = extents_for(1)
   largest = Extent { length: 1 << 42, words: 1 << 39 }
   extents.set(0, 1 << 39, largest)
   expect extents.get(0, 1 << 39) == largest and extents.records.size == 1

@@ -2,6 +2,7 @@
 
 part group_index, registry_rules, proofs/registry
 
+import ./extents { Extent }
 import ./layouts {
   Layout, clash, covers, first_difference, growing_keeps_a_clash, same_kinds_are_equal,
 }
@@ -94,6 +95,12 @@ pub type Registry {
 pub fn ObjectType.member_for(self, length: Int) -> MemberId? {
   array = @array else return if length == 0 { @first_member } else { none }
   MemberId(Int(@first_member) + (try array.find_range(length)))
+}
+
+// Returns none for a fixed type, whose objects can use all of their group's words.
+pub fn ObjectType.extent_for(self, length: Size) -> Extent? {
+  array = try @array
+  Extent { length, words: array.shape.words_for(length) }
 }
 
 pub fn Registry.new() -> Registry { Registry {} }

@@ -54,6 +54,18 @@ test "arrays share a group with compatible arrays, but not with a fixed or a pri
   expect heap.group_for(nodes, each(-1, 1)) fails :bad_length
 }
 
+test "a fixed type allows only length 0, which is what a call with no length means" {
+  var heap = Heap.new(256)
+  nodes = heap.register(node)
+  lists = heap.register_array(children)
+  addresses = [heap.allocate(nodes), heap.allocate_array(nodes, 0), heap.allocate(lists)]
+  expect addresses.map(address => heap.length_at(address)) == [0, 0, 0]
+  expect heap.allocate_array(nodes, 1) fails :bad_length
+  expect heap.read_link(addresses[1], 3) is none
+  expect heap.read_data(addresses[2], 0) == 0
+  expect heap.read_link(addresses[2], 1) fails :no_such_word
+}
+
 test "an array type is refused if any of its lengths has a run that's longer than the heap" {
   var heap = Heap.new(4)
   expect heap.register_array(
@@ -92,4 +104,38 @@ test "an array type that makes no sense is refused, for the first of its faults"
 
   expect heap.register_array(description) fails reason and reason == fault
   expect heap.report().groups.is_empty()
+}
+
+test "an array keeps its length, has no word past its end, and is freed under its length's group" {
+  var heap = Heap.new(256)
+  id = heap.register_array(children)
+  address = heap.allocate_array(id, 16)
+  expect heap.report().groups.first_where(group => group.live_objects == 1)?.slot_bytes == 160
+  expect heap.length_at(address) == 16
+  heap.write_data(address, 0, 1000)
+  expect heap.length_at(address) == 16
+
+  expect heap.read_link(address, 16) is none
+  expect heap.read_data(address, 16) fails :wrong_kind
+  expect heap.read_link(address, 17) fails :no_such_word
+  expect heap.read_data(address, 17) fails :no_such_word
+  expect heap.write_link(address, 17, address) fails :no_such_word
+  expect heap.write_data(address, 17, 1) fails :no_such_word
+
+  expect heap.free(address, heap.group_for(id, 20)) fails :wrong_group
+  heap.free(address, heap.group_for(id, 19))
+  expect heap.length_at(address) fails :not_live
+  expect heap.allocate_array(id, each(-1, 1001)) fails :bad_length
+}
+
+test "a stale address only reaches the words of the array that's there now" {
+  var heap = Heap.new(1)
+  id = heap.register_array(bytes_up_to(1024))
+  stale = List.filled_by(4, _ => heap.allocate_array(id, 1024))[0]
+  for word in 0..128 { heap.write_data(stale, word, u64.max_value()) }
+  heap.free(stale, heap.group_for(id, 1024))
+  _ = heap.allocate_array(id, 897)
+
+  expect heap.length_at(stale) == 897 and heap.read_data(stale, 112) == 0
+  expect heap.read_data(stale, 113) fails :no_such_word
 }
