@@ -105,6 +105,13 @@ pub fn ObjectType.extent_for(self, length: Size) -> Extent? {
 
 pub fn Registry.new() -> Registry { Registry {} }
 
+// Whether one of a type's members is in a group.
+pub fn Registry.is_in_group(self, id: TypeId, group: GroupId) -> Bool {
+  ObjectType { first_member, array } = @types[id]
+  count = if array is some(described) { described.ranges.size } else { 1 }
+  @group_of.items[Int(first_member)..][..count].has(group)
+}
+
 // Adds a type, once its members have been added.
 pub fn Registry.add_type(edit self, take described: ObjectType) -> TypeId {
   @types.push(described)

@@ -1,4 +1,4 @@
-import layoutheap { ArraySpec, BadType, Heap, PartSpec, TypeSpec }
+import layoutheap { Address, ArraySpec, BadType, Heap, OutOfMemory, PartSpec, TypeSpec }
 
 const link = PartSpec { size: 8, links: [0] }
 
@@ -138,4 +138,93 @@ test "a stale address only reaches the words of the array that's there now" {
 
   expect heap.length_at(stale) == 897 and heap.read_data(stale, 112) == 0
   expect heap.read_data(stale, 113) fails :no_such_word
+}
+
+test "resizing keeps the words that both lengths have, and only moves to another group" {
+  var heap = Heap.new(256)
+  id = heap.register_array(children)
+  address = heap.allocate_array(id, 19)
+  heap.write_data(address, 0, 7)
+  for word in [16, 19] { heap.write_link(address, word, address) }
+
+  expect heap.resize(address, id, 16) == address
+  expect heap.read_link(address, 19) fails :no_such_word
+  expect heap.resize(address, id, 19) == address
+  expect heap.read_link(address, 16) == address and heap.read_link(address, 19) is none
+
+  moved = heap.resize(address, id, 20)
+  expect moved != address and heap.length_at(moved) == 20
+  expect heap.report().groups.first_where(group => group.id == heap.group_at(moved))?.slot_bytes
+    == 192
+  expect heap.read_data(moved, 0) == 7
+  expect heap.read_link(moved, 16) == address and heap.read_link(moved, 20) is none
+  expect heap.resize(address, id, each(19, 20)) fails :not_live
+}
+
+test "a resize that's refused gives the first reason, and changes nothing" {
+  var heap = Heap.new(1)
+  id = heap.register_array(bytes_up_to(100))
+  plain = heap.register(TypeSpec { name: "Plain", size: 16 })
+  address = heap.allocate_array(id, 0)
+  expect heap.read_data(address, 0) fails :no_such_word
+  expect heap.resize(address, id, 9) == address
+  heap.write_data(address, 1, 5)
+  expect heap.read_data(address, 2) fails :no_such_word
+
+  report = heap.report()
+  expect heap.resize(address, id, 17) fails OutOfMemory {}
+  expect heap.resize(address, id, 101) fails :bad_length
+  expect heap.resize(address, plain, 0) fails :wrong_group
+  expect heap.resize(address, plain, 1) fails :bad_length
+  expect heap.length_at(address) == 9 and heap.read_data(address, 1) == 5
+  expect heap.report() == report
+
+  heap.free(address, heap.group_of(id))
+  expect heap.resize(address, plain, 0) fails :wrong_group
+  expect heap.resize(address, id, 17) fails :not_live
+}
+
+// At length 1, the shorter type's three words begin the longer type's four. At length 2, its fourth
+// word is of the other kind.
+test "moving an array as another type can't turn plain data into a link, or the reverse" {
+  var heap = Heap.new(4)
+  [data_last, all_links, link_last, all_data] = [
+    PartSpec { size: 32, links: [0, 1, 2] },
+    PartSpec { size: 24, links: [0, 1, 2] },
+    PartSpec { size: 32, links: [3] },
+    PartSpec { size: 24 },
+  ].map(element => heap.register_array(ArraySpec { name: "Rows", element, max_length: 2 }))
+    else panic("there are four")
+
+  forged = heap.allocate_array(data_last, 1)
+  heap.write_link(forged, 2, forged)
+  heap.write_data(forged, 3, each(1, u64.max_value()))
+  links = heap.resize(forged, all_links, 2)
+  expect heap.read_link(links, 2) == forged and heap.read_link(links, 3) is none
+
+  leaked = heap.allocate_array(link_last, 1)
+  heap.write_data(leaked, 2, 7)
+  heap.write_link(leaked, 3, links)
+  numbers = heap.resize(leaked, all_data, 2)
+  expect heap.read_data(numbers, 2) == 7 and heap.read_data(numbers, 3) == 0
+}
+
+test "a list that grows to a million links, one at a time, moves 71 times and keeps them all" {
+  var heap = Heap.new(16_384)
+  id = heap.register_array(ArraySpec { ..children, max_length: 1_000_000 })
+  var address = heap.allocate(id), homes = List<Address>(), moves = 0
+  for length in 1..=1_000_000 {
+    resized = heap.resize(address, id, length)
+    if resized != address { moves += 1 }
+    address = resized
+    heap.write_link(address, length, address)
+    homes.push(address)
+  }
+
+  for at, home in homes { expect heap.read_link(address, at + 1) == home }
+
+  // All but the last slot, of 8 MiB, are left as spare memory.
+  report = heap.report()
+  expect moves == 71 and report.held_bytes == 53_380 * 1024
+  expect report.spare_bytes() == report.held_bytes - (8 << 20)
 }
