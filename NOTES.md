@@ -77,5 +77,5 @@ An array of any allowed length is an object, and these hold for it too.
   added or dropped. Otherwise it moves, which counts as an allocation and then a free, so even
   shrinking can run out of memory. Links to it aren't updated.
 - The report lists an array type in each of its groups, and prints both lengths even if they're
-  equal, as in `Pairs[1-1]`. Without separation, arrays and fixed types of one slot size would share
-  pages.
+  equal, and with commas like its other numbers: `Pairs[1-1]`, `Bytes[897-1,024]`. Without
+  separation, arrays and fixed types of one slot size would share pages.

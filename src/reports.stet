@@ -4,6 +4,7 @@ part report_rules, proofs/reports
 
 import unicode
 import ./registry { GroupId, MemberId, Registry, TypeId }
+import ./shapes { LengthRange }
 import ./size_classes { SizeClass, max_pages, page_bytes, word_bytes }
 import ./slots { Slots }
 import ./usage { ClassUsage, Usage }
@@ -38,7 +39,9 @@ pub data GroupReport {
   is_rare: Bool,
 }
 
-pub data TypeReport { id: TypeId, name: Text, allocations: Int }
+// An array type is listed in each of its groups, with the lengths and allocations that it has
+// there.
+pub data TypeReport { id: TypeId, name: Text, allocations: Int, lengths: LengthRange? = none }
 
 pub fn Report.cost_bytes(self) -> Int { @held_bytes - @unseparated_bytes }
 
@@ -84,7 +87,7 @@ pub Report is Shown {
 }
 
 fn GroupReport.row(self) -> List<Text> {
-  names = @types.map(member => "{member.name} ({member.allocations.with_commas()})").join(", ")
+  names = @types.map(member => member.label()).join(", ")
   [
     kibibytes(@cost_bytes),
     kibibytes(@held_bytes),
@@ -94,6 +97,12 @@ fn GroupReport.row(self) -> List<Text> {
     if @is_rare { "yes" } else { "no" },
     if @is_private { "private {names}" } else { names },
   ]
+}
+
+fn TypeReport.label(self) -> Text {
+  allocations = @allocations.with_commas()
+  range = @lengths else return "{@name} ({allocations})"
+  "{@name}[{range.least.with_commas()}-{range.greatest.with_commas()}] ({allocations})"
 }
 
 // Every amount that's printed is a whole number of pages, so this loses nothing.
@@ -214,6 +223,7 @@ fn list_groups(
       id: member.type_id,
       name: member.name,
       allocations: counts.allocations[id],
+      lengths: member.lengths,
     })
   }
 

@@ -1,4 +1,6 @@
-import layoutheap { Address, ArraySpec, BadType, Heap, OutOfMemory, PartSpec, TypeSpec }
+import layoutheap {
+  Address, ArraySpec, BadType, Heap, LengthRange, OutOfMemory, PartSpec, TypeReport, TypeSpec,
+}
 
 const link = PartSpec { size: 8, links: [0] }
 
@@ -227,4 +229,56 @@ test "a list that grows to a million links, one at a time, moves 71 times and ke
   report = heap.report()
   expect moves == 71 and report.held_bytes == 53_380 * 1024
   expect report.spare_bytes() == report.held_bytes - (8 << 20)
+}
+
+test "the report lists an array type in each of its groups, with its lengths there" {
+  var heap = Heap.new(256)
+  nodes = heap.register(node)
+  id = heap.register_array(children)
+  _ = heap.allocate(nodes)
+  var address = heap.allocate_array(id, 3)
+  for length in [2, 4] { address = heap.resize(address, id, length) }
+
+  report = heap.report()
+  expect "{report}" == """
+    Held by groups                 12 KiB
+    Needed without separation       8 KiB
+    Cost of separation              4 KiB
+    Of that, due to rare types      4 KiB
+    Spare in groups                 4 KiB
+    Not yet given to a group    1,012 KiB
+
+     Cost   Held  Spare  Slot  At peak  Rare  Types (allocations)
+    4 KiB  4 KiB  4 KiB  32 B        1  yes   Children[2-3] (1)
+
+    """
+
+  row = report.groups.first_where(group => group.id == heap.group_for(id, 4))
+    else panic("every group has a row")
+  lengths = LengthRange { least: 4, greatest: 5 }
+  expect row.types == [TypeReport { id, name: "Children", allocations: 1, lengths }]
+  expect row.live_objects == 1
+}
+
+test "a row prints each of its types' lengths, even if there's only one" {
+  var heap = Heap.new(256)
+  id = heap.register_array(bytes_up_to(2000))
+  _ = heap.register_array(ArraySpec {
+    name: "Rows",
+    element: PartSpec { size: 500 },
+    max_length: 9,
+  })
+
+  address = heap.allocate_array(id, 1000)
+  heap.free(address, heap.group_for(id, 1000))
+  expect "{heap.report()}".ends_with("  Bytes[897-1,024] (1), Rows[2-2] (0)\n")
+}
+
+test "a thousand private strings of different lengths cost nothing to separate" {
+  var heap = Heap.new(16_384)
+  id = heap.register_array(ArraySpec { ..bytes_up_to(1000), is_private: true })
+  for length in 1..=1000 { _ = heap.allocate_array(id, length) }
+
+  report = heap.report()
+  expect report.groups.size == 20 and report.held_bytes == 604 * 1024 and report.cost_bytes() == 0
 }
