@@ -5,9 +5,10 @@ pub module
 
 part src/heap_rules
 
+import hint
 import ./src/extents { Extent, Extents }
 import ./src/layouts { Kind, Layout, first_difference }
-import ./src/registry { MemberId, ObjectType, Registry, keeps_kinds }
+import ./src/registry { MemberId, Registry, keeps_kinds }
 import ./src/reports
 import ./src/shapes { ArrayType, Shape }
 import ./src/size_classes {
@@ -219,7 +220,7 @@ pub fn Heap.register(edit self, description: TypeSpec) -> TypeId fails BadType {
   check_links(description.size, description.links)
   layout = Layout.new(word_count, description.links)
   first_member = @add_member(description.name, layout, description.is_private, none)
-  @registry.add_type(ObjectType { first_member })
+  @registry.add_type(first_member, none)
 }
 
 // Adds a type of array, and puts it in a group for each of its sizes of slot, smallest first.
@@ -246,7 +247,7 @@ pub fn Heap.register_array(edit self, description: ArraySpec) -> TypeId fails Ba
     _ = @add_member(name, longest.first_words(shape.words_for(range.greatest)), is_private, range)
   }
 
-  @registry.add_type(ObjectType { first_member, array: Box.of(array) })
+  @registry.add_type(first_member, Box.of(array))
 }
 
 // A type's group never changes, so the answer can be kept. For an array type, it's that of
@@ -256,7 +257,7 @@ pub fn Heap.group_of(self, id: TypeId) -> GroupId {
 
   claim never panics
 
-  @registry.group_of[@registry.types[id].first_member]
+  @registry.types[id].first_group
 }
 
 // Returns the group that a type's arrays of some length are in, which never changes either.
@@ -315,7 +316,9 @@ pub fn Heap.allocate(edit self, id: TypeId) -> Address fails OutOfMemory {
     )
   }
 
-  @create(@registry.types[id].first_member, @registry.types[id].extent_for(0))
+  member = @registry.types[id].first_member
+  if @registry.types[id].array is not none { return @create_with_length(id, member, 0) }
+  @create(member, @registry.types[id].first_group, none)
 }
 
 // Returns a new array of some length, and is otherwise like `allocate`.
@@ -324,7 +327,7 @@ pub fn Heap.allocate_array(edit self, id: TypeId, length: Int) -> Address
   require Int(id) < @registry.types.size
 
   member = @registry.types[id].member_for(length) else fail Refusal.bad_length
-  @create(member, @registry.types[id].extent_for(length))
+  @create_with_length(id, member, length)
 }
 
 // Gives an array a new length, and returns its address. The words that it has both before and after
@@ -346,7 +349,7 @@ pub fn Heap.resize(edit self, address: Address, id: TypeId, length: Int) -> Addr
     return address
   }
 
-  moved = @create(member, extent)
+  moved = @create_with_length(id, member, length)
   kept = min(@extent_at(address, group).words, extent.words)
   @copy_words(address, group, moved, @registry.group_of[member], kept)
   @free(address, group)
@@ -391,7 +394,7 @@ pub fn Heap.is_live(self, address: Address) -> Bool {
 // Returns the length of whatever is at an address now. A fixed object's is 0.
 pub fn Heap.length_at(self, address: Address) -> Int fails Refusal {
   group = @slots.live_owner(address.slot) else fail :not_live
-  if @registry.groups[group].is_array { @extent_at(address, group).length } else { 0 }
+  @extent_at(address, group).length
 }
 
 pub fn Heap.read_link(self, address: Address, word: Int) -> Address? fails Refusal {
@@ -482,10 +485,16 @@ fn Heap.add_member(
   member
 }
 
-// Makes an object in a member's group, which first takes more pages if it has no free slot.
-inline fn Heap.create(edit self, member: MemberId, extent: Extent?) -> Address fails OutOfMemory {
-  group = @registry.group_of[member]
+// This is kept out of line so that arrays don't slow down the allocation of fixed types.
+fn Heap.create_with_length(edit self, id: TypeId, member: MemberId, length: Size) -> Address
+    fails OutOfMemory {
+  hint.no_inline()
+  @create(member, @registry.group_of[member], @registry.types[id].extent_for(length))
+}
 
+// Makes an object in a member's group, which first takes more pages if it has no free slot.
+inline fn Heap.create(edit self, member: MemberId, group: GroupId, extent: Extent?) -> Address
+    fails OutOfMemory {
   // Without this, the proof that the group has a pool is slow to find.
   prove Int(group) < @slots.pools.items.size
   if not @slots.has_vacancy(group) {
@@ -578,18 +587,21 @@ fn Heap.copy_words(
 
 // Finds a word of an object. The page says what kind it is, so nothing here trusts the caller.
 // Without `inline`, the session benchmark takes about a fifth longer.
-inline fn Heap.locate(self, address: Address, word: Int, kind: Kind) -> Size fails Refusal {
+inline fn Heap.locate(self, address: Address, word: Int, kind: Kind) -> Int fails Refusal {
   group = @slots.live_owner(address.slot) else fail :not_live
-  actual_kind = @registry.groups[group].layout.get(word) else fail :no_such_word
-  if @registry.groups[group].is_array and word >= @extent_at(address, group).words {
-    fail :no_such_word
+  if not 0 <= word < @registry.groups[group].fixed_words {
+    hint.cold_path()
+    if word < 0 or word >= @extent_at(address, group).words { fail :no_such_word }
   }
 
-  if actual_kind != kind { fail :wrong_kind }
+  if @registry.groups[group].layout.kind_at(word) != kind { fail :wrong_kind }
   address.first_word() + word
 }
 
+// Returns the extent of a live object. A fixed one has no length, and only its group's fixed words.
 fn Heap.extent_at(self, address: Address, group: GroupId) -> Extent {
+  hint.no_inline()
+  if not @registry.groups[group].is_array { return Extent { length: 0, words: 0 } }
   @extents.get(address.slot, @registry.groups[group].size_class.slot_words)
 }
 

@@ -37,16 +37,7 @@ fn GroupIndex.find_or_add(
   claim if Int(result) < groups.size {
     may_share(layout, is_private, is_array, groups[Int(result)]) and identical(self, old self)
   } else {
-    @lists(
-      groups + [
-        Group {
-          layout,
-          is_private,
-          is_array,
-          size_class: SizeClass.for_words(layout.size, is_array),
-        },
-      ]
-    )
+    @lists(groups + [Group.new(layout, is_private, is_array)])
   }
 
   next_id = GroupId(groups.size)
@@ -55,7 +46,7 @@ fn GroupIndex.find_or_add(
     return next_id
   }
 
-  slot_words = SizeClass.for_words(layout.size, is_array).slot_words
+  slot_words = slot_words_for(layout.size, is_array)
   prefix = layout.first_words(next_smaller_slot(layout.size, is_array))
   prove every id, other in groups {
     if may_share(layout, is_private, is_array, other) { @routes[id].prefix == prefix }

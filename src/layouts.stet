@@ -58,7 +58,12 @@ pub fn Layout.followed_by(self, count: Size, element_size: Size, element_links: 
 pub inline fn Layout.get(self, word: Int) -> Kind? {
   claim result == @kind_of(word)
 
-  if not 0 <= word < @size { return none }
+  if 0 <= word < @size { @kind_at(word) } else { none }
+}
+
+pub inline fn Layout.kind_at(self, word: Size) -> Kind {
+  claim (result == Kind.link) == @is_link(word)
+
   links = if word < chunk_words { @first_links } else { links_in(@chunks, word / chunk_words) }
   if ((links >> (word % chunk_words)) & 1) == 1 { :link } else { :plain }
 }

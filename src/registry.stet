@@ -9,6 +9,7 @@ import ./layouts {
 import ./shapes { ArrayType, LengthRange }
 import ./size_classes {
   SizeClass, WordCount, next_smaller_slot, same_slot_same_prefix, shared_words, slot_size,
+  slot_words_for,
 }
 
 pub type TypeId = index of Registry.types
@@ -16,8 +17,9 @@ pub type MemberId = index of Registry.members
 pub type GroupId = index of Registry.groups
 
 // A fixed type has one member, and an array type has one for each of its ranges, in their order.
-// The box keeps this small, so that the types that allocation reads stay in the cache.
-pub data ObjectType { first_member: MemberId, array: Box<ArrayType>? = none }
+// This is all that allocating a fixed type reads here, so it's kept small enough to stay in the
+// cache.
+pub data ObjectType { first_member: MemberId, first_group: GroupId, array: Box<ArrayType>? }
 
 // A type's place in a group. An array type counts there as its longest array of that slot size.
 // Once a member has joined, the code only needs the group's layout.
@@ -26,17 +28,25 @@ pub data Member {
   name: Text,
   layout: ProofOnly<Layout>,
   is_private: Bool,
-  lengths: LengthRange?,
+  lengths: Box<LengthRange>?,
 }
 
 // A group's layout is that of its longest member.
-pub data Group { layout: Layout, is_private: Bool, is_array: Bool, size_class: SizeClass }
+pub type Group {
+  // How many words any object here can use, whatever its length: all of a fixed layout, or else
+  // none. It lets a fixed object's words be used without first asking whether it's an array.
+  pub readonly fixed_words: Size,
+  pub readonly layout: Layout,
+  pub readonly is_private: Bool,
+  pub readonly is_array: Bool,
+  pub readonly size_class: SizeClass,
+}
+  claim @fixed_words == if @is_array { 0 } else { @layout.size }
 
 pub type Registry {
   pub readonly types: List<ObjectType> = [],
   pub readonly members: List<Member> = [],
   pub readonly groups: List<Group> = [],
-  // This is apart from `members` so that what allocation reads stays in the cache.
   pub readonly group_of: SideTable<MemberId, GroupId> = SideTable.new(),
   index: GroupIndex = GroupIndex {},
 }
@@ -103,18 +113,30 @@ pub fn ObjectType.extent_for(self, length: Size) -> Extent? {
   Extent { length, words: array.shape.words_for(length) }
 }
 
+inline fn Group.new(layout: Layout, is_private: Bool, is_array: Bool) -> Group {
+  require WordCount.of(layout.size) is not none
+
+  Group {
+    fixed_words: if is_array { 0 } else { layout.size },
+    layout,
+    is_private,
+    is_array,
+    size_class: SizeClass.for_words(layout.size, is_array),
+  }
+}
+
 pub fn Registry.new() -> Registry { Registry {} }
 
 // Whether one of a type's members is in a group.
 pub fn Registry.is_in_group(self, id: TypeId, group: GroupId) -> Bool {
-  ObjectType { first_member, array } = @types[id]
+  ObjectType { first_member, array, .. } = @types[id]
   count = if array is some(described) { described.ranges.size } else { 1 }
   @group_of.items[Int(first_member)..][..count].has(group)
 }
 
 // Adds a type, once its members have been added.
-pub fn Registry.add_type(edit self, take described: ObjectType) -> TypeId {
-  @types.push(described)
+pub fn Registry.add_type(edit self, first_member: MemberId, take array: Box<ArrayType>?) -> TypeId {
+  @types.push(ObjectType { first_member, first_group: @group_of[first_member], array })
   TypeId(@types.size - 1)
 }
 
@@ -136,18 +158,11 @@ pub fn Registry.add_member(
   claim keeps_kinds(old @groups, @groups)
 
   is_array = lengths is not none
-  own_group = Group {
-    layout,
-    is_private,
-    is_array,
-    size_class: SizeClass.for_words(layout.size, is_array),
-  }
-
   group = @index.find_or_add(@groups, layout, is_private, is_array)
   if Int(group) == @groups.size {
-    @groups.push(own_group)
+    @groups.push(Group.new(layout, is_private, is_array))
   } else if layout.size > @groups[group].layout.size {
-    @groups[group] = own_group
+    @groups[group] = Group.new(layout, is_private, is_array)
     proof growing_keeps_routes(@index, old @groups, @groups)
   }
 
@@ -176,7 +191,7 @@ pub fn Registry.add_member(
     name,
     layout: proof_only(layout),
     is_private,
-    lengths,
+    lengths: lengths.map(range => Box.of(range)),
   })
 
   @group_of.push(group)

@@ -38,7 +38,7 @@ pub spec fn lists_types(row: GroupReport, count: Int, registered: Registry, coun
     registered.members.get(ids[at]) is some(member)
       and listed.id == member.type_id
       and listed.name == member.name
-      and listed.lengths == member.lengths
+      and listed.lengths == member.lengths?.value
       and counts.allocations.items.get(ids[at]) == listed.allocations
   }
 }

@@ -223,7 +223,7 @@ fn list_groups(
       id: member.type_id,
       name: member.name,
       allocations: counts.allocations[id],
-      lengths: member.lengths,
+      lengths: member.lengths?.value,
     })
   }
 

@@ -50,7 +50,7 @@ pub fn next_smaller_slot(words: WordCount, is_array: Bool = false) -> Size {
   slot_words_for(words, is_array) - step_for(words, is_array)
 }
 
-fn slot_words_for(words: WordCount, is_array: Bool) -> WordCount {
+pub fn slot_words_for(words: WordCount, is_array: Bool) -> WordCount {
   claim never panics
   claim words <= result <= 2 * words and result % granule_words == 0
   claim result == slot_size(words, is_array)
