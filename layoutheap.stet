@@ -8,7 +8,7 @@ part src/heap_rules
 import hint
 import ./src/extents { Extent, Extents }
 import ./src/layouts { Kind, Layout, first_difference }
-import ./src/registry { MemberId, Registry, keeps_kinds }
+import ./src/registry { Group, MemberId, Registry, keeps_kinds }
 import ./src/reports
 import ./src/shapes { ArrayType, Shape }
 import ./src/size_classes {
@@ -514,15 +514,13 @@ fn Heap.add_run(edit self, group: GroupId) {
     @slots.pools[group].pages,
     @slots.slot_count(group),
   )
-  first_page = @slots.assigned_pages
   @slots.assign_run(group)
   @words.grow_to(@slots.assigned_pages * page_words, 0)
 
   // An array's extent is in the record of the page that it starts on.
-  if @registry.groups[group].is_array {
-    size_class = @registry.groups[group].size_class
-    @extents.add_pages(first_page, if size_class.run_slots == 1 { 1 } else { size_class.run_pages })
-  }
+  Group { is_array, size_class, .. } = @registry.groups[group]
+  starting_pages = if size_class.run_slots == 1 { 1 } else { size_class.run_pages }
+  @extents.add_pages(size_class.run_pages, if is_array { starting_pages } else { 0 })
 }
 
 // Makes an object in one of its group's free slots.

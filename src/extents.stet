@@ -26,35 +26,45 @@ type Span = Int where it == 1 or it == 2 or it == 4
 // The extents of the arrays that start on one page, whose slots are all of one size.
 type Record { cells: [u64; record_cells] = [0; record_cells] }
 
+// Both lists have the capacity for every page.
 pub type Extents {
-  // One more than the position of each page's record, or 0 if no array can start on that page.
+  // The pages before the first array's aren't listed, so a heap with no arrays uses no memory here.
+  skipped_pages: Size = 0,
+  // One more than the position of each later page's record, or 0 if it has none.
   record_numbers: List<u32>,
-  // This has the capacity for every page.
   records: List<Record>,
 }
 
 pub fn Extents.new(pages: PageCount) -> Extents {
-  var records = List<Record>()
+  var record_numbers = List<u32>(), records = List<Record>()
+  record_numbers.reserve_exact(pages)
   records.reserve_exact(pages)
-  Extents { record_numbers: List.filled(pages, 0), records }
+  Extents { record_numbers, records }
 }
 
-// Gives some pages a record each. They fit in the capacity that `new` reserved.
-pub fn Extents.add_pages(edit self, first_page: Size, count: Size) {
-  for page in first_page..first_page + count {
-    @records.push(Record {})
-    @record_numbers[page] = u32(@records.size)
+// Notes the heap's next pages, and gives a record to each of the first `recorded` of them.
+pub fn Extents.add_pages(edit self, pages: Size, recorded: Size) {
+  if recorded == 0 and @record_numbers.is_empty() {
+    @skipped_pages += pages
+    return
   }
+
+  for _ in 0..recorded {
+    @records.push(Record {})
+    @record_numbers.push(u32(@records.size))
+  }
+
+  @record_numbers.grow_by(pages - recorded, 0)
 }
 
 // Returns what was last set for a slot.
 pub inline fn Extents.get(self, slot: Granule, slot_words: Size) -> Extent {
-  number = @record_numbers[slot / page_granules]
+  number = @record_numbers[slot / page_granules - @skipped_pages]
   @records[number - 1].get(slot % page_granules, slot_words / granule_words)
 }
 
 pub fn Extents.set(edit self, slot: Granule, slot_words: Size, extent: Extent) {
-  number = @record_numbers[slot / page_granules]
+  number = @record_numbers[slot / page_granules - @skipped_pages]
   @records[number - 1].set(slot % page_granules, slot_words / granule_words, extent)
 }
 

@@ -2,7 +2,7 @@ import random
 
 fn extents_for(pages: PageCount) -> Extents {
   var extents = Extents.new(pages)
-  extents.add_pages(0, pages)
+  extents.add_pages(pages, pages)
   extents
 }
 
@@ -40,4 +40,18 @@ test "an array that fills the largest heap takes one record" {
   largest = Extent { length: 1 << 42, words: 1 << 39 }
   extents.set(0, 1 << 39, largest)
   expect extents.get(0, 1 << 39) == largest and extents.records.size == 1
+}
+
+test "pages take no memory until the first array's, and then only some have records" {
+  var extents = Extents.new(9)
+  extents.add_pages(3, 0)
+  expect extents.record_numbers.is_empty() and extents.records.is_empty()
+  for recorded in [1, 0, 2] { extents.add_pages(2, recorded) }
+  expect extents.records.size == 3
+
+  for page in [3, 7, 8] {
+    extents.set(256 * page, 2, Extent { length: page, words: 1 })
+  }
+
+  for page in [3, 7, 8] { expect extents.get(256 * page, 2).length == page }
 }

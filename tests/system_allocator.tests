@@ -54,3 +54,8 @@ test "many groups fill a heap of any size without the system's allocator" (
 test "so do the groups of a large heap" { fill(each(511, 512, 513, 65_535), 1) }
 
 test "and those of a heap that's shorter than some runs" { fill(u16(each(1..=4)), u64(each(0..8))) }
+
+// Before there were arrays, a page and its slot records took 4,192 bytes.
+test "reserving for arrays' lengths adds less than 5% to a heap" {
+  expect sim.bytes_allocated(() => { _ = Heap.new(10_000) }) < 10_500 * 4192
+}
