@@ -1,4 +1,4 @@
-import layoutheap { Heap, TypeSpec }
+import layoutheap { ArraySpec, Heap, PartSpec, TypeSpec }
 
 // If allocation searched for the free slot, even a page at a time, this would take some 30 billion
 // steps and run out of time.
@@ -35,5 +35,21 @@ test "a hundred thousand groups don't slow allocation down" {
       heap.free(address, heap.group_of(id))
       expect heap.allocate(id) == address
     }
+  }
+}
+
+// If resizing touched the rest of the array or of its slot, this would write over 10 TB.
+test "resizing in place takes no work for the words that stay, or for the slot's spare room" {
+  set_time_limit(15s)
+  var heap = Heap.new(1 << 15)
+  id = heap.register_array(ArraySpec {
+    name: "Bytes",
+    element: PartSpec { size: 1 },
+    max_length: 80 << 20,
+  })
+
+  address = heap.allocate_array(id, 65 << 20)
+  for round in 0..1_000_000 {
+    expect heap.resize(address, id, (65 << 20) + round % 2 * 16) == address
   }
 }

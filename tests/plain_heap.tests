@@ -1,12 +1,15 @@
 // A slow and obvious heap, which gives the answers that the real one has to. It shares only the
 // sizes of slots and runs with it. An address here is an offset in bytes.
 
-import layoutheap { GroupId, GroupReport, Refusal, Report, TypeId, TypeReport, TypeSpec }
+import layoutheap {
+  ArraySpec, GroupId, GroupReport, LengthRange, Refusal, Report, TypeId, TypeReport, TypeSpec,
+}
 import /src/size_classes { SizeClass }
 
 type Group {
   size_class: SizeClass,
   is_private: Bool,
+  is_array: Bool,
   is_link: List<Bool>,
   types: List<TypeReport> = [],
   // The free slots of each KiB that has any. The one that most recently got its first is last.
@@ -15,13 +18,18 @@ type Group {
   at_peak: Int = 0,
 }
 
+// Where a type's objects of one length go, and how many words they have.
+type Placement { group: Int, length: Int, words: Int }
+
 pub type PlainHeap {
   pages: Int,
   groups: List<Group> = [],
-  type_groups: List<Int> = [],
+  // Each type has a placement for each length that it allows.
+  types: List<List<Placement>> = [],
   owners: List<Int> = [],
   // The words that have been written to each live object.
   objects: Map<Int, Map<Int, u64>> = Map(),
+  placements: Map<Int, Placement> = Map(),
 }
 
 pub fn PlainHeap.new(pages: Int) -> PlainHeap { PlainHeap { pages } }
@@ -33,30 +41,66 @@ pub fn PlainHeap.register(edit self, description: TypeSpec) -> Int? {
   size_class = SizeClass.for_words(is_link.size)
   if size_class.run_pages > @pages { return none }
 
-  at = @groups.find_where(
-    group => group.size_class == size_class
-      and not group.is_private
-      and not description.is_private
-      and (group.is_link.starts_with(is_link) or is_link.starts_with(group.is_link))
-  ) else @groups.size
-  if at == @groups.size {
-    @groups.push(Group { size_class, is_private: description.is_private, is_link })
+  own = Group { size_class, is_private: description.is_private, is_array: false, is_link }
+  group = @join(own, description.name, none)
+  @types.push([Placement { group, length: 0, words: own.is_link.size }])
+  group
+}
+
+// Returns false if a run for some length is longer than the heap.
+pub fn PlainHeap.register_array(edit self, description: ArraySpec) -> Bool {
+  ArraySpec { name, header, element, max_length, is_private } = description
+  bytes = List.filled_by(max_length + 1, length => header.size + length * element.size)
+  classes = bytes.map(size => array_class(if size == 0 { bytes[1] } else { size }))
+  if classes.any(size_class => size_class.run_pages > @pages) { return false }
+
+  var placements = List<Placement>()
+  for greatest, size_class in classes {
+    if classes.get(greatest + 1) == size_class { continue }
+    var is_link = List.filled(bytes[greatest].ceil_div(8), false)
+    for word in header.links { is_link[word] = true }
+    for start in bytes[..greatest] {
+      for word in element.links { is_link[start / 8 + word] = true }
+    }
+
+    least = placements.size
+    own = Group { size_class, is_private, is_array: true, is_link }
+    group = @join(own, name, LengthRange { least, greatest })
+    for length in least..=greatest {
+      placements.push(Placement { group, length, words: bytes[length].ceil_div(8) })
+    }
   }
 
-  edit group = @groups[at]
-  if is_link.size > group.is_link.size { group.is_link = is_link }
-  group.types.push(TypeReport {
-    id: TypeId(@type_groups.size),
-    name: description.name,
-    allocations: 0,
-  })
+  @types.push(placements)
+  true
+}
 
-  @type_groups.push(at)
+fn array_class(bytes: Int) -> SizeClass {
+  if bytes <= 16_384 { return SizeClass.for_words(bytes.ceil_div(8)) }
+  var power = 16_384
+  while 2 * power < bytes { power *= 2 }
+  SizeClass.for_words(bytes.round_up(power / 4) / 8)
+}
+
+// Puts the next type in the first group that's compatible with its own, and returns that.
+fn PlainHeap.join(edit self, own: Group, name: Str, lengths: LengthRange?) -> Int {
+  at = @groups.find_where(
+    group => group.size_class == own.size_class
+      and group.is_array == own.is_array
+      and not group.is_private
+      and not own.is_private
+      and (group.is_link.starts_with(own.is_link) or own.is_link.starts_with(group.is_link))
+  ) else @groups.size
+  if at == @groups.size { @groups.push(own) }
+
+  edit group = @groups[at]
+  if own.is_link.size > group.is_link.size { group.is_link = own.is_link }
+  group.types.push(TypeReport { id: TypeId(@types.size), name, allocations: 0, lengths })
   at
 }
 
-pub fn PlainHeap.allocate(edit self, id: TypeId) -> Int? {
-  at = @type_groups[Int(id)]
+pub fn PlainHeap.allocate(edit self, id: TypeId, length: Int) -> Int? {
+  at = @types[Int(id)][length].group
   edit group = @groups[at]
   size_class = group.size_class
   if group.vacancies.is_empty() {
@@ -71,6 +115,7 @@ pub fn PlainHeap.allocate(edit self, id: TypeId) -> Int? {
   offsets = (group.vacancies.pop() else panic("a run has a slot")).sorted()
   if offsets.size > 1 { group.vacancies.push(copy offsets[1..]) }
   @objects[offsets[0]] = Map()
+  @placements[offsets[0]] = @types[Int(id)][length]
   group.live += 1
   for edit member in group.types {
     if member.id == id { member.allocations += 1 }
@@ -105,6 +150,45 @@ pub fn PlainHeap.free(edit self, offset: Int, group: Int) -> Refusal? {
   none
 }
 
+// Says why an array can't be resized, other than for lack of memory.
+pub fn PlainHeap.resize_refusal(self, offset: Int, id: TypeId, length: Int) -> Refusal? {
+  if @group_for(id, length) is none { return :bad_length }
+  if not @types[Int(id)].any(placement => placement.group == @group_at(offset)) {
+    return :wrong_group
+  }
+
+  if @is_live(offset) { none } else { :not_live }
+}
+
+pub fn PlainHeap.resize(edit self, offset: Int, id: TypeId, length: Int) -> Int? {
+  before = @placements[offset]
+  after = @types[Int(id)][length]
+  var kept = copy @objects[offset], target = offset
+  if not @groups[before.group].is_array { return offset }
+  if after.group != before.group {
+    target = try @allocate(id, length)
+    _ = @free(offset, before.group)
+  }
+
+  kept.retain(
+    (word, _) => word < after.words
+      and @groups[before.group].is_link[word] == @groups[after.group].is_link[word]
+  )
+  @objects[target] = kept
+  @placements[target] = after
+  target
+}
+
+pub fn PlainHeap.max_length(self, id: TypeId) -> Int { @types[Int(id)].size - 1 }
+
+pub fn PlainHeap.group_for(self, id: TypeId, length: Int) -> Int? {
+  @types[Int(id)].get(length)?.group
+}
+
+pub fn PlainHeap.length_at(self, offset: Int) -> Int? {
+  if @is_live(offset) { @placements[offset].length } else { none }
+}
+
 pub fn PlainHeap.group_at(self, offset: Int) -> Int? { @owners.get(offset / 4096) }
 
 pub fn PlainHeap.is_live(self, offset: Int) -> Bool { @objects.has(offset) }
@@ -112,7 +196,9 @@ pub fn PlainHeap.is_live(self, offset: Int) -> Bool { @objects.has(offset) }
 // Says why a word can't be used as a link, or as data.
 pub fn PlainHeap.refusal(self, offset: Int, word: Int, as_link: Bool) -> Refusal? {
   if not @is_live(offset) { return :not_live }
-  is_link = @groups[@owners[offset / 4096]].is_link.get(word) else return :no_such_word
+  group = @groups[@owners[offset / 4096]]
+  if group.is_array and word >= @placements[offset].words { return :no_such_word }
+  is_link = group.is_link.get(word) else return :no_such_word
   if is_link == as_link { none } else { :wrong_kind }
 }
 

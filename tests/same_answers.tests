@@ -1,6 +1,8 @@
 // Makes the same calls on a heap and on a plain one, and compares every answer.
 
-import layoutheap { Address, GroupId, Heap, Refusal, TypeId, TypeSpec }
+import layoutheap {
+  Address, ArraySpec, GroupId, Heap, OutOfMemory, PartSpec, Refusal, TypeId, TypeSpec,
+}
 import random
 import ./plain_heap { PlainHeap }
 
@@ -12,6 +14,11 @@ const sizes = [
   2600, 3072, 17_000, 20_480,
 ]
 
+// Arrays with these often share a small group, and then part ways in a larger one.
+const header_sizes = [0, 0, 4, 8, 8, 24, 150]
+const element_sizes = [1, 3, 8, 8, 16, 24, 32, 72, 1000]
+const max_lengths = [1, 2, 5, 20, 70, 300]
+
 type Pair {
   heap: Heap,
   plain: PlainHeap,
@@ -19,6 +26,7 @@ type Pair {
   // These come from another heap, and include every position in this one and some past its end.
   foreign: List<Address>,
   descriptions: List<TypeSpec> = [],
+  ids: List<TypeId> = [],
   history: List<Address> = [],
 }
 
@@ -54,12 +62,48 @@ fn Pair.register(edit self) {
   id = @heap.register(description)
   expect Int(@heap.group_of(id)) == group
   @descriptions.push(description)
+  @ids.push(id)
+}
+
+// Its words are mostly of one kind, so that it often nearly matches another.
+fn Pair.any_part(edit self, size: Int, may_have_links: Bool) -> PartSpec {
+  var links = List<Int>()
+  is_mostly_links = @rng.below(2) == 0
+  for word in 0..size / 8 {
+    if may_have_links and is_mostly_links != (@rng.below(8) == 0) { links.push(word) }
+  }
+
+  PartSpec { size, links }
+}
+
+fn Pair.register_array(edit self) {
+  header = @any_part(header_sizes[@rng.below(header_sizes.size)], true)
+  element_size = element_sizes[@rng.below(element_sizes.size)]
+  description = ArraySpec {
+    name: "Array{@ids.size}",
+    header,
+    element: @any_part(element_size, header.size % 8 == 0 and element_size % 8 == 0),
+    max_length: max_lengths[@rng.below(max_lengths.size)],
+    is_private: @rng.below(8) == 0,
+  }
+
+  if not @plain.register_array(description) {
+    expect @heap.register_array(description) fails :larger_than_heap
+    return
+  }
+
+  id = @heap.register_array(description)
+  for length in 0..=description.max_length {
+    expect Int(@heap.group_for(id, length)) == @plain.group_for(id, length)
+  }
+
+  @ids.push(id)
 }
 
 fn Pair.allocate(edit self) {
-  if @descriptions.is_empty() { return }
-  id = TypeId(@rng.below(1 + @rng.below(@descriptions.size)))
-  expected = @plain.allocate(id)
+  if @ids.is_empty() { return }
+  id = TypeId(@rng.below(1 + @rng.below(@ids.size)))
+  expected = @plain.allocate(id, 0)
   address = @heap.allocate(id) catch _ {
     expect expected is none
     return
@@ -67,6 +111,45 @@ fn Pair.allocate(edit self) {
 
   expect address.offset() == expected
   @history.push(address)
+}
+
+// Returns a length that's usually short, and may be just outside those that a type allows.
+fn Pair.any_length(edit self, id: TypeId) -> Int {
+  @rng.below(3 + @rng.below(@plain.max_length(id) + 1)) - 1
+}
+
+fn Pair.allocate_array(edit self) {
+  id = @rng.choice(@ids) else return
+  length = @any_length(id)
+  if @plain.group_for(id, length) is none {
+    expect @heap.allocate_array(id, length) fails :bad_length
+  } else if @plain.allocate(id, length) is some(offset) {
+    @expect_new(@heap.allocate_array(id, length), offset)
+  } else {
+    expect @heap.allocate_array(id, length) fails OutOfMemory {}
+  }
+}
+
+// The type is usually one of the address's group, but needn't be the one that it was made as.
+fn Pair.resize(edit self) {
+  address = @any_address()
+  members = @ids.filter(id => @plain.resize_refusal(address.offset(), id, 0) != :wrong_group)
+  id = @rng.choice(if @rng.below(8) == 0 { @ids } else { members }) else return
+  length = @any_length(id)
+  if @plain.resize_refusal(address.offset(), id, length) is some(expected) {
+    expect @heap.resize(address, id, length) fails Refusal(refusal) and refusal == expected
+  } else if @plain.resize(address.offset(), id, length) is some(offset) {
+    @expect_new(@heap.resize(address, id, length), offset)
+  } else {
+    expect @heap.resize(address, id, length) fails OutOfMemory {}
+  }
+}
+
+// Using its first words also writes them, so that there's something for a resize to keep or drop.
+fn Pair.expect_new(edit self, address: Address, offset: Int) {
+  expect address.offset() == offset
+  @history.push(address)
+  for word in 0..24 { @use_word(address, word) }
 }
 
 // Returns an address that may be live, stale, in the middle of a slot or outside the heap.
@@ -83,13 +166,21 @@ fn Pair.free(edit self) {
     == @plain.free(address.offset(), group)
 }
 
-fn Pair.use_word(edit self) {
+fn Pair.use_any_word(edit self) {
   address = @any_address()
+  @use_word(address, @rng.below(2 << @rng.below(9)) - 1)
+}
+
+fn Pair.use_word(edit self, address: Address, word: Int) {
   offset = address.offset()
   expect @heap.is_live(address) == @plain.is_live(offset)
   expect @heap.group_at(address).map(group => Int(group)) == @plain.group_at(offset)
+  if @plain.length_at(offset) is some(length) {
+    expect @heap.length_at(address) == length
+  } else {
+    expect @heap.length_at(address) fails :not_live
+  }
 
-  word = @rng.below(2 << @rng.below(9)) - 1
   link_refusal = @plain.refusal(offset, word, as_link: true)
   data_refusal = @plain.refusal(offset, word, as_link: false)
   expect refusal_of(() => { _ = @heap.read_link(address, word) }) == link_refusal
@@ -119,15 +210,22 @@ fn refusal_of(call: fn() fails Refusal) -> Refusal? {
   none
 }
 
-fn compare_calls(pages: u8, seed: u64, count: Int) {
+fn compare_calls(pages: u8, seed: u64, count: Int, has_arrays: Bool = false) {
   var pair = Pair.new(pages, seed)
   pair.register()
+  if has_arrays {
+    for _ in 0..8 { pair.register_array() }
+  }
+
   for call in 1..=count {
     match pair.rng.below(100) {
       0 => pair.register()
       1..=20 => pair.allocate()
       21..=45 => pair.free()
-      else => pair.use_word()
+      46 if has_arrays => pair.register_array()
+      47..=56 if has_arrays => pair.allocate_array()
+      57..=76 if has_arrays => pair.resize()
+      else => pair.use_any_word()
     }
 
     if call % 500 == 0 { expect pair.heap.report() == pair.plain.report() }
@@ -142,4 +240,12 @@ test "so do long runs that fill the heap" { compare_calls(heap_pages, u64(each(0
 
 test "and so do heaps that are too small for some types" {
   compare_calls(u8(each(0..=5)), u64(each(0..8)), 3000)
+}
+
+test "calls that mix in arrays get them too" (seed: u64) {
+  compare_calls(250, seed, 1500, has_arrays: true)
+}
+
+test "even once the heap is full, or if it's too small for some lengths" {
+  compare_calls(each(0, 1, 2, 4, 5, heap_pages), u64(each(0..4)), 6000, has_arrays: true)
 }

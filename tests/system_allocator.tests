@@ -1,7 +1,7 @@
-// Checks that allocating only uses the capacity that `Heap.new` reserved. That's proved for all but
+// Checks that allocating and resizing only use what `Heap.new` reserved. That's proved for all but
 // the taking of new pages, so these tests take them in as many ways as they can.
 
-import layoutheap { Address, Heap, TypeId, TypeSpec }
+import layoutheap { Address, ArraySpec, Heap, OutOfMemory, PartSpec, TypeId, TypeSpec }
 import random
 import sim
 import /src/size_classes { SizeClass }
@@ -58,4 +58,22 @@ test "and those of a heap that's shorter than some runs" { fill(u16(each(1..=4))
 // Before there were arrays, a page and its slot records took 4,192 bytes.
 test "reserving for arrays' lengths adds less than 5% to a heap" {
   expect sim.bytes_allocated(() => { _ = Heap.new(10_000) }) < 10_500 * 4192
+}
+
+test "arrays fill a heap as they're made and resized, without the system's allocator" {
+  pages = each(1, 5, 50, 513, 13_000)
+  var heap = Heap.new(pages), rng = random.new(u64(each(0..4)))
+  max_length = if pages < 50 { 1000 } else { 100_000 }
+  id = heap.register_array(ArraySpec { name: "Bytes", element: PartSpec { size: 1 }, max_length })
+  expect sim.bytes_allocated(() => {
+    loop {
+      var address = heap.allocate_array(id, 1000) catch OutOfMemory(_) { break }
+      for _ in 0..3 {
+        length = rng.below(max_length >> rng.below(10))
+        address = heap.resize(address, id, length) catch OutOfMemory(_) { continue }
+      }
+    }
+  }) == 0
+
+  expect heap.report().unassigned_bytes == 0
 }
