@@ -1,10 +1,13 @@
 // Makes the same kinds of call in a new heap and in a crowded one, for test/work.sh to count the
 // instructions of each.
 
-import layoutheap { Address, Heap, TypeId, TypeSpec }
+import layoutheap { Address, ArraySpec, Heap, PartSpec, TypeId, TypeSpec }
 
 // These cover each way of zeroing a slot, and runs with many slots, a few and one.
 const sizes = [16, 48, 160, 512, 3000, 20_480]
+
+// These cover each way of recording a length. An array that's a byte shorter has the same slot.
+const array_sizes = [16, 32, 160, 3000]
 
 // This is more than any run has slots, so one of this many allocations has to take new pages.
 const calls = 300
@@ -37,7 +40,17 @@ fn Trial.add_other_types(edit self, how_many: Int) {
     size = if number % 10 == 9 { 20 * number } else { sizes[number / 2 % sizes.size] }
     id = @heap.register(TypeSpec { name: "Other", size, is_private: number % 2 == 1 })
     if size <= 512 { _ = @heap.allocate(id) }
+    if number % 25 == 0 { _ = @add_array_type(is_private: number % 2 == 1) }
   }
+}
+
+fn Trial.add_array_type(edit self, is_private: Bool) -> TypeId {
+  @heap.register_array(ArraySpec {
+    name: "Bytes",
+    element: PartSpec { size: 1 },
+    max_length: 10_000,
+    is_private,
+  })
 }
 
 fn Trial.exercise(edit self, id: TypeId, size: Int) {
@@ -60,6 +73,23 @@ fn Trial.exercise(edit self, id: TypeId, size: Int) {
   }
 }
 
+fn Trial.exercise_arrays(edit self, id: TypeId, size: Int) {
+  setting = @setting
+  for _ in 0..setting.bytes_of_each_size / size { _ = @heap.allocate_array(id, size) }
+
+  arrays = List.filled_by(calls, _ => count(setting, "array", size, () => {
+    @heap.allocate_array(id, size - 1) catch _ { panic("the heap has room") }
+  }))
+
+  for address in arrays {
+    for (action, length) in [("stay", size), ("move", 2 * size)] {
+      _ = count(setting, action, size, () => {
+        @heap.resize(address, id, length) catch _ { panic("the heap has room") }
+      })
+    }
+  }
+}
+
 fn Trial.allocate_until_refused(edit self, id: TypeId) {
   while @allocate(id) is not none {}
 }
@@ -70,8 +100,10 @@ fn run(setting: Setting) {
   // A search would take long to reach the counted types from either end.
   trial.add_other_types(setting.other_types / 2)
   ids = sizes.map(size => trial.heap.register(TypeSpec { name: "Counted", size }))
+  bytes = trial.add_array_type(is_private: false)
   trial.add_other_types(setting.other_types / 2)
   for at, size in sizes { trial.exercise(ids[at], size) }
+  for size in array_sizes { trial.exercise_arrays(bytes, size) }
 
   page = trial.heap.register(TypeSpec { name: "Page", size: 4096 })
   trial.allocate_until_refused(page)

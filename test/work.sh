@@ -41,5 +41,5 @@ paste -d ' ' "$folder/calls" "$folder/counts" | awk -v slack=$slack '
       printf "%-12s %6d empty %8d crowded%s\n", kinds[at], empty, crowded, is_constant ? "" : "  FAILED"
       if (!is_constant) failed = 1
     }
-    exit failed || kind_count != 24
+    exit failed || kind_count != 36
   }'
