@@ -88,6 +88,14 @@ pub fn Layout.first_words(self, size: Size) -> Layout {
   Layout { size, first_links: links_in(chunks, 0), chunks }
 }
 
+// Whether any word from `start` up to `end` is a link.
+pub fn Layout.has_link_between(self, start: Size, end: Size) -> Bool {
+  @chunks.any(chunk => {
+    first = chunk.number * chunk_words
+    lowest_bits(chunk.links, end - first) > lowest_bits(chunk.links, start - first)
+  })
+}
+
 // Returns the first word that's a link in one layout and plain data in the other. If there's none,
 // they're compatible. Their lengths may differ, since the shorter has no use for the words past its
 // end.

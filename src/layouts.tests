@@ -42,3 +42,8 @@ test "elements repeat their kinds after a header" (header: Example, element: Exa
   layout = header.layout().followed_by(count, element.size, links)
   for word in -1..=kinds.size { expect layout.get(word) == kinds.get(word) }
 }
+
+test "a range has a link just if a scan finds one" (example: Example, start: Word, end: Word) {
+  expect example.layout().has_link_between(start, end)
+    == example.links.any(word => start <= word < min(end, example.size))
+}

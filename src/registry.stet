@@ -4,7 +4,8 @@ part group_index, registry_rules, proofs/registry
 
 import ./extents { Extent }
 import ./layouts {
-  Layout, clash, covers, first_difference, growing_keeps_a_clash, same_kinds_are_equal,
+  Layout, clash, clashes_of_three, covers, first_difference, growing_keeps_a_clash,
+  same_kinds_are_equal,
 }
 import ./shapes { ArrayType, LengthRange }
 import ./size_classes {
@@ -163,7 +164,7 @@ pub fn Registry.add_member(
     @groups.push(Group.new(layout, is_private, is_array))
   } else if layout.size > @groups[group].layout.size {
     @groups[group] = Group.new(layout, is_private, is_array)
-    proof growing_keeps_routes(@index, old @groups, @groups)
+    proof growing_keeps_the_index(@index, old @groups, @groups)
   }
 
   prove keeps_kinds(old @groups, @groups)

@@ -45,39 +45,78 @@ spec fn is_shared(groups: [Group], id: GroupId, slot_words: Int, is_array: Bool)
     and group.size_class.slot_words == slot_words
 }
 
-// Whether a search only meets shared groups of its own slot size, and there's a route to each.
+// Whether only their layouts could keep two groups apart.
+spec fn are_rivals(a: Group, b: Group) -> Bool {
+  not a.is_private
+    and not b.is_private
+    and a.is_array == b.is_array
+    and a.size_class.slot_words == b.size_class.slot_words
+}
+
+// Whether a search only meets shared groups of its own slot size, and can find each of them.
 spec fn GroupIndex.lists(self, groups: [Group]) -> Bool {
-  @routes.size == groups.size
-    and (every key, id in @starts { is_shared(groups, id, key.0, key.1) })
-    and (every key, id in @forks {
-      key.0 < id
-        and groups.get(Int(key.0)) is some(parent)
-        and is_shared(groups, id, parent.size_class.slot_words, parent.is_array)
+  @has_starts(groups)
+    and @has_true_forks(groups)
+    and @has_true_chains(groups)
+    and @has_every_fork(groups)
+}
+
+// Whether each shared group's prefix has a start, and each start has the prefix that leads to it.
+spec fn GroupIndex.has_starts(self, groups: [Group]) -> Bool {
+  @places.size == groups.size
+    and (every key, id in @starts {
+      is_shared(groups, id, key.0, key.1)
+        and @places[Int(id)].prefix == key.2
+        and @places[Int(id)].settled == key.2.size
     })
     and every id, group in groups {
-      Route { prefix, visits } = @routes[id]
+      Place { prefix, settled } = @places[id]
       group.is_private
         or (is_prefix_of(prefix, group.layout, group.is_array)
-          and @starts.get((group.size_class.slot_words, group.is_array, prefix)) is some(start)
-          and visits.has(start)
-          and every passed in visits {
-            Int(passed) == id or @leads_on(passed, id, group.layout, visits, groups)
-          })
+          and prefix.size <= settled <= group.layout.size
+          and @starts.has((group.size_class.slot_words, group.is_array, prefix)))
     }
 }
 
-// Whether a search for a layout goes on along a route, from a group that's older than its last.
-spec fn GroupIndex.leads_on(
-  self,
-  passed: GroupId,
-  last: Int,
-  layout: Layout,
-  visits: [GroupId],
-  groups: [Group],
-) -> Bool {
-  Int(passed) < last
-    and groups.get(Int(passed)) is some(group)
-    and clash(group.layout, layout) is some(word)
-    and @forks.get((passed, word)) is some(next)
-    and visits.has(next)
+// Whether each fork leads to a later rival, which first differs at the fork's word.
+spec fn GroupIndex.has_true_forks(self, groups: [Group]) -> Bool {
+  @places.size == groups.size and every key, id in @forks {
+    Int(key.0) < Int(id) < groups.size
+      and are_rivals(groups[Int(key.0)], groups[Int(id)])
+      and clash(groups[Int(key.0)].layout, groups[Int(id)].layout) == key.1
+      and @places[Int(id)].settled == key.1 + 1
+  }
+}
+
+// A search checks the stop that it skips to, so a chain's order only matters for speed.
+spec fn GroupIndex.has_true_chains(self, groups: [Group]) -> Bool {
+  @places.size == groups.size and every from, chain in @chains {
+    every stop in chain {
+      Int(from) < Int(stop.group) < groups.size
+        and are_rivals(groups[Int(from)], groups[Int(stop.group)])
+        and @places[Int(stop.group)].settled == stop.settled
+    }
+  }
+}
+
+// Whether each group differs from its older rivals in a settled word, and there's a fork for that
+// word at each of them that a search for it reaches.
+spec fn GroupIndex.has_every_fork(self, groups: [Group]) -> Bool {
+  @places.size == groups.size and groups.size <= 1 << 32 and every id, group in groups {
+    every older in 0..id {
+      if are_rivals(groups[older], group) {
+        clash(groups[older].layout, group.layout) is some(word)
+          and word < @places[id].settled
+          and (word < @places[older].settled or @forks.has((GroupId(older), word)))
+      }
+    }
+  }
+}
+
+// Whether a search for a new group's layout reaches a stop.
+spec fn GroupIndex.leads_to(self, stop: Stop, own: Group, groups: [Group]) -> Bool {
+  groups.get(Int(stop.group)) is some(group)
+    and are_rivals(group, own)
+    and @places.get(Int(stop.group))?.settled == stop.settled
+    and (clash(group.layout, own.layout) else own.layout.size) >= stop.settled
 }

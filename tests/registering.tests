@@ -51,6 +51,20 @@ test "and so are types that each have their own size of slot" {
   }
 }
 
+// Each of these has plain data wherever an earlier one has its link, so a search that took one fork
+// at a time would pass them all, in two billion steps. The second of each pair finds the first.
+test "and so are large arrays whose one link comes later and later" {
+  set_time_limit(15s)
+  var heap = Heap.new(1024)
+  for number in 0..1 << 16 {
+    element = PartSpec { size: 4 << 20, links: [(7 << 16) + number] }
+    for _ in 0..2 {
+      id = heap.register_array(ArraySpec { name: "Tiles", element, max_length: 1 })
+      expect Int(heap.group_of(id)) == number
+    }
+  }
+}
+
 fn bytes_to_register(edit heap: Heap, description: TypeSpec) -> Int {
   sim.bytes_allocated(() => { _ = heap.register(description) })
 }

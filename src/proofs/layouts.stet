@@ -8,6 +8,18 @@ pub proof fn growing_keeps_a_clash(a: Layout, b: Layout, longer_a: Layout, longe
   }
 }
 
+// If two layouts part from a third at different words, they part from each other at the earlier.
+pub proof fn clashes_of_three(a: Layout, middle: Layout, b: Layout) {
+  claim clash(middle, a) == clash(a, middle)
+  claim if clash(a, middle) is some(word) and word < (clash(middle, b) else b.size) {
+    clash(a, b) == word
+  }
+
+  claim if clash(middle, b) is some(word) and word < (clash(a, middle) else a.size) {
+    clash(a, b) == word
+  }
+}
+
 // A layout can only be stored in one way, so it can be a key.
 pub proof fn same_kinds_are_equal(a: Layout, b: Layout) {
   claim if a.size == b.size and covers(a, b) { a == b }

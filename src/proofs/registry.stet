@@ -17,7 +17,7 @@ proof fn growing_admits_no_more(
   }
 }
 
-proof fn growing_keeps_routes(index: GroupIndex, before: [Group], after: [Group]) {
+proof fn growing_keeps_the_index(index: GroupIndex, before: [Group], after: [Group]) {
   require index.lists(before), before.size == after.size, keeps_kinds(before, after)
   require every id, group in before { after[id].is_private == group.is_private }
   require have_their_slots(before), have_their_slots(after)
@@ -42,10 +42,75 @@ proof fn growing_keeps_routes(index: GroupIndex, before: [Group], after: [Group]
   }
 }
 
-// A search for one layout takes the same forks as a search for any that's compatible with it.
-proof fn compatible_layouts_fork_alike(passed: Layout, a: Layout, b: Layout) {
-  claim clash(a, b) is not none
-    or clash(passed, a) is none
-    or clash(passed, b) is none
-    or clash(passed, a) == clash(passed, b)
+// A search has nothing to find before the stop that it's at.
+proof fn older_groups_clash(index: GroupIndex, groups: [Group], own: Group, stop: Stop) {
+  require index.has_every_fork(groups), index.leads_to(stop, own, groups)
+
+  spec reached = groups[Int(stop.group)].layout
+  claim every older in 0..Int(stop.group) {
+    if are_rivals(groups[older], own) {
+      clash(groups[older].layout, own.layout) is some(word)
+        and clash(groups[older].layout, reached) == word
+    }
+  } by {
+    clashes_of_three(groups[older].layout, reached, own.layout)
+  }
+}
+
+proof fn a_new_start_is_listed(
+  before: GroupIndex,
+  after: GroupIndex,
+  groups: [Group],
+  own: Group,
+  prefix: Layout,
+) {
+  spec key = (own.size_class.slot_words, own.is_array, prefix)
+
+  require before.lists(groups), groups.size < 1 << 32, have_their_slots(groups + [own])
+  require not own.is_private, is_prefix_of(prefix, own.layout, own.is_array)
+  require not before.starts.has(key), after.has_starts(groups + [own])
+  require identical(after.forks, before.forks), identical(after.chains, before.chains)
+  require after.places == before.places + [Place { prefix, settled: prefix.size }]
+
+  claim after.lists(groups + [own])
+
+  prove every id, other in groups {
+    if are_rivals(other, own) {
+      before.places[id].prefix.size == prefix.size
+        and clash(other.layout, own.layout) is some(word)
+        and word < prefix.size
+    }
+  } by {
+    prove (groups + [own])[id] == other and (groups + [own])[groups.size] == own
+    same_slot_same_prefix(own.layout.size, other.layout.size, own.is_array)
+    same_kinds_are_equal(before.places[id].prefix, prefix)
+  }
+}
+
+proof fn a_new_fork_is_listed(
+  before: GroupIndex,
+  after: GroupIndex,
+  groups: [Group],
+  own: Group,
+  prefix: Layout,
+  stop: Stop,
+  word: Size,
+) {
+  require before.has_every_fork(groups), groups.size < 1 << 32, before.leads_to(stop, own, groups)
+  require clash(groups[Int(stop.group)].layout, own.layout) == word
+  require not before.forks.has((stop.group, word)), after.forks.has((stop.group, word))
+  require every key, _ in before.forks { after.forks.has(key) }
+  require after.places == before.places + [Place { prefix, settled: word + 1 }]
+
+  claim after.has_every_fork(groups + [own])
+
+  prove every id, other in groups {
+    if are_rivals(other, own) {
+      clash(other.layout, own.layout) is some(first)
+        and first <= word
+        and (first < before.places[id].settled or after.forks.has((GroupId(id), first)))
+    }
+  } by {
+    clashes_of_three(other.layout, groups[Int(stop.group)].layout, own.layout)
+  }
 }
