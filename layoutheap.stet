@@ -3,19 +3,22 @@
 
 pub module
 
-part src/heap_rules
+part src/heap_rules, src/proofs/heap
 
 import hint
 import ./src/extents { Extent, Extents }
 import ./src/layouts { Kind, Layout, first_difference }
-import ./src/registry { Group, MemberId, Registry, keeps_kinds }
+import ./src/registry {
+  Group, MemberId, Registry, groups_differ_in_size, keeps_kinds, lengths_have_their_groups,
+}
 import ./src/reports
 import ./src/shapes { ArrayType, Shape }
 import ./src/size_classes {
-  SizeClass, granule_words, max_pages, one_more_run, page_granules, page_words, word_bytes,
+  SizeClass, WordCount, granule_words, max_pages, one_more_run, page_granules, page_words,
+  word_bytes,
 }
 import ./src/slots { Granule, Slots, keeps_owners, keeps_slots }
-import ./src/usage { Usage, tracks_peaks }
+import ./src/usage { Usage, changes_count, keeps_counts, tracks_peaks }
 
 pub type TypeId = registry.TypeId
 pub type GroupId = registry.GroupId
@@ -144,6 +147,21 @@ pub unique type Heap {
     }
   }
 
+  // Each of an array group's slots has a record, and no array is longer than its group's layout.
+  claim @extents.page_count() == @slots.assigned_pages
+  claim every address: Address {
+    if @slots.is_slot(address.slot)
+        and @group_at(address) is some(group)
+        and @registry.groups[group].is_array {
+      @extents.has_record(address.slot)
+    }
+  }
+  claim every address: Address {
+    if @is_live(address) and @group_at(address) is some(group) {
+      @registry.groups[group].admits(@extent_of(address))
+    }
+  }
+
   // A type never changes its layout, its privacy or its group.
   claim every pub method { (old @registry.types).is_prefix_of(@registry.types) }
   claim every pub method { (old @registry.members).is_prefix_of(@registry.members) }
@@ -202,6 +220,7 @@ pub fn Heap.register(edit self, description: TypeSpec) -> TypeId fails BadType {
   claim if succeeds { @first_member(result).is_private == description.is_private }
   claim if succeeds { is_layout_of(description, @first_member(result).layout) }
   claim if succeeds { @first_member(result).name == description.name }
+  claim if succeeds { @registry.types[result].array is none }
   claim if succeeds {
     @usage.allocations.items == old @usage.allocations.items + [0]
   }
@@ -209,6 +228,7 @@ pub fn Heap.register(edit self, description: TypeSpec) -> TypeId fails BadType {
   claim @slots.assigned_pages == old @slots.assigned_pages
   claim @words == old @words
   claim every address: Address { @is_live(address) == (old self).is_live(address) }
+  claim every address: Address { @extent_of(address) == (old self).extent_of(address) }
 
   if description.size < 1 { fail :empty }
   if description.size > @slots.page_count * page_bytes { fail :larger_than_heap }
@@ -225,15 +245,51 @@ pub fn Heap.register(edit self, description: TypeSpec) -> TypeId fails BadType {
 
 // Adds a type of array, and puts it in a group for each of its sizes of slot, smallest first.
 pub fn Heap.register_array(edit self, description: ArraySpec) -> TypeId fails BadType {
+  claim never panics except [too_many_types]
+  claim terminates
+
+  spec is_too_large = description.is_larger_than(old @slots.page_count)
+  spec has_link_outside =
+    description.header.has_link_outside() or description.element.has_link_outside()
+  claim if description.is_empty() {
+    fails :empty
+  } else if is_too_large {
+    fails :larger_than_heap
+  } else if has_link_outside {
+    fails :link_outside(_)
+  } else if description.is_misaligned() {
+    fails :misaligned
+  } else {
+    succeeds
+  }
+
+  claim if fails { identical(self, old self) }
+  claim if succeeds {
+    Int(result) == old @registry.types.size
+      and @registry.types.size == Int(result) + 1
+      and Int(@registry.types[result].first_member) == old @registry.members.size
+      and @registry.types[result].array is some(added)
+      and @registry.members.size == old @registry.members.size + added.ranges.size
+      and added.shape.header_bytes == description.header.size
+      and added.shape.element_bytes == description.element.size
+      and added.shape.max_length == description.max_length
+  }
+
+  claim every at in old @registry.members.size..@registry.members.size {
+    description.describes(@registry.members[at])
+  }
+
+  claim every at, count in @usage.allocations.items {
+    count == ((old @usage.allocations.items).get(at) else 0)
+  }
+
+  claim keeps_objects(old self, self)
+
   ArraySpec { name, header, element, max_length, is_private } = description
   if element.size < 1 or max_length < 1 or header.size < 0 { fail :empty }
   shape = Shape.of(header.size, element.size, max_length) else fail :larger_than_heap
-
-  // A smaller slot can have a longer run, so it isn't enough that the longest array's would fit.
   array = ArrayType.new(shape)
-  for range in array.ranges {
-    if shape.class_for(range.greatest).run_pages > @slots.page_count { fail :larger_than_heap }
-  }
+  if not array.fits_in(@slots.page_count) { fail :larger_than_heap }
 
   check_links(header.size, header.links)
   check_links(element.size, element.links)
@@ -243,7 +299,15 @@ pub fn Heap.register_array(edit self, description: ArraySpec) -> TypeId fails Ba
 
   longest = shape.longest_layout(header.links, element.links)
   first_member = MemberId(@registry.members.size)
-  for range in array.ranges {
+  for done, range in array.ranges {
+    invariant only_adds_members(old self, self)
+      and @registry.members.size == Int(first_member) + done
+    invariant every at in Int(first_member)..@registry.members.size {
+      description.describes(@registry.members[at])
+        and Int(@registry.members[at].type_id) == @registry.types.size
+        and @registry.members[at].has_range(array, at - Int(first_member))
+    }
+
     _ = @add_member(name, longest.first_words(shape.words_for(range.greatest)), is_private, range)
   }
 
@@ -264,6 +328,13 @@ pub fn Heap.group_of(self, id: TypeId) -> GroupId {
 pub fn Heap.group_for(self, id: TypeId, length: Int) -> GroupId fails Refusal {
   require Int(id) < @registry.types.size
 
+  claim never panics
+  claim if @registry.types[id].allows(length) {
+    succeeds and result == @registry.group_of_length(id, length)
+  } else {
+    fails :bad_length
+  }
+
   member = @registry.types[id].member_for(length) else fail :bad_length
   @registry.group_of[member]
 }
@@ -278,7 +349,7 @@ pub fn Heap.allocate(edit self, id: TypeId) -> Address fails OutOfMemory {
   claim if fails { identical(self, old self) }
 
   // A group takes one run of pages, or runs out of memory, just when it has no free slot.
-  spec new_pages = (old self).pages_needed(id)
+  spec new_pages = (old self).pages_needed((old self).group_of(id))
   claim fails == (old @slots.assigned_pages + new_pages > @slots.page_count)
   claim if succeeds {
     @slots.assigned_pages == old @slots.assigned_pages + new_pages
@@ -308,6 +379,7 @@ pub fn Heap.allocate(edit self, id: TypeId) -> Address fails OutOfMemory {
     }
   }
 
+  claim if succeeds { @extent_of(result) == @registry.types[id].extent_for(0) }
   claim if succeeds { changes_only(result, old self, self) }
   claim if succeeds {
     @usage.allocations.items == (old @usage.allocations.items).with_item_at(
@@ -317,7 +389,11 @@ pub fn Heap.allocate(edit self, id: TypeId) -> Address fails OutOfMemory {
   }
 
   member = @registry.types[id].first_member
-  if @registry.types[id].array is not none { return @create_with_length(id, member, 0) }
+  proof lengths_have_their_groups(@registry, id, 0)
+  if @registry.types[id].array is not none {
+    return @create_with_extent(member, @registry.types[id].extent_for(0))
+  }
+
   @create(member, @registry.types[id].first_group, none)
 }
 
@@ -326,8 +402,26 @@ pub fn Heap.allocate_array(edit self, id: TypeId, length: Int) -> Address
     fails Refusal | OutOfMemory {
   require Int(id) < @registry.types.size
 
+  claim never panics except [usage.too_many_allocations]
+  claim terminates
+  claim if not @registry.types[id].allows(length) {
+    fails Refusal.bad_length
+  } else {
+    @registry.group_of_length(id, length) is some(group)
+      and if (old self).is_out_of_memory(group) { fails OutOfMemory } else { succeeds }
+  }
+
+  claim if fails { identical(self, old self) }
+  claim if succeeds {
+    @registry.types[id].member_for(length) is some(counted)
+      and allocates(counted, @registry.types[id].extent_for(length), result, old self, self)
+  }
+
+  claim if old @slots.assigned_pages == 0 and @registry.types[id].allows(length) { succeeds }
+
   member = @registry.types[id].member_for(length) else fail Refusal.bad_length
-  @create_with_length(id, member, length)
+  proof lengths_have_their_groups(@registry, id, length)
+  @create_with_extent(member, @registry.types[id].extent_for(length))
 }
 
 // Gives an array a new length, and returns its address. The words that it has both before and after
@@ -337,7 +431,33 @@ pub fn Heap.resize(edit self, address: Address, id: TypeId, length: Int) -> Addr
     fails Refusal | OutOfMemory {
   require Int(id) < @registry.types.size
 
+  spec new_group = (old @registry).group_of_length(id, length)
+  spec moves = new_group != (old self).group_at(address)
+  claim never panics except [usage.too_many_allocations]
+  claim terminates
+  claim if (old self).resize_refusal(address, id, length) is some(reason) {
+    fails Refusal(refusal) and refusal == reason
+  } else {
+    new_group is some(target)
+      and if moves and (old self).is_out_of_memory(target) { fails OutOfMemory } else { succeeds }
+  }
+
+  claim if fails { identical(self, old self) }
+  claim if succeeds {
+    @is_live(result) and @extent_of(result) == @registry.types[id].extent_for(length)
+  }
+
+  claim if succeeds { keeps_words(address, result, old self, self) }
+  claim if succeeds and not moves { result == address and stays(address, old self, self) }
+  claim if succeeds and moves {
+    @registry.types[id].member_for(length) is some(counted)
+      and moves_to(result, counted, address, old self, self)
+  }
+
+  claim if @registry.types[id].array is none { identical(self, old self) }
+
   member = @registry.types[id].member_for(length) else fail Refusal.bad_length
+  proof lengths_have_their_groups(@registry, id, length)
   group = @group_at(address) else fail Refusal.wrong_group
   stays_put = @registry.group_of[member] == group
   if not stays_put and not @registry.is_in_group(id, group) { fail Refusal.wrong_group }
@@ -349,11 +469,8 @@ pub fn Heap.resize(edit self, address: Address, id: TypeId, length: Int) -> Addr
     return address
   }
 
-  moved = @create_with_length(id, member, length)
-  kept = min(@extent_at(address, group).words, extent.words)
-  @copy_words(address, group, moved, @registry.group_of[member], kept)
-  @free(address, group)
-  moved
+  proof groups_differ_in_size(@registry, id, group, @registry.group_of[member])
+  @move(address, group, member, extent)
 }
 
 // Frees an object, so that any type in its group can reuse the slot.
@@ -373,8 +490,7 @@ pub fn Heap.free(edit self, address: Address, group: GroupId) fails Refusal {
 
   if @group_at(address) != group { fail :wrong_group }
   if not @is_live(address) { fail :not_live }
-  @slots.release(group, address.slot)
-  @usage.count_free(group)
+  @release(address, group)
 }
 
 // Returns the group that owns an address's page, whether or not an object is there now.
@@ -393,6 +509,13 @@ pub fn Heap.is_live(self, address: Address) -> Bool {
 
 // Returns the length of whatever is at an address now. A fixed object's is 0.
 pub fn Heap.length_at(self, address: Address) -> Int fails Refusal {
+  claim never panics
+  claim if @is_live(address) {
+    succeeds and result == (@extent_of(address)?.length else 0)
+  } else {
+    fails :not_live
+  }
+
   group = @slots.live_owner(address.slot) else fail :not_live
   @extent_at(address, group).length
 }
@@ -474,6 +597,20 @@ fn Heap.add_member(
   is_private: Bool,
   lengths: LengthRange?,
 ) -> MemberId {
+  proved require @registry.members.size < max_types and WordCount.of(layout.size) is not none
+  proved require SizeClass.for_words(layout.size, lengths is not none).run_pages
+    <= @slots.page_count
+
+  claim never panics
+  claim terminates
+  claim only_adds_members(old self, self)
+  claim Int(result) == old @registry.members.size and @registry.members.size == Int(result) + 1
+  claim @registry.members[result].layout == layout
+    and @registry.members[result].is_private == is_private
+  claim @registry.members[result].name == name
+    and @registry.members[result].lengths?.value == lengths
+  claim Int(@registry.members[result].type_id) == @registry.types.size
+
   member = @registry.add_member(name, layout, is_private, lengths)
   @usage.add_member()
   group = @registry.group_of[member]
@@ -486,15 +623,40 @@ fn Heap.add_member(
 }
 
 // This is kept out of line so that arrays don't slow down the allocation of fixed types.
-fn Heap.create_with_length(edit self, id: TypeId, member: MemberId, length: Size) -> Address
+fn Heap.create_with_extent(edit self, member: MemberId, extent: Extent?) -> Address
     fails OutOfMemory {
+  proved require @registry.group_of.get(member) is some(group)
+    and @registry.groups[group].admits(extent)
+
+  claim never panics except [usage.too_many_allocations]
+  claim fails == (old self).is_out_of_memory(@registry.group_of[member])
+  claim if fails {
+    identical(self, old self)
+  } else {
+    allocates(member, extent, result, old self, self)
+  }
+
+  claim if succeeds { counts_one_more(@registry.group_of[member], old self, self) }
+
   hint.no_inline()
-  @create(member, @registry.group_of[member], @registry.types[id].extent_for(length))
+  @create(member, @registry.group_of[member], extent)
 }
 
 // Makes an object in a member's group, which first takes more pages if it has no free slot.
 inline fn Heap.create(edit self, member: MemberId, group: GroupId, extent: Extent?) -> Address
     fails OutOfMemory {
+  proved require @registry.group_of.get(member) == group and @registry.groups[group].admits(extent)
+
+  claim never panics except [usage.too_many_allocations]
+  claim fails == (old self).is_out_of_memory(group)
+  claim if fails {
+    identical(self, old self)
+  } else {
+    allocates(member, extent, result, old self, self)
+  }
+
+  claim if succeeds { counts_one_more(group, old self, self) }
+
   // Without this, the proof that the group has a pool is slow to find.
   prove Int(group) < @slots.pools.items.size
   if not @slots.has_vacancy(group) {
@@ -508,6 +670,14 @@ inline fn Heap.create(edit self, member: MemberId, group: GroupId, extent: Exten
 // Gives a group more pages. They fit in the capacity that `new` reserved, so nothing is moved.
 fn Heap.add_run(edit self, group: GroupId) {
   proved require Int(group) < @slots.pools.items.size and @slots.has_pages_for(group)
+
+  claim never panics
+  claim @slots.has_vacancy(group)
+  claim @slots.assigned_pages
+    == old @slots.assigned_pages + @registry.groups[group].size_class.run_pages
+  claim keeps_owners(old @slots, @slots) and keeps_slots(old @slots, @slots)
+  claim every address: Address { is_unchanged(address, old self, self) }
+  claim every at, bits in @words { bits == ((old @words).get(at) else 0) }
 
   proof one_more_run(
     @slots.pools[group].size_class,
@@ -531,10 +701,13 @@ inline fn Heap.fill_vacancy(
   extent: Extent?,
 ) -> Address {
   proved require @registry.group_of.get(member) == group and @slots.has_vacancy(group)
+  proved require @registry.groups[group].admits(extent)
 
   claim never panics except [usage.too_many_allocations]
   claim never allocates
   claim never frees
+  claim allocates(member, extent, result, old self, self)
+  claim counts_one_more(group, old self, self)
 
   slot = @slots.acquire(group)
   @usage.count_allocation(member, group)
@@ -550,36 +723,122 @@ inline fn Heap.fill_vacancy(
   for line in 3..5 { @words.prefetch(start + line * cache_line_words) }
   prove 0 <= start <= end <= @words.size
   zero_slot(edit @words[start..end])
+  proof others_keep_clear(old self, address, group)
   address
+}
+
+inline fn Heap.release(edit self, address: Address, group: GroupId) {
+  proved require @is_live(address) and @group_at(address) == group
+
+  claim never panics
+  claim every other: Address {
+    @is_live(other) == (other != address and (old self).is_live(other))
+  }
+
+  claim every other: Address { @group_at(other) == (old self).group_at(other) }
+  claim keeps_owners(old @slots, @slots) and keeps_slots(old @slots, @slots)
+  claim tracks_peaks(old @usage, @usage) and changes_count(old @usage, @usage, group, -1)
+
+  @slots.release(group, address.slot)
+  @usage.count_free(group)
 }
 
 // Words that are dropped can't be reached, so they're only zeroed if they're added again.
 fn Heap.resize_in_place(edit self, address: Address, group: GroupId, extent: Extent) {
+  proved require @is_live(address) and @group_at(address) == group
+  proved require @registry.groups[group].admits(extent)
+
+  claim never panics
+  claim never allocates
+  claim never frees
+  claim @extent_of(address) == extent and keeps_words(address, address, old self, self)
+  claim stays(address, old self, self)
+
   start = address.first_word()
   kept = min(@extent_at(address, group).words, extent.words)
   @words[start + kept..start + extent.words].fill(0)
   @extents.set(address.slot, @registry.groups[group].size_class.slot_words, extent)
 }
 
+fn Heap.move(
+  edit self,
+  address: Address,
+  group: GroupId,
+  member: MemberId,
+  extent: Extent,
+) -> Address fails OutOfMemory {
+  proved require @is_live(address)
+    and @group_at(address) == group
+    and @registry.groups[group].is_array
+  proved require @registry.group_of.get(member) is some(target)
+    and @registry.groups[target].admits(extent)
+
+  proved require @registry.groups[@registry.group_of[member]].size_class
+    != @registry.groups[group].size_class
+
+  claim never panics except [usage.too_many_allocations]
+  claim fails == (old self).is_out_of_memory(@registry.group_of[member])
+  claim if fails { identical(self, old self) }
+  claim tracks_peaks(old @usage, @usage)
+  claim keeps_owners(old @slots, @slots) and keeps_slots(old @slots, @slots)
+  claim if succeeds {
+    @extent_of(result) == extent and keeps_words(address, result, old self, self)
+  }
+
+  claim if succeeds { moves_to(result, member, address, old self, self) }
+
+  kept = min(@extent_at(address, group).words, extent.words)
+  moved = @create_with_extent(member, extent)
+  proof others_keep_clear(self, moved, @registry.group_of[member])
+  prove address.first_word() + kept <= @end_of(address)
+    and moved.first_word() + extent.words <= @end_of(moved)
+  prove every other: Address {
+    if (old self).is_live(other) { @end_of(other) == (old self).end_of(other) }
+  }
+
+  copy_words(
+    edit @words,
+    address.first_word(),
+    @registry.groups[group].layout,
+    moved.first_word(),
+    @registry.groups[@registry.group_of[member]].layout,
+    kept,
+  )
+  @release(address, group)
+  moved
+}
+
 // Copies an array's first words to a new one. It may have been made as a longer type than it's
 // being resized as, and then the two groups can disagree about its last words. Those stay zero,
 // since copying them would turn plain data into a link, or the reverse.
-fn Heap.copy_words(
-  edit self,
-  from: Address,
-  from_group: GroupId,
-  to: Address,
-  to_group: GroupId,
+fn copy_words(
+  edit words: [u64],
+  from: Size,
+  from_layout: Layout,
+  to: Size,
+  to_layout: Layout,
   count: Size,
 ) {
-  from_layout = @registry.groups[from_group].layout
-  to_layout = @registry.groups[to_group].layout
+  proved require count <= min(from_layout.size, to_layout.size)
+  proved require min(from, to) + count <= max(from, to) <= words.size - count
+
+  claim never panics
+  claim words.size == old words.size and every at, bits in words {
+    word = at - to
+    is_copied = 0 <= word < count and from_layout.kind_of(word) == to_layout.kind_of(word)
+    bits == (old words)[if is_copied { from + word } else { at }]
+  }
+
   agreed = min(first_difference(from_layout, to_layout) else count, count)
-  @words.copy_items(from.first_word(), to.first_word(), agreed)
+  words.copy_items(from, to, agreed)
   for word in agreed..count {
-    if from_layout.get(word) == to_layout.get(word) {
-      @words[to.first_word() + word] = @words[from.first_word() + word]
+    invariant every at, bits in words {
+      is_copied =
+        to <= at < to + word and from_layout.kind_of(at - to) == to_layout.kind_of(at - to)
+      bits == (old words)[if is_copied { from + at - to } else { at }]
     }
+
+    if from_layout.get(word) == to_layout.get(word) { words[to + word] = words[from + word] }
   }
 }
 
@@ -598,6 +857,11 @@ inline fn Heap.locate(self, address: Address, word: Int, kind: Kind) -> Int fail
 
 // Returns the extent of a live object. A fixed one has no length, and only its group's fixed words.
 fn Heap.extent_at(self, address: Address, group: GroupId) -> Extent {
+  proved require @is_live(address) and @group_at(address) == group
+
+  claim never panics
+  claim result == (@extent_of(address) else Extent { length: 0, words: 0 })
+
   hint.no_inline()
   if not @registry.groups[group].is_array { return Extent { length: 0, words: 0 } }
   @extents.get(address.slot, @registry.groups[group].size_class.slot_words)
@@ -671,8 +935,10 @@ pub proof fn private_types_share_no_page(
 ) {
   require Int(secret) < heap.registry.types.size, heap.first_member(secret).is_private
   require Int(other) < heap.registry.types.size, other != secret
-  require heap.slots.is_slot(a.slot), heap.group_at(a) == heap.group_of(secret)
-  require heap.slots.is_slot(b.slot), heap.group_at(b) == heap.group_of(other)
+  require heap.slots.is_slot(a.slot),
+    heap.group_at(a) is some(a_group) and heap.registry.has_group(secret, a_group)
+  require heap.slots.is_slot(b.slot),
+    heap.group_at(b) is some(b_group) and heap.registry.has_group(other, b_group)
 
   claim every a_word in a.first_word()..heap.end_of(a) {
     every b_word in b.first_word()..heap.end_of(b) { a_word / 512 != b_word / 512 }

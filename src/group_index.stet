@@ -93,6 +93,10 @@ fn GroupIndex.find_or_add(
 
 // Returns the last stop that a layout reaches in the chain from another stop.
 fn GroupIndex.skip_along_chain(self, from: Stop, groups: [Group], layout: Layout) -> Stop {
+  proved require @has_true_chains(groups)
+
+  claim never panics
+
   chain = @chains.get(from.group) else return from
   passed = chain.partition_point(stop => {
     (first_difference(groups[Int(stop.group)].layout, layout) else layout.size) >= stop.settled

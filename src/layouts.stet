@@ -43,12 +43,46 @@ pub fn Layout.new(size: Size, links: [Int]) -> Layout {
 // on how much plain data each has.
 pub fn Layout.followed_by(self, count: Size, element_size: Size, element_links: [Int]) -> Layout {
   proved require every word in element_links { 0 <= word < element_size }
+  proved require element_size >= 1 and @size + count * element_size <= 1 << 56
+
+  claim never panics
+  claim result.size == @size + count * element_size
+  claim every word in 0..result.size {
+    result.is_link(word)
+      == if word < @size {
+        @is_link(word)
+      } else {
+        element_links.has((word - @size) % element_size)
+      }
+  }
+
+  prove every chunk in @chunks { chunk.number <= @size / chunk_words } by {
+    prove has_link(@chunks, chunk.number * chunk_words + chunk.links.trailing_zeros())
+  }
 
   var links = element_links.sorted(), chunks = @chunks
   links.dedup()
   for element in 0..count {
+    invariant are_in_order(chunks)
+    invariant every chunk in chunks {
+      chunk.number <= (@size + element * element_size) / chunk_words
+    }
+
+    invariant every word: Int {
+      has_link(chunks, word)
+        == if word < @size {
+          @is_link(word)
+        } else {
+          word < @size + element * element_size and links.has((word - @size) % element_size)
+        }
+    }
+
     start = @size + element * element_size
-    for word in links { add_link(edit chunks, start + word) }
+    prove every word in start..start + element_size {
+      (word - @size) % element_size == word - start
+    }
+
+    add_links(edit chunks, start, proof_only(element_size), links)
   }
 
   Layout { size: @size + count * element_size, first_links: links_in(chunks, 0), chunks }
@@ -61,7 +95,9 @@ pub inline fn Layout.get(self, word: Int) -> Kind? {
   if 0 <= word < @size { @kind_at(word) } else { none }
 }
 
-pub inline fn Layout.kind_at(self, word: Size) -> Kind {
+pub inline fn Layout.kind_at(self, word: Int) -> Kind {
+  proved require 0 <= word < @size
+
   claim (result == Kind.link) == @is_link(word)
 
   links = if word < chunk_words { @first_links } else { links_in(@chunks, word / chunk_words) }
@@ -120,6 +156,34 @@ fn links_in(chunks: [Chunk], number: Size) -> u64 {
   if chunks.get(number) is some(chunk) and chunk.number == number { return chunk.links }
   at = chunks.partition_point(chunk => chunk.number < number)
   if chunks.get(at) is some(chunk) and chunk.number == number { chunk.links } else { 0 }
+}
+
+// Adds the links of an element, which starts after all the links so far.
+fn add_links(edit chunks: List<Chunk>, start: Size, size: ProofOnly<Size>, links: [Int]) {
+  proved require are_in_order(chunks) and start + size <= 1 << 56
+  proved require every chunk in chunks { chunk.number <= start / chunk_words }
+  proved require links.is_sorted() and every word in links { 0 <= word < size }
+
+  claim never panics
+  claim are_in_order(chunks)
+  claim every chunk in chunks { chunk.number <= (start + size) / chunk_words }
+  claim every other: Int {
+    has_link(chunks, other)
+      == (has_link(old chunks, other) or (other >= start and links.has(other - start)))
+  }
+
+  for done, word in links {
+    invariant every chunk in chunks {
+      chunk.number <= (start + (links.get(done - 1) else 0)) / chunk_words
+    }
+
+    invariant every other: Int {
+      has_link(chunks, other)
+        == (has_link(old chunks, other) or (other >= start and links[..done].has(other - start)))
+    }
+
+    add_link(edit chunks, start + word)
+  }
 }
 
 fn add_link(edit chunks: List<Chunk>, word: Size) {

@@ -7,7 +7,7 @@ import ./layouts {
   Layout, clash, clashes_of_three, covers, first_difference, growing_keeps_a_clash,
   same_kinds_are_equal,
 }
-import ./shapes { ArrayType, LengthRange }
+import ./shapes { ArrayType, LengthRange, longer_is_no_smaller }
 import ./size_classes {
   SizeClass, WordCount, next_smaller_slot, same_slot_same_prefix, shared_words, slot_size,
   slot_words_for,
@@ -20,7 +20,12 @@ pub type GroupId = index of Registry.groups
 // A fixed type has one member, and an array type has one for each of its ranges, in their order.
 // This is all that allocating a fixed type reads here, so it's kept small enough to stay in the
 // cache.
-pub data ObjectType { first_member: MemberId, first_group: GroupId, array: Box<ArrayType>? }
+pub type ObjectType {
+  pub readonly first_member: MemberId,
+  pub readonly first_group: GroupId,
+  pub readonly array: Box<ArrayType>?,
+}
+  claim Int(@first_member) + member_count(@array) <= 1 << 32
 
 // A type's place in a group. An array type counts there as its longest array of that slot size.
 // Once a member has joined, the code only needs the group's layout.
@@ -54,7 +59,8 @@ pub type Registry {
   claim @group_of.items.size == @members.size and @groups.size <= @members.size
   claim @types.size <= @members.size
   claim every id, described in @types {
-    @members.get(Int(described.first_member)) is some(member) and Int(member.type_id) == id
+    has_members(id, described.first_member, described.array, @members)
+      and @group_of.get(described.first_member) == described.first_group
   }
 
   // A type agrees with its group about each of its words.
@@ -63,6 +69,9 @@ pub type Registry {
       and covers(@groups[@group_of.items[i]].layout, member.layout)
       and @groups[@group_of.items[i]].is_private == member.is_private
   }
+
+  // An array never shares a group with a fixed type.
+  claim every i, member in @members { @groups[@group_of.items[i]].is_array == member.is_array() }
 
   // A private type has its group to itself.
   claim every i, a in @members {
@@ -104,18 +113,32 @@ pub type Registry {
 
 // Returns none if the type doesn't allow the length.
 pub fn ObjectType.member_for(self, length: Int) -> MemberId? {
+  claim never panics
+  claim (result is not none) == @allows(length)
+  claim if result is some(member) { 0 <= Int(member) - Int(@first_member) < member_count(@array) }
+  claim if length == 0 { result == @first_member }
+
   array = @array else return if length == 0 { @first_member } else { none }
   MemberId(Int(@first_member) + (try array.find_range(length)))
 }
 
 // Returns none for a fixed type, whose objects can use all of their group's words.
-pub fn ObjectType.extent_for(self, length: Size) -> Extent? {
+pub fn ObjectType.extent_for(self, length: Int) -> Extent? {
+  proved require @allows(length)
+
+  claim never panics
+
   array = try @array
   Extent { length, words: array.shape.words_for(length) }
 }
 
+pub fn member_count(array: Box<ArrayType>?) -> Size { array?.ranges.size else 1 }
+
 inline fn Group.new(layout: Layout, is_private: Bool, is_array: Bool) -> Group {
-  require WordCount.of(layout.size) is not none
+  proved require WordCount.of(layout.size) is not none
+
+  claim never panics
+  claim terminates
 
   Group {
     fixed_words: if is_array { 0 } else { layout.size },
@@ -130,13 +153,21 @@ pub fn Registry.new() -> Registry { Registry {} }
 
 // Whether one of a type's members is in a group.
 pub fn Registry.is_in_group(self, id: TypeId, group: GroupId) -> Bool {
+  proved require Int(id) < @types.size
+
+  claim never panics
+  claim result == @has_group(id, group)
+
+  proof every_member_has_a_length(self, id, group)
   ObjectType { first_member, array, .. } = @types[id]
-  count = if array is some(described) { described.ranges.size } else { 1 }
-  @group_of.items[Int(first_member)..][..count].has(group)
+  @group_of.items[Int(first_member)..][..member_count(array)].has(group)
 }
 
 // Adds a type, once its members have been added.
 pub fn Registry.add_type(edit self, first_member: MemberId, take array: Box<ArrayType>?) -> TypeId {
+  proved require @types.size < @members.size <= 1 << 32
+  proved require has_members(@types.size, first_member, array, @members)
+
   @types.push(ObjectType { first_member, first_group: @group_of[first_member], array })
   TypeId(@types.size - 1)
 }
@@ -156,6 +187,8 @@ pub fn Registry.add_member(
   claim @members[..old @members.size] == old @members
   claim @group_of.items[..old @members.size] == old @group_of.items
   claim @members[result].layout == layout and @members[result].is_private == is_private
+  claim Int(@members[result].type_id) == @types.size and @members[result].name == name
+  claim @members[result].lengths?.value == lengths
   claim keeps_kinds(old @groups, @groups)
 
   is_array = lengths is not none
@@ -208,11 +241,33 @@ pub proof fn members_agree(registry: Registry, a: MemberId, b: MemberId, word: S
   claim registry.members[a].layout.kind_of(word) == registry.members[b].layout.kind_of(word)
 }
 
-// Two types with one layout are always in one group, whatever was registered between them.
+// Two fixed types with one layout are always in one group, whatever was registered between them,
+// and so are two arrays.
 pub proof fn twins_share_a_group(registry: Registry, a: MemberId, b: MemberId) {
   require Int(a) < registry.members.size, Int(b) < registry.members.size
   require not registry.members[a].is_private, not registry.members[b].is_private
   require registry.members[a].layout == registry.members[b].layout
+  require registry.members[a].is_array() == registry.members[b].is_array()
 
   claim registry.group_of[a] == registry.group_of[b]
+}
+
+// An array of any allowed length goes in a group with the slot size that its bytes need, and whose
+// layout has all of its words.
+pub proof fn lengths_have_their_groups(registry: Registry, id: TypeId, length: Int) {
+  require Int(id) < registry.types.size, registry.types[id].allows(length)
+
+  spec described = registry.types[id]
+  claim described.member_for(length) is some(member)
+    and Int(member) < registry.members.size
+    and registry.groups[registry.group_of[member]].admits(described.extent_for(length))
+    and if described.array is some(array) {
+      array.shape.word_count(length) <= registry.members[member].layout.size
+        and registry.groups[registry.group_of[member]].size_class.slot_words
+          == array.shape.slot_words(length)
+    }
+
+  if described.array is some(array) and array.find_range(length) is some(at) {
+    longer_is_no_smaller(array.shape, length, array.ranges[at].greatest)
+  }
 }

@@ -4,6 +4,52 @@ part of registry
 
 pub spec fn Member.is_array(self) -> Bool { @lengths is not none }
 
+// Whether a member stands for one of an array type's ranges, and has the words of its longest
+// array.
+pub spec fn Member.has_range(self, array: ArrayType, at: Int) -> Bool {
+  array.ranges.get(at) is some(range)
+    and @lengths?.value == range
+    and @layout.size == array.shape.word_count(range.greatest)
+}
+
+pub spec fn ObjectType.allows(self, length: Int) -> Bool {
+  0 <= length <= (@array?.shape.max_length else 0)
+}
+
+// Whether an object with some extent can be in a group. A fixed object has none.
+pub spec fn Group.admits(self, extent: Extent?) -> Bool {
+  if extent is some(array) { @is_array and array.fits_in(@layout.size) } else { not @is_array }
+}
+
+// Whether the members from `first` on are those of a type.
+pub spec fn has_members(
+  id: Int,
+  first: MemberId,
+  array: Box<ArrayType>?,
+  members: [Member],
+) -> Bool {
+  Int(first) + member_count(array) <= members.size
+    and every at in Int(first)..Int(first) + member_count(array) {
+      member = members[at]
+      Int(member.type_id) == id
+        and member.is_private == members[Int(first)].is_private
+        and if array is some(described) {
+          member.has_range(described.value, at - Int(first))
+        } else {
+          member.lengths is none
+        }
+    }
+}
+
+pub spec fn Registry.group_of_length(self, id: TypeId, length: Int) -> GroupId? {
+  @group_of.get(try (try @types.get(Int(id))).member_for(length))
+}
+
+// Whether some length of a type is in a group.
+pub spec fn Registry.has_group(self, id: TypeId, group: GroupId) -> Bool {
+  any length: Int { @group_of_length(id, length) == group }
+}
+
 // Whether a type with some layout could be in a group.
 spec fn may_share(layout: Layout, is_private: Bool, is_array: Bool, group: Group) -> Bool {
   opaque

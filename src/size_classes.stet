@@ -123,12 +123,16 @@ spec fn slot_step(words: Int, is_array: Bool) -> Int {
 pub spec fn slot_size(words: Int, is_array: Bool) -> Int {
   opaque
 
+  claim words <= result < words + slot_step(words, is_array)
+
   words.ceil_div(slot_step(words, is_array)) * slot_step(words, is_array)
 }
 
 // Every type with the same slot size as one of this many words is longer than this.
 pub spec fn shared_words(words: Int, is_array: Bool) -> Int {
   opaque
+
+  claim result < words
 
   slot_size(words, is_array) - slot_step(words, is_array)
 }

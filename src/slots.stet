@@ -114,6 +114,7 @@ pub inline fn Slots.acquire(edit self, group: GroupId) -> Granule {
 
   claim keeps_owners(old self, self)
   claim keeps_slots(old self, self)
+  claim every other: Granule { @is_slot(other) == (old self).is_slot(other) }
   claim every other: GroupId {
     @live_count(other) == (old self).live_count(other) + Int(other == group)
   }
@@ -199,6 +200,16 @@ pub fn Slots.assign_run(edit self, group: GroupId) {
   claim keeps_owners(old self, self)
   claim keeps_slots(old self, self)
   claim every slot: Granule { @is_live(slot) == (old self).is_live(slot) }
+
+  // The new slots are in the run, and if there's only one, it's at the start.
+  spec start = old @assigned_pages * page_granules
+  claim every slot: Granule {
+    if @is_slot(slot) and not (old self).is_slot(slot) {
+      slot == start or (slot > start and @pools[group].size_class.run_slots > 1)
+    }
+  }
+
+  claim every slot in start..@assigned_pages * page_granules { @owner(slot) == group }
   claim @live_total() == (old self).live_total()
   claim every other: GroupId { @live_count(other) == (old self).live_count(other) }
   claim every other: GroupId {
@@ -225,6 +236,8 @@ pub fn Slots.assign_run(edit self, group: GroupId) {
       other == group or @slot_count(other) == (old self).slot_count(other)
     }
 
+    invariant size_class.run_slots > 1
+      or every higher: Granule { higher <= start or not @is_slot(higher) }
     invariant every lower: Granule {
       if lower < first_page * page_granules + index * slot_granules {
         @is_slot(lower) == (old self).is_slot(lower)

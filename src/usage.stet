@@ -62,6 +62,7 @@ pub fn Usage.new() -> Usage { Usage {} }
 pub fn Usage.add_member(edit self) { @allocations.push(0) }
 
 pub fn Usage.add_group(edit self, size_class: SizeClass) {
+  claim keeps_counts(old self, self)
   claim @group_count() == (old self).group_count() + 1
   claim every id: GroupId {
     if Int(id) < (old self).group_count() {

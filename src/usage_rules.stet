@@ -31,13 +31,24 @@ pub spec fn tracks_peaks(before: Usage, after: Usage) -> Bool {
     }
 }
 
+// Whether each class and group that there was has the counts that it had.
+pub spec fn keeps_counts(before: Usage, after: Usage) -> Bool {
+  before.groups.items.is_prefix_of(after.groups.items) and every index, class in before.classes {
+    after.classes.get(index) is some(now) and now.peak == class.peak and now.live == class.live
+  }
+}
+
 // Whether one group's objects have changed by some number, and no other group's have.
-spec fn changes_count(before: Usage, after: Usage, group: GroupId, change: Int) -> Bool {
+pub spec fn changes_count(before: Usage, after: Usage, group: GroupId, change: Int) -> Bool {
   after.classes.sum(class => class.live) == before.classes.sum(class => class.live) + change
     and after.group_count() == before.group_count()
+    and (every index, class in before.classes {
+      before.groups.get(group)?.class_index == index or after.classes.get(index) == class
+    })
     and every id: GroupId {
       if Int(id) < before.group_count() {
-        after.class_of(id).size_class == before.class_of(id).size_class
+        after.groups[id].class_index == before.groups[id].class_index
+          and after.class_of(id).size_class == before.class_of(id).size_class
           and after.live(id) == before.live(id) + if id == group { change } else { 0 }
       }
     }

@@ -114,3 +114,25 @@ proof fn a_new_fork_is_listed(
     clashes_of_three(other.layout, groups[Int(stop.group)].layout, own.layout)
   }
 }
+
+proof fn every_member_has_a_length(registry: Registry, id: TypeId, group: GroupId) {
+  require Int(id) < registry.types.size
+
+  spec described = registry.types[id]
+  claim every at in 0..member_count(described.array) {
+    if registry.group_of.items[Int(described.first_member) + at] == group {
+      registry.has_group(id, group)
+    }
+  } by {
+    prove registry.group_of_length(
+      id,
+      if described.array is some(array) { array.ranges[at].least } else { 0 },
+    ) == group
+  }
+}
+
+pub proof fn groups_differ_in_size(registry: Registry, id: TypeId, a: GroupId, b: GroupId) {
+  require registry.has_group(id, a), registry.has_group(id, b), a != b
+
+  claim registry.groups[a].size_class != registry.groups[b].size_class
+}
