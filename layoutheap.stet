@@ -846,7 +846,9 @@ fn copy_words(
 // Without `inline`, the session benchmark takes about a fifth longer.
 inline fn Heap.locate(self, address: Address, word: Int, kind: Kind) -> Int fails Refusal {
   group = @slots.live_owner(address.slot) else fail :not_live
-  if not 0 <= word < @registry.groups[group].fixed_words {
+
+  // A negative word wraps to a huge one, so a fixed object's words take just one comparison.
+  if u64.wrap(word) >= u64(@registry.groups[group].fixed_words) {
     hint.cold_path()
     if word < 0 or word >= @extent_at(address, group).words { fail :no_such_word }
   }

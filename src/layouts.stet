@@ -100,8 +100,9 @@ pub inline fn Layout.kind_at(self, word: Int) -> Kind {
 
   claim (result == Kind.link) == @is_link(word)
 
-  links = if word < chunk_words { @first_links } else { links_in(@chunks, word / chunk_words) }
-  if ((links >> (word % chunk_words)) & 1) == 1 { :link } else { :plain }
+  // Dividing by `chunk_words` would take extra steps, in case the word were negative.
+  links = if word < chunk_words { @first_links } else { links_in(@chunks, word >> 6) }
+  if ((links >> (word & 63)) & 1) == 1 { :link } else { :plain }
 }
 
 pub fn Layout.first_words(self, size: Size) -> Layout {
