@@ -64,6 +64,7 @@ fn GroupIndex.find_or_add(
   if start == next_id {
     @places = proof_only(@places + [Place { prefix: key_prefix, settled: prefix_size }])
     proof a_new_start_is_listed(old self, self, groups, own, key_prefix)
+    proof a_new_group_fits_no_other(self, groups, own)
     return next_id
   }
 
@@ -84,6 +85,7 @@ fn GroupIndex.find_or_add(
 
       @places = proof_only(@places + [Place { prefix: key_prefix, settled: next.settled }])
       proof a_new_fork_is_listed(old self, self, groups, own, key_prefix, stop, word)
+      proof a_new_group_fits_no_other(self, groups, own)
       return next_id
     }
 
