@@ -1,5 +1,5 @@
-// Checks that allocating and resizing only use what `Heap.new` reserved. That's proved for all but
-// the taking of new pages, so these tests take them in as many ways as they can.
+// Checks that allocating and resizing only use what `Heap.new` reserved. That isn't proved for the
+// taking of new pages, so these tests take them in as many ways as they can.
 
 import layoutheap { Address, ArraySpec, Heap, OutOfMemory, PartSpec, TypeId, TypeSpec }
 import random
