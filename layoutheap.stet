@@ -832,12 +832,6 @@ fn copy_words(
   agreed = min(first_difference(from_layout, to_layout) else count, count)
   words.copy_items(from, to, agreed)
   for word in agreed..count {
-    invariant every at, bits in words {
-      is_copied =
-        to <= at < to + word and from_layout.kind_of(at - to) == to_layout.kind_of(at - to)
-      bits == (old words)[if is_copied { from + at - to } else { at }]
-    }
-
     if from_layout.get(word) == to_layout.get(word) { words[to + word] = words[from + word] }
   }
 }

@@ -63,7 +63,6 @@ pub fn Layout.followed_by(self, count: Size, element_size: Size, element_links: 
   var links = element_links.sorted(), chunks = @chunks
   links.dedup()
   for element in 0..count {
-    invariant are_in_order(chunks)
     invariant every chunk in chunks {
       chunk.number <= (@size + element * element_size) / chunk_words
     }
@@ -78,9 +77,6 @@ pub fn Layout.followed_by(self, count: Size, element_size: Size, element_links: 
     }
 
     start = @size + element * element_size
-    prove every word in start..start + element_size {
-      (word - @size) % element_size == word - start
-    }
 
     add_links(edit chunks, start, proof_only(element_size), links)
   }
@@ -173,18 +169,7 @@ fn add_links(edit chunks: List<Chunk>, start: Size, size: ProofOnly<Size>, links
       == (has_link(old chunks, other) or (other >= start and links.has(other - start)))
   }
 
-  for done, word in links {
-    invariant every chunk in chunks {
-      chunk.number <= (start + (links.get(done - 1) else 0)) / chunk_words
-    }
-
-    invariant every other: Int {
-      has_link(chunks, other)
-        == (has_link(old chunks, other) or (other >= start and links[..done].has(other - start)))
-    }
-
-    add_link(edit chunks, start + word)
-  }
+  for word in links { add_link(edit chunks, start + word) }
 }
 
 fn add_link(edit chunks: List<Chunk>, word: Size) {

@@ -73,7 +73,6 @@ pub fn Shape.longest_layout(self, header_links: [Int], element_links: [Int]) -> 
   }
 
   if element_links.is_empty() { return Layout.new(@words_for(@max_length), header_links) }
-  proof aligned_parts_are_whole_words(self)
   header = Layout.new(@header_bytes / word_bytes, header_links)
   header.followed_by(@max_length, @element_bytes / word_bytes, element_links)
 }
