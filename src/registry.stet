@@ -127,6 +127,13 @@ pub fn ObjectType.extent_for(self, length: Int) -> Extent? {
   proved require @allows(length)
 
   claim never panics
+  claim if @array is some(described) {
+    result is some(extent)
+      and extent.length == length
+      and extent.words == described.shape.word_count(length)
+  } else {
+    result is none
+  }
 
   array = try @array
   Extent { length, words: array.shape.words_for(length) }
