@@ -5,7 +5,6 @@ pub module
 
 part src/heap_rules, src/proofs/heap
 
-import hint
 import ./src/extents { Extent, Extents }
 import ./src/layouts { Kind, Layout, first_difference }
 import ./src/registry {
@@ -622,7 +621,7 @@ fn Heap.add_member(
   member
 }
 
-// This is kept out of line so that arrays don't slow down the allocation of fixed types.
+// Unlike `create`, this isn't inline, so that arrays don't slow down the allocation of fixed types.
 fn Heap.create_with_extent(edit self, member: MemberId, extent: Extent?) -> Address
     fails OutOfMemory {
   proved require @registry.group_of.get(member) is some(group)
@@ -638,7 +637,6 @@ fn Heap.create_with_extent(edit self, member: MemberId, extent: Extent?) -> Addr
 
   claim if succeeds { counts_one_more(@registry.group_of[member], old self, self) }
 
-  hint.no_inline()
   @create(member, @registry.group_of[member], extent)
 }
 
@@ -842,13 +840,22 @@ inline fn Heap.locate(self, address: Address, word: Int, kind: Kind) -> Int fail
   group = @slots.live_owner(address.slot) else fail :not_live
 
   // A negative word wraps to a huge one, so a fixed object's words take just one comparison.
-  if u64.wrap(word) >= u64(@registry.groups[group].fixed_words) {
-    hint.cold_path()
-    if word < 0 or word >= @extent_at(address, group).words { fail :no_such_word }
+  if u64.wrap(word) < u64(@registry.groups[group].fixed_words) {
+    if @registry.groups[group].layout.kind_at(word) != kind { fail :wrong_kind }
+  } else {
+    @check_array_word(address, group, word, kind)
   }
 
-  if @registry.groups[group].layout.kind_at(word) != kind { fail :wrong_kind }
   address.first_word() + word
+}
+
+// This is apart from `locate` so that reads and writes stay small enough to be inlined.
+fn Heap.check_array_word(self, address: Address, group: GroupId, word: Int, kind: Kind)
+    fails Refusal {
+  proved require @is_live(address) and @group_at(address) == group
+
+  if not 0 <= word < @extent_at(address, group).words { fail :no_such_word }
+  if @registry.groups[group].layout.kind_at(word) != kind { fail :wrong_kind }
 }
 
 // Returns the extent of a live object. A fixed one has no length, and only its group's fixed words.
@@ -858,7 +865,6 @@ fn Heap.extent_at(self, address: Address, group: GroupId) -> Extent {
   claim never panics
   claim result == (@extent_of(address) else Extent { length: 0, words: 0 })
 
-  hint.no_inline()
   if not @registry.groups[group].is_array { return Extent { length: 0, words: 0 } }
   @extents.get(address.slot, @registry.groups[group].size_class.slot_words)
 }

@@ -6,7 +6,6 @@
 
 part extent_rules
 
-import lemmas
 import ./size_classes { PageCount, WordCount, granule_words, max_pages, page_granules }
 import ./slots { Granule }
 
@@ -184,12 +183,12 @@ fn with_field(cell: u64, shift: Shift, span: Span, code: Size) -> u64 {
 
   claim never panics
   claim result < 1 << 60 and read_field(result, shift, span) == code
-  claim every other: Shift {
+  claim every other in 0..60 by 5 {
     if (other - shift).abs() >= 5 * span {
-      read_field(result, other, span) == read_field(cell, other, span)
+      ((result >> other) & mask_for(span)) == ((cell >> other) & mask_for(span))
     }
   } by {
-    lemmas.same_bits_are_equal((result >> other) & mask_for(span), (cell >> other) & mask_for(span))
+    cases span
   }
 
   (cell & ~(mask_for(span) << shift)) | (u64(code) << shift)
