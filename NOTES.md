@@ -5,6 +5,9 @@
   address be in one of the given type's groups, so it's accepted. But two types that share one group
   may disagree about a word in the next, and keeping that word in a move would turn plain data into a
   link, or the reverse. Rule 1 outranks "kept whole", so just those words start as zero.
+- Does "within 5%" cover a program that makes many heaps and hardly uses them? Every heap reserves
+  room for arrays' lengths, since doing that later would break rule 7 or 10. It costs about 60 ns for
+  a small heap, and up to about 12 KiB each, which is over 5% of one that holds only a few pages.
 
 ## Rules that always hold
 An array of any allowed length is an object, and these hold for it too.
