@@ -187,8 +187,6 @@ fn with_field(cell: u64, shift: Shift, span: Span, code: Size) -> u64 {
     if (other - shift).abs() >= 5 * span {
       ((result >> other) & mask_for(span)) == ((cell >> other) & mask_for(span))
     }
-  } by {
-    cases span
   }
 
   (cell & ~(mask_for(span) << shift)) | (u64(code) << shift)
