@@ -1,13 +1,10 @@
 # Notes
 
 ## Open questions
-- Should resizing refuse an array that was made as another type? The ticket only asks that the
-  address be in one of the given type's groups, so it's accepted. But two types that share one group
-  may disagree about a word in the next, and keeping that word in a move would turn plain data into a
-  link, or the reverse. Rule 1 outranks "kept whole", so just those words start as zero.
-- Does "within 5%" cover a program that makes many heaps and hardly uses them? Every heap reserves
-  room for arrays' lengths, since doing that later would break rule 7 or 10. It costs about 60 ns for
-  a small heap, and up to about 12 KiB each, which is over 5% of one that holds only a few pages.
+- Is `wrong_kind` the right answer to a copy that pairs a link with plain data? The ticket allows
+  objects of any types, and lists only three refusals. But such a copy would forge a link or expose
+  one as a number, against rule 1, and the target couldn't read as its source did, against rule 17.
+  So just those copies are refused, after the ticket's three reasons, even if the words are zero.
 
 ## Rules that always hold
 An array of any allowed length is an object, and these hold for it too.
@@ -23,7 +20,7 @@ An array of any allowed length is an object, and these hold for it too.
    types and groups it has. This constant time leaves out zeroing and the system's page faults.
    Allocating never calls the system's allocator, and nor does freeing or resizing.
 8. A group takes new pages, or runs out of memory, only when it has no free slot.
-9. No call changes any object but the one that it makes, frees, resizes or writes to.
+9. No call changes any object but the one that it makes, frees, resizes, writes to or copies to.
 10. Registering a type takes time and memory for its links, and not for its size or for each type
     before it. An array type takes them for each of its slot sizes, and its longest array's links.
 11. Any type that registers can be allocated in a heap where nothing has been allocated yet.
@@ -33,6 +30,9 @@ An array of any allowed length is an object, and these hold for it too.
 14. No address, however stale, reaches a word past the end of the array that's there now.
 15. No write can change a length.
 16. An array never shares a group with a fixed type.
+17. After a copy succeeds, each target word reads just as its source word did before the call, and
+    no other word has changed. Nor has any length, or anything in the report.
+18. A copy never panics or calls the system's allocator, whatever its numbers.
 
 ## Other rules
 - Two layouts are compatible if they round up to the same slot size, and agree on every word that
@@ -74,11 +74,24 @@ An array of any allowed length is an object, and these hold for it too.
 - A length is from 0 to the type's greatest, and any other is `bad_length`. A call that gives none
   means 0, and a fixed type allows only 0.
 - Resizing fails with the first of `bad_length`, `wrong_group`, `not_live` and out of memory.
-- Resizing keeps whole the words that the array has both before and after, and new words are zero.
-  Resizing a fixed object to 0 changes nothing.
+- An array can be resized as any type of its group. If it then moves, a word whose kind would
+  change starts as zero, to keep rule 1.
+- Otherwise resizing keeps whole the words that the array has both before and after, and new words
+  are zero. Resizing a fixed object to 0 changes nothing.
 - If the new length has the same group, the array stays put, and the work depends only on the words
   added or dropped. Otherwise it moves, which counts as an allocation and then a free, so even
   shrinking can run out of memory. Links to it aren't updated.
 - The report lists an array type in each of its groups, and prints both lengths even if they're
   equal, and with commas like its other numbers: `Pairs[1-1]`, `Bytes[897-1,024]`. Without
   separation, arrays and fixed types of one slot size would share pages.
+- Every heap reserves room for arrays' lengths, even where that's over 5% of a heap that's hardly
+  used.
+
+### Copying
+- A copy is of whole words, numbered as for reads and writes. The two objects may be fixed or arrays,
+  private or not, and of any types and groups. They may be the same, and the ranges may overlap.
+- A copy fails with the first of `bad_length` (a negative count), `not_live` (either address),
+  `no_such_word` (a read of some word in either range would be refused as that) and `wrong_kind`
+  (some source word and its target word are of different kinds).
+- A count of 0 needs two live objects, and looks at no word.
+- Shifting a long list by a copy is at least five times as fast as by reads and writes.
