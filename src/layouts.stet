@@ -144,6 +144,27 @@ pub fn first_difference(a: Layout, b: Layout) -> Size? {
   if word < min(a.size, b.size) { word } else { none }
 }
 
+// Whether each word of one range is of the same kind as the word at its place in another.
+pub fn ranges_agree(a: Layout, a_start: Size, b: Layout, b_start: Size, count: Size) -> Bool {
+  proved require a_start + count <= a.size and b_start + count <= b.size
+
+  for done in 0..count by chunk_words {
+    differences = a.links_from(a_start + done) ^ b.links_from(b_start + done)
+    if lowest_bits(differences, count - done) != 0 { return false }
+  }
+
+  true
+}
+
+// Returns the mask of the links among 64 words, which may lie across two chunks.
+fn Layout.links_from(self, start: Size) -> u64 {
+  number = start / chunk_words
+  skipped = start % chunk_words
+  links = links_in(@chunks, number)
+  if skipped == 0 { return links }
+  (links >> skipped) | (links_in(@chunks, number + 1) <<% (chunk_words - skipped))
+}
+
 // Returns the mask of a chunk's links. It only has to search if some chunk up to this one has none.
 fn links_in(chunks: [Chunk], number: Size) -> u64 {
   proved require are_in_order(chunks)

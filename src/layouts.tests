@@ -47,3 +47,27 @@ test "a range has a link just if a scan finds one" (example: Example, start: Wor
   expect example.layout().has_link_between(start, end)
     == example.links.any(word => start <= word < min(end, example.size))
 }
+
+test "two ranges agree just if a scan finds the same kinds" (a: Example, b: Example, cut: Word) {
+  a_start = cut % (a.size + 1)
+  b_start = cut % (b.size + 1)
+  for count in 0..=min(a.size - a_start, b.size - b_start) {
+    expect ranges_agree(a.layout(), a_start, b.layout(), b_start, count)
+      == (a.kinds()[a_start..][..count] == b.kinds()[b_start..][..count])
+  }
+}
+
+test "one extra link matters just if it's in the range, wherever the chunks divide that" {
+  a_start = each(0, 1, 63, 64, 100)
+  b_start = each(0, 2, 63, 128)
+  count = each(1, 63, 64, 65, 128, 270)
+  links = [1, 5, 62, 63, 64, 269]
+  a = Layout.new(400, links.map(word => a_start + word))
+  b_links = links.map(word => b_start + word)
+  for extra in 0..400 {
+    b = Layout.new(400, b_links + [extra])
+    agree = b_links.has(extra) or not b_start <= extra < b_start + count
+    expect ranges_agree(a, a_start, b, b_start, count) == agree
+    expect ranges_agree(b, b_start, a, a_start, count) == agree
+  }
+}
