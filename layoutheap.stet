@@ -6,7 +6,7 @@ pub module
 part src/heap_rules, src/proofs/heap
 
 import ./src/extents { Extent, Extents }
-import ./src/layouts { Kind, Layout, first_difference }
+import ./src/layouts { Kind, Layout, first_difference, ranges_agree }
 import ./src/registry {
   Group, MemberId, Registry, groups_differ_in_size, keeps_kinds, lengths_have_their_groups,
 }
@@ -567,6 +567,33 @@ pub fn Heap.write_data(edit self, address: Address, word: Int, value: u64) fails
   @words[at] = value
 }
 
+// Copies whole words, as if all of them were read before any was written. A link can only be copied
+// to a link, and plain data to plain data. A count of 0 looks at no word.
+pub fn Heap.copy_words(
+  edit self,
+  source: Address,
+  source_word: Int,
+  target: Address,
+  target_word: Int,
+  count: Int,
+) fails Refusal {
+  if count < 0 { fail :bad_length }
+  source_group = @slots.live_owner(source.slot) else fail :not_live
+  target_group = @slots.live_owner(target.slot) else fail :not_live
+  if count == 0 { return }
+
+  if not 0 <= source_word <= @usable_words(source, source_group) - count { fail :no_such_word }
+  if not 0 <= target_word <= @usable_words(target, target_group) - count { fail :no_such_word }
+
+  source_layout = @registry.groups[source_group].layout
+  target_layout = @registry.groups[target_group].layout
+  if not ranges_agree(source_layout, source_word, target_layout, target_word, count) {
+    fail :wrong_kind
+  }
+
+  @words.copy_items(source.first_word() + source_word, target.first_word() + target_word, count)
+}
+
 // Says what separation has cost so far. The claims on `build` say what's proved of the answer.
 pub fn Heap.report(self) -> Report {
   claim never panics
@@ -794,7 +821,7 @@ fn Heap.move(
     if (old self).is_live(other) { @end_of(other) == (old self).end_of(other) }
   }
 
-  copy_words(
+  copy_kept_words(
     edit @words,
     address.first_word(),
     @registry.groups[group].layout,
@@ -809,7 +836,7 @@ fn Heap.move(
 // Copies an array's first words to a new one. It may have been made as a longer type than it's
 // being resized as, and then the two groups can disagree about its last words. Those stay zero,
 // since copying them would turn plain data into a link, or the reverse.
-fn copy_words(
+fn copy_kept_words(
   edit words: [u64],
   from: Size,
   from_layout: Layout,
@@ -867,6 +894,14 @@ fn Heap.extent_at(self, address: Address, group: GroupId) -> Extent {
 
   if not @registry.groups[group].is_array { return Extent { length: 0, words: 0 } }
   @extents.get(address.slot, @registry.groups[group].size_class.slot_words)
+}
+
+// Returns how many of a live object's words can be read and written.
+fn Heap.usable_words(self, address: Address, group: GroupId) -> Int {
+  proved require @is_live(address) and @group_at(address) == group
+
+  Group { is_array, fixed_words, .. } = @registry.groups[group]
+  if is_array { @extent_at(address, group).words } else { fixed_words }
 }
 
 // A link that's read is usually followed, and the object's neighbors were probably made just after
