@@ -210,6 +210,29 @@ pub fn PlainHeap.set(edit self, offset: Int, word: Int, value: u64?) {
   if value is some(bits) { words[word] = bits } else { _ = words.swap_remove(word) }
 }
 
+// Reads every word, and then writes every word.
+pub fn PlainHeap.copy_words(
+  edit self,
+  source: Int,
+  source_word: Int,
+  target: Int,
+  target_word: Int,
+  count: Int,
+) -> Refusal? {
+  if count < 0 { return :bad_length }
+  if not @is_live(source) or not @is_live(target) { return :not_live }
+
+  // Reading a word as a link says whether it's there, and also which kind it is.
+  source_reads = List.filled_by(count, at => @refusal(source, source_word + at, as_link: true))
+  target_reads = List.filled_by(count, at => @refusal(target, target_word + at, as_link: true))
+  if (source_reads + target_reads).has(:no_such_word) { return :no_such_word }
+  if source_reads != target_reads { return :wrong_kind }
+
+  values = List.filled_by(count, at => @get(source, source_word + at))
+  for at, value in values { @set(target, target_word + at, value) }
+  none
+}
+
 pub fn PlainHeap.report(self) -> Report {
   var groups = List<GroupReport>()
   for at, group in @groups {

@@ -181,6 +181,23 @@ fn Pair.use_word(edit self, address: Address, word: Int) {
     expect @heap.length_at(address) fails :not_live
   }
 
+  @expect_word(address, word)
+
+  link_refusal = @plain.refusal(offset, word, as_link: true)
+  data_refusal = @plain.refusal(offset, word, as_link: false)
+  target: Address? = if @rng.below(4) == 0 { none } else { @any_address() }
+  value = ~u64(@rng.below(1 << 40))
+  expect refusal_of(() => @heap.write_link(address, word, target)) == link_refusal
+  expect refusal_of(() => @heap.write_data(address, word, value)) == data_refusal
+  if link_refusal is none {
+    @plain.set(offset, word, target.map(other => u64(other.offset())))
+  }
+
+  if data_refusal is none { @plain.set(offset, word, value) }
+}
+
+fn Pair.expect_word(self, address: Address, word: Int) {
+  offset = address.offset()
   link_refusal = @plain.refusal(offset, word, as_link: true)
   data_refusal = @plain.refusal(offset, word, as_link: false)
   expect refusal_of(() => { _ = @heap.read_link(address, word) }) == link_refusal
@@ -193,16 +210,39 @@ fn Pair.use_word(edit self, address: Address, word: Int) {
   if data_refusal is none {
     expect @heap.read_data(address, word) == (@plain.get(offset, word) else 0)
   }
+}
 
-  target: Address? = if @rng.below(4) == 0 { none } else { @any_address() }
-  value = ~u64(@rng.below(1 << 40))
-  expect refusal_of(() => @heap.write_link(address, word, target)) == link_refusal
-  expect refusal_of(() => @heap.write_data(address, word, value)) == data_refusal
-  if link_refusal is none {
-    @plain.set(offset, word, target.map(other => u64(other.offset())))
+// Returns how many words can be read at an address.
+fn Pair.word_count(self, address: Address) -> Int {
+  var count = 0
+  while @plain.refusal(address.offset(), count, as_link: true) is none | some(:wrong_kind) {
+    count += 1
   }
 
-  if data_refusal is none { @plain.set(offset, word, value) }
+  count
+}
+
+// Returns a word that's often the first, and may be just outside an object.
+fn Pair.any_start(edit self, word_count: Int) -> Int {
+  if @rng.below(3) == 0 { 0 } else { @rng.below(word_count + 2) - 1 }
+}
+
+// The count is often the most that both objects have room for, or one more.
+fn Pair.copy_words(edit self) {
+  source = @any_address()
+  target = if @rng.below(2) == 0 { source } else { @any_address() }
+  (source_size, target_size) = (@word_count(source), @word_count(target))
+  (source_word, target_word) = (@any_start(source_size), @any_start(target_size))
+  room = min(source_size - source_word, target_size - target_word)
+  count = if @rng.below(2) == 0 { room + @rng.below(2) } else { @rng.below(room + 2) - 1 }
+
+  // This writes some words, so that it isn't only zeros that are copied.
+  for _ in 0..min(source_size, 24) { @use_word(source, @rng.below(source_size)) }
+
+  expect refusal_of(() => @heap.copy_words(source, source_word, target, target_word, count))
+    == @plain.copy_words(source.offset(), source_word, target.offset(), target_word, count)
+  for word in 0..=source_size { @expect_word(source, word) }
+  for word in 0..=target_size { @expect_word(target, word) }
 }
 
 fn refusal_of(call: fn() fails Refusal) -> Refusal? {
@@ -210,7 +250,13 @@ fn refusal_of(call: fn() fails Refusal) -> Refusal? {
   none
 }
 
-fn compare_calls(pages: u8, seed: u64, count: Int, has_arrays: Bool = false) {
+fn compare_calls(
+  pages: u8,
+  seed: u64,
+  count: Int,
+  has_arrays: Bool = false,
+  has_copies: Bool = false,
+) {
   var pair = Pair.new(pages, seed)
   pair.register()
   if has_arrays {
@@ -225,6 +271,7 @@ fn compare_calls(pages: u8, seed: u64, count: Int, has_arrays: Bool = false) {
       46 if has_arrays => pair.register_array()
       47..=56 if has_arrays => pair.allocate_array()
       57..=76 if has_arrays => pair.resize()
+      77..=94 if has_copies => pair.copy_words()
       else => pair.use_any_word()
     }
 
@@ -248,4 +295,8 @@ test "calls that mix in arrays get them too" (seed: u64) {
 
 test "even once the heap is full, or if it's too small for some lengths" {
   compare_calls(each(0, 1, 2, 4, 5, heap_pages), u64(each(0..4)), 6000, has_arrays: true)
+}
+
+test "calls that mix in copies get them too" (seed: u64) {
+  compare_calls(heap_pages, seed, 1000, has_arrays: true, has_copies: true)
 }
