@@ -137,6 +137,33 @@ spec fn keeps_words(from: Address, to: Address, before: Heap, after: Heap) -> Bo
   }
 }
 
+// The first reason that a copy is refused for.
+spec fn Heap.copy_refusal(
+  self,
+  source: Address,
+  source_word: Int,
+  target: Address,
+  target_word: Int,
+  count: Int,
+) -> Refusal? {
+  if count < 0 { return :bad_length }
+  if not @is_live(source) or not @is_live(target) { return :not_live }
+  if not @can_read(source, source_word, count) { return :no_such_word }
+  if not @can_read(target, target_word, count) { return :no_such_word }
+  kinds_agree = every at in 0..count {
+    @kind_at(source, source_word + at) == @kind_at(target, target_word + at)
+  }
+
+  if kinds_agree { none } else { :wrong_kind }
+}
+
+// Whether each word of a range can be read, as one kind or the other.
+spec fn Heap.can_read(self, address: Address, first: Int, count: Int) -> Bool {
+  every word in first..first + count {
+    @allows(address, word, :link) or @allows(address, word, :plain)
+  }
+}
+
 // The first word after the slot at an address.
 spec fn Heap.end_of(self, address: Address) -> Int {
   (@slots.end_of(address.slot) else 0) * granule_words

@@ -148,7 +148,12 @@ pub fn first_difference(a: Layout, b: Layout) -> Size? {
 pub fn ranges_agree(a: Layout, a_start: Size, b: Layout, b_start: Size, count: Size) -> Bool {
   proved require a_start + count <= a.size and b_start + count <= b.size
 
+  claim never panics
+  claim result == every at in 0..count { a.is_link(a_start + at) == b.is_link(b_start + at) }
+
   for done in 0..count by chunk_words {
+    invariant every at in 0..done { a.is_link(a_start + at) == b.is_link(b_start + at) }
+
     differences = a.links_from(a_start + done) ^ b.links_from(b_start + done)
     if lowest_bits(differences, count - done) != 0 { return false }
   }
@@ -158,6 +163,8 @@ pub fn ranges_agree(a: Layout, a_start: Size, b: Layout, b_start: Size, count: S
 
 // Returns the mask of the links among 64 words, which may lie across two chunks.
 fn Layout.links_from(self, start: Size) -> u64 {
+  claim every bit in 0..64 { has_bit(result, bit) == @is_link(start + bit) }
+
   number = start / chunk_words
   skipped = start % chunk_words
   links = links_in(@chunks, number)
