@@ -178,3 +178,22 @@ test "a copy changes nothing if just its last word is of the wrong kind" {
   heap.copy_words(string, 0, buffer, 0, last)
   expect heap.read_data(buffer, last - 1) == 9 and heap.read_link(buffer, last) is none
 }
+
+test "README.md's way to insert works anywhere in a list, whether or not that moves" {
+  var heap = Heap.new(256)
+  id = heap.register_array(children)
+  nodes = heap.register(node)
+  var expected = List.filled_by(each(0..=5), _ => heap.allocate(nodes))
+  var list = heap.allocate_array(id, expected.size)
+  write_links(edit heap, list, 1, expected)
+  index = each(0..=expected.size)
+  child = heap.allocate(nodes)
+
+  length = heap.length_at(list)
+  list = heap.resize(list, id, length + 1)
+  heap.copy_words(list, 1 + index, list, 2 + index, length - index)
+  heap.write_link(list, 1 + index, child)
+
+  expected.insert(index, child)
+  for at, address in expected { expect heap.read_link(list, 1 + at) == address }
+}
