@@ -53,3 +53,47 @@ These were seen too, and the owner has already settled them:
 - One heap's address reads another heap's private object.
 - `Heap.new` stops the program if the system won't reserve the memory.
 - Separation can use up the memory while the report gives its cost as 0 KiB.
+
+## 2027-01-08, a second review, of 58a5140
+This one looked where the first didn't. It found one minor bug, and no wrong answer. The code hasn't changed since the first, so that review's bug is still open.
+
+### Bug: registering an array type can take time for each type before it
+Add the package to a new project, save this as src/main.stet, and run `stet build && tmp/main`. Each type has the links of the one before it, and one more.
+
+```stet
+import engine/layoutheap { ArraySpec, Heap, PartSpec }
+
+fn main() {
+  var heap = Heap.new(pages: 8192)
+  for count in 1..=8000 {
+    links = List.filled_by(count, n => (7 << 19) + 64 * n)
+    element = PartSpec { size: 32 << 20, links }
+    start = Clock.monotonic()
+    _ = heap.register_array(ArraySpec { name: "Table", element, max_length: 1 })
+    if count % 1000 == 0 { Console.print("type {count}: {Clock.monotonic() - start}") }
+  }
+}
+```
+
+**The right answer** is about the same time in any order. Rule 10 in NOTES.md says that registering takes time for a type's links, and not for each type before it. With `reverse 1..=8000`, the same types take 0.34 s in all, and the one with 8,000 links takes 0.2 ms.
+
+**What happened:** they took 206 s, and the one with 8,000 links took 78 ms.
+
+It's minor because an engine is unlikely to have types like these. Smaller ones show it less: an element of 1 MiB that's all links took 0.7 ms alone, and 8 ms after 2,000 types that lack its last 2,000 to 1 links. As fixed types, those stayed under 2 ms.
+
+### What was tried
+- Registering 100,000 types that differ only in the middle of 1 MiB, and 5,000 arrays with different headers and elements. Each set took under a second.
+- 500,000 random calls in a plain build, and with `--dev`, `--min` and `--no-avx512`. All four gave the same answers and reports, and valgrind found nothing. JavaScript and Wasm builds compile, but weren't run.
+- Fifty tasks sharing one heap, with a million objects between them. Each started zeroed and kept its data, and the report's counts were right.
+- 500 heaps of up to 1 GiB at once, which took 19 MB, and 10,000 made and dropped in turn, which leaked nothing.
+- Filling heaps of 100,000 pages with fixed objects and with arrays. They took the memory that README.md gives, and the three benchmarks are close to its figures.
+- Shifting 30, 100 and 100 million words both ways, with no links, some and all. A copy was at least 12 times as fast as reads and writes.
+- A printed report with one row of 20,000 types among 5,000 short rows, and the text of failures in a program that imports the package.
+- `stet release` of the package itself, and of a caller that uses the array calls on a fixed type. Both pass.
+
+### For the owner to decide
+Each of these was seen, and none breaks a documented rule, but it could hurt a user.
+1. **A type that's never allocated can double the memory, and the report doesn't put it down to rare types.** Register Gamepad (32 bytes, a link at word 3), and then Point (24 bytes) and Rect (32 bytes), which have no links. Allocate and free 128,000 Rects, and then as many Points. Point has joined Gamepad, so groups hold 8,000 KiB, and the cost is 4,000 KiB, with 0 KiB "due to rare types". With Gamepad registered last, or not at all, they hold 4,000 KiB and cost nothing. In a heap of 1,500 pages, the first order runs out of memory and the second doesn't.
+2. **Resizing in place as another type leaves a length in that type's units.** Floats has elements of 8 bytes, Bytes has elements of 1, and both allow 1,024. Resize 128 Floats to 1,000 as Bytes, and `length_at` gives 1,000, though only 125 words are there. Freeing it under `group_for(floats, length_at(address))` is then `wrong_group`.
+3. **An empty array can take a large slot.** With no header and an element of 64 KiB, an array of length 0 holds 64 KiB.
+4. **A caller that says `must not panic` can't be released,** even if it only makes a heap and registers one fixed type. `stet release` can't prove that the new heap has fewer than 2^32 types, and says that `register` may panic. README.md's "Panics" could lead a user to expect otherwise.
