@@ -13,8 +13,8 @@ import ./src/registry {
 import ./src/reports
 import ./src/shapes { ArrayType, Shape }
 import ./src/size_classes {
-  SizeClass, WordCount, granule_words, max_pages, one_more_run, page_granules, page_words,
-  word_bytes,
+  SizeClass, WordCount, granule_words, is_run_over, max_pages, one_more_run, page_granules,
+  page_words, runs_are_shortest, slot_size, word_bytes,
 }
 import ./src/slots { Granule, Slots, keeps_owners, keeps_slots }
 import ./src/usage { Usage, changes_count, keeps_counts, tracks_peaks }
@@ -657,8 +657,7 @@ fn Heap.add_member(
   lengths: LengthRange?,
 ) -> MemberId {
   proved require @registry.members.size < max_types and WordCount.of(layout.size) is not none
-  proved require SizeClass.for_words(layout.size, lengths is not none).run_pages
-    <= @slots.page_count
+  proved require not is_run_over(slot_size(layout.size, lengths is not none), @slots.page_count)
 
   claim never panics
   claim terminates
@@ -673,6 +672,7 @@ fn Heap.add_member(
   member = @registry.add_member(name, layout, is_private, lengths)
   @usage.add_member()
   group = @registry.group_of[member]
+  proof runs_are_shortest(@registry.groups[group].size_class, @slots.page_count)
   if @slots.pools.get(group) is none {
     @slots.add_group(@registry.groups[group].size_class)
     @usage.add_group(@registry.groups[group].size_class)

@@ -16,7 +16,7 @@ pub spec fn Shape.slot_words(self, length: Int) -> Int {
 }
 
 pub spec fn Shape.has_run_over(self, pages: Int) -> Bool {
-  any length in 0..=@max_length { @class_for(length).run_pages > pages }
+  any length in 0..=@max_length { is_run_over(@slot_words(length), pages) }
 }
 
 // Whether some ranges follow on from 0, and each has one size of slot, larger than those before it.

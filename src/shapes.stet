@@ -4,7 +4,8 @@ part shape_rules, proofs/shapes
 
 import ./layouts { Layout }
 import ./size_classes {
-  SizeClass, max_pages, page_bytes, same_slot_same_prefix, slot_size, word_bytes,
+  SizeClass, is_run_over, max_pages, page_bytes, runs_are_shortest, same_slot_same_prefix,
+  slot_size, word_bytes,
 }
 
 // The sizes of an array type's parts.
@@ -113,18 +114,21 @@ fn Shape.greatest_in_slot(self, least: Int) -> Int {
 
 // Whether a heap is long enough for a run of each size of slot. A smaller slot can have a longer
 // run, so it isn't enough that the longest array's would fit.
-pub fn ArrayType.fits_in(self, pages: Int) -> Bool {
+pub fn ArrayType.fits_in(self, pages: Size) -> Bool {
   claim never panics
   claim result == not @shape.has_run_over(pages)
 
-  prove every length in 0..=@shape.max_length {
-    any range in @ranges { @shape.class_for(range.greatest) == @shape.class_for(length) }
-  } by {
-    prove @find_range(length) is some(at)
-      and @shape.class_for(@ranges[at].greatest) == @shape.class_for(length)
+  for done, range in @ranges {
+    invariant every length in 0..(@ranges.get(done)?.least else (@shape.max_length + 1)) {
+      not is_run_over(@shape.slot_words(length), pages)
+    }
+
+    class = @shape.class_for(range.greatest)
+    proof runs_are_shortest(class, pages)
+    if class.run_pages > pages { return false }
   }
 
-  @ranges.all(range => @shape.class_for(range.greatest).run_pages <= pages)
+  true
 }
 
 // Returns the position of the range that has a length, or none if the length isn't allowed. Even

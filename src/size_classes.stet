@@ -160,8 +160,20 @@ proof fn steps_double(a: Int, b: Int, is_array: Bool) {
 }
 
 // Whether cutting some pages into slots leaves at most an eighth of them over.
-spec fn packs_well(slot_words: WordCount, pages: Int) -> Bool {
-  8 * (pages * page_words % slot_words) <= pages * page_words
+spec fn packs_well(slot_words: Int, pages: Int) -> Bool {
+  slot_words >= 1 and 8 * (pages * page_words % slot_words) <= pages * page_words
+}
+
+// Whether a run of some size of slot has more than so many pages. It doesn't call `run_pages_for`,
+// since a caller's release won't assume that such a call returns.
+pub spec fn is_run_over(slot_words: Int, pages: Int) -> Bool {
+  opaque
+
+  every run in 1..=pages { not packs_well(slot_words, run) }
+}
+
+pub proof fn runs_are_shortest(class: SizeClass, pages: Size) {
+  claim is_run_over(class.slot_words, pages) == (class.run_pages > pages)
 }
 
 // Whether some pages make a whole number of runs, which have that many slots.
