@@ -52,6 +52,8 @@ An array of any allowed length is an object, and these hold for it too.
 - A link may be set to any address, including one that has been freed.
 - A stale address reaches the next object in its slot.
 - Addresses and ids belong to one heap, and keeping heaps apart is the caller's job.
+- A program that adds the package can be released whichever calls it makes, even if it says
+  `must only panic explicitly`.
 - A heap has at most 2^30 pages, and 2^32 types, where an array type counts once for each of its
   groups. The program stops if the system won't reserve it.
 - The cost of separation is measured against this same allocator with one group for each slot size,

@@ -202,9 +202,8 @@ pub fn Heap.new(pages: PageCount) -> Heap {
 
 // Adds a type, and puts it in a group. Types can be added at any time.
 pub fn Heap.register(edit self, description: TypeSpec) -> TypeId fails BadType {
-  require @registry.members.size < max_types
-
-  claim never panics
+  claim never panics except [too_many_types]
+  claim if old @registry.members.size < max_types { too_many_types never called }
   claim terminates
   claim if succeeds {
     Int(result) == old @registry.types.size and @registry.types.size == Int(result) + 1
@@ -229,6 +228,7 @@ pub fn Heap.register(edit self, description: TypeSpec) -> TypeId fails BadType {
   claim every address: Address { @is_live(address) == (old self).is_live(address) }
   claim every address: Address { @extent_of(address) == (old self).extent_of(address) }
 
+  if @registry.members.size >= max_types { too_many_types() }
   if description.size < 1 { fail :empty }
   if description.size > @slots.page_count * page_bytes { fail :larger_than_heap }
 
@@ -313,10 +313,18 @@ pub fn Heap.register_array(edit self, description: ArraySpec) -> TypeId fails Ba
   @registry.add_type(first_member, Box.of(array))
 }
 
+// Whether the heap has a type of that number. The calls that take a TypeId require it. Another
+// heap's id passes too, if it's in range.
+pub fn Heap.has_type(self, id: TypeId) -> Bool {
+  claim never panics
+
+  Int(id) < @registry.types.size
+}
+
 // A type's group never changes, so the answer can be kept. For an array type, it's that of
 // length 0.
 pub fn Heap.group_of(self, id: TypeId) -> GroupId {
-  require Int(id) < @registry.types.size
+  require @has_type(id)
 
   claim never panics
 
@@ -325,7 +333,7 @@ pub fn Heap.group_of(self, id: TypeId) -> GroupId {
 
 // Returns the group that a type's arrays of some length are in, which never changes either.
 pub fn Heap.group_for(self, id: TypeId, length: Int) -> GroupId fails Refusal {
-  require Int(id) < @registry.types.size
+  require @has_type(id)
 
   claim never panics
   claim if @registry.types[id].allows(length) {
@@ -341,7 +349,7 @@ pub fn Heap.group_for(self, id: TypeId, length: Int) -> GroupId fails Refusal {
 // Returns a new object, whose links are none and whose data is 0. The work is to zero one slot,
 // and at worst to cut one run into at most 256. An array gets length 0.
 pub fn Heap.allocate(edit self, id: TypeId) -> Address fails OutOfMemory {
-  require Int(id) < @registry.types.size
+  require @has_type(id)
 
   claim never panics except [usage.too_many_allocations]
   claim terminates
@@ -399,7 +407,7 @@ pub fn Heap.allocate(edit self, id: TypeId) -> Address fails OutOfMemory {
 // Returns a new array of some length, and is otherwise like `allocate`.
 pub fn Heap.allocate_array(edit self, id: TypeId, length: Int) -> Address
     fails Refusal | OutOfMemory {
-  require Int(id) < @registry.types.size
+  require @has_type(id)
 
   claim never panics except [usage.too_many_allocations]
   claim terminates
@@ -428,7 +436,7 @@ pub fn Heap.allocate_array(edit self, id: TypeId, length: Int) -> Address
 // counts as an allocation and a free. Links to it aren't updated.
 pub fn Heap.resize(edit self, address: Address, id: TypeId, length: Int) -> Address
     fails Refusal | OutOfMemory {
-  require Int(id) < @registry.types.size
+  require @has_type(id)
 
   spec new_group = (old @registry).group_of_length(id, length)
   spec moves = new_group != (old self).group_at(address)

@@ -1,4 +1,5 @@
 import sim
+import tasks
 
 const node = TypeSpec { name: "Node", size: 32, links: [0, 1] }
 const comment = TypeSpec { name: "Comment", size: 24, links: [1, 0] }
@@ -55,6 +56,31 @@ test "a type registers just when a new heap could allocate it" {
       }
     }
   }
+}
+
+test "a heap has just the types that it has returned" {
+  var heap = Heap.new(1)
+  expect not heap.has_type(TypeId(0))
+  nodes = heap.register(node)
+  element = PartSpec { size: 1 }
+  bytes = heap.register_array(ArraySpec { name: "Bytes", element, max_length: 100 })
+  expect heap.has_type(nodes) and heap.has_type(bytes) and not heap.has_type(TypeId(2))
+}
+
+test "an id past the heap's last stops the program" {
+  call = each(0..5)
+  sim.allow_panics(1)
+  expect tasks.isolated(() => {
+    var heap = Heap.new(1)
+    address = heap.allocate(heap.register(node))
+    match call {
+      0 => _ = heap.group_of(TypeId(1))
+      1 => _ = heap.group_for(TypeId(1), 0)
+      2 => _ = heap.allocate(TypeId(1))
+      3 => _ = heap.allocate_array(TypeId(1), 0)
+      else => _ = heap.resize(address, TypeId(1), 0)
+    }
+  }) fails tasks.StopReport { .. }
 }
 
 test "a freed slot goes to a compatible type, and to no other even if memory has run out" {

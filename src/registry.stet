@@ -175,6 +175,9 @@ pub fn Registry.add_type(edit self, first_member: MemberId, take array: Box<Arra
   proved require @types.size < @members.size <= 1 << 32
   proved require has_members(@types.size, first_member, array, @members)
 
+  // A caller's release needs this to prove that the heap has a type that it has just returned.
+  claim Int(result) == old @types.size and @types.size == Int(result) + 1
+
   @types.push(ObjectType { first_member, first_group: @group_of[first_member], array })
   TypeId(@types.size - 1)
 }
