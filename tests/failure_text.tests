@@ -35,3 +35,34 @@ test "a negative count and a length that's too great have one text" {
     and reason == :bad_length
     and "{reason}" == bad_length_text
 }
+
+test "whatever is wrong with an array type, the text names it" {
+  (description, mistake) = each(
+    (ArraySpec { ..bytes, element: PartSpec { size: 0 } }, "an element needs at least one byte"),
+    (ArraySpec { ..bytes, element: PartSpec { size: -1 } }, "an element needs at least one byte"),
+    (ArraySpec { ..bytes, header: PartSpec { size: -1 } }, "a header's size"),
+    (ArraySpec { ..bytes, max_length: -1 }, "a greatest length"),
+    (ArraySpec { ..bytes, max_length: 1 << 30 }, "too few pages"),
+    (ArraySpec { ..bytes, header: PartSpec { size: 8, links: [1] } }, "word 1 can't be a link"),
+    (ArraySpec { ..bytes, element: PartSpec { size: 8, links: [2] } }, "word 2 can't be a link"),
+    (ArraySpec { ..children, header: PartSpec { size: 4 } }, "its header"),
+    (ArraySpec { ..children, element: PartSpec { size: 9, links: [0] } }, "an element with links"),
+  )
+
+  var heap = Heap.new(256)
+  expect heap.register_array(description) fails reason and "{reason}".contains(mistake)
+}
+
+test "and whatever is wrong with a copy's numbers" {
+  (target_word, count, mistake) = each(
+    (1, Int.min_value(), "the count is negative"),
+    (1, 3, "no such word"),
+    (-1, 1, "no such word"),
+    (0, 1, "a link can't be used as plain data"),
+  )
+
+  var heap = Heap.new(256)
+  list = heap.allocate_array(heap.register_array(children), 2)
+  expect heap.copy_words(list, 1, list, target_word, count) fails reason
+    and "{reason}".contains(mistake)
+}
