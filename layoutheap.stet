@@ -71,7 +71,7 @@ pub type BadType = empty | larger_than_heap | link_outside(Int) | misaligned
 BadType is Shown {
   fn text(self) -> Text {
     match self {
-      :empty => "a type needs a size of at least one byte"
+      :empty => "a type or an element needs at least one byte, a greatest length has to be at least 1, and a header's size can't be negative"
       :larger_than_heap => "the heap has too few pages for one run of the type"
       :link_outside(word) => "word {word} can't be a link, as it isn't wholly inside the type"
       :misaligned => "an element with links, and its header, need sizes that are multiples of 8"
@@ -96,7 +96,7 @@ Refusal is Shown {
       :not_live => "there's no live object at the address"
       :no_such_word => "the object's layout has no such word"
       :wrong_kind => "a link can't be used as plain data, or plain data as a link"
-      :bad_length => "the type doesn't allow that length"
+      :bad_length => "the type doesn't allow that length, or the count is negative"
     }
   }
 }
