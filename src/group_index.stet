@@ -5,8 +5,10 @@
 // they differ. There are only two kinds, so the next group agrees about that word. Each step gets
 // at least a word further, and at most a page of words follows a fixed type's prefix.
 //
-// Far more can follow an array's. So its search skips along each chain of forks that only plain
-// data leads through, and then every step passes one of its links.
+// Far more can follow an array's, so its search takes shortcuts. Each group has a rank, which looks
+// random, and its guide is the group of highest rank among those that its forks lead on to. A
+// search compares its layout with the guide's, and skips along the route to it for as long as they
+// agree. On average that rules out half of the groups that were left, in whatever order they came.
 
 part of registry
 
@@ -14,9 +16,16 @@ type GroupIndex {
   // The key is the words in a slot, whether it's for arrays, and the prefix.
   starts: Map<(Int, Bool, Layout), GroupId> = Map(),
   forks: Map<(GroupId, Int), GroupId> = Map(),
-  // The key is the group that a chain starts from.
-  chains: Map<GroupId, List<Stop>> = Map(),
+  shortcuts: Shortcuts = Shortcuts {},
   places: ProofOnly<List<Place>> = proof_only([]),
+}
+
+type Shortcuts {
+  // The stop whose fork leads to each group.
+  parents: Map<GroupId, Stop> = Map(),
+  guides: Map<Stop, GroupId> = Map(),
+  // The stops from each guide back toward the start, as far as it has ever been their guide.
+  routes: Map<GroupId, List<Stop>> = Map(),
 }
 
 // A point in a search. The group is the oldest of those that begin with its first `settled` words.
@@ -25,42 +34,39 @@ type Stop { group: GroupId, settled: Size }
 // The prefix that a search for one group starts from, and the words that are settled when it ends.
 spec data Place { prefix: Layout, settled: Int }
 
-// Returns the oldest group that a layout fits. If there's none, it lists the next id for it, and
-// returns that.
-fn GroupIndex.find_or_add(
-  edit self,
-  groups: [Group],
-  layout: Layout,
-  is_private: Bool,
-  is_array: Bool,
-) -> GroupId {
-  proved require @lists(groups) and have_their_slots(groups)
-  proved require WordCount.of(layout.size) is not none
+// Returns the oldest group that a type fits. `own` is the group that it would start. If it fits
+// none, this lists the next id for that group, and returns it.
+fn GroupIndex.find_or_add(edit self, groups: [Group], own: Group) -> GroupId {
+  proved require @lists(groups) and have_their_slots(groups) and groups.size < 1 << 32
+  proved require have_their_slots([own])
 
+  claim never panics
+  claim terminates
   claim Int(result) <= groups.size
   claim every earlier in 0..Int(result) {
-    not may_share(layout, is_private, is_array, groups[earlier])
+    not may_share(own.layout, own.is_private, own.is_array, groups[earlier])
   }
 
   claim if Int(result) < groups.size {
-    may_share(layout, is_private, is_array, groups[Int(result)]) and identical(self, old self)
+    may_share(own.layout, own.is_private, own.is_array, groups[Int(result)])
+      and identical(self, old self)
   } else {
-    @lists(groups + [Group.new(layout, is_private, is_array)])
+    @lists(groups + [own])
   }
 
+  Group { layout, is_private, is_array, size_class, .. } = own
   next_id = GroupId(groups.size)
   if is_private {
     @places = proof_only(@places + [Place { prefix: layout, settled: 0 }])
+    proof shortcuts_stay_true(@shortcuts, groups, old @places, groups + [own], @places)
     return next_id
   }
 
-  slot_words = slot_words_for(layout.size, is_array)
   prefix_size = next_smaller_slot(layout.size, is_array)
   prefix = layout.first_words(prefix_size)
   spec key_prefix = prefix
-  spec own = Group.new(layout, is_private, is_array)
 
-  start = copy @starts.get_or_insert((slot_words, is_array, prefix), next_id)
+  start = copy @starts.get_or_insert((size_class.slot_words, is_array, prefix), next_id)
   if start == next_id {
     @places = proof_only(@places + [Place { prefix: key_prefix, settled: prefix_size }])
     proof a_new_start_is_listed(old self, self, groups, own, key_prefix)
@@ -71,19 +77,22 @@ fn GroupIndex.find_or_add(
   var stop = Stop { group: start, settled: prefix_size }
   loop {
     invariant identical(self, old self) and @leads_to(stop, own, groups)
-    decreases groups.size - Int(stop.group)
+    invariant prefix_size <= stop.settled <= layout.size
+    decreases layout.size - stop.settled
 
-    chain_start = stop.group
-    if is_array { stop = @skip_along_chain(stop, groups, layout) }
+    if is_array { stop = @skip_toward_guide(stop, groups, layout) }
     proof older_groups_clash(self, groups, own, stop)
-    word = first_difference(groups[Int(stop.group)].layout, layout) else return stop.group
+    word =
+      first_difference(groups[Int(stop.group)].layout, layout, stop.settled) else return stop.group
     next = Stop { group: @forks.get_or_insert((stop.group, word), next_id), settled: word + 1 }
     if next.group == next_id {
-      if is_array and not layout.has_link_between(stop.settled, next.settled) {
-        @chains.get_or_insert(chain_start, []).push(next)
+      @places = proof_only(@places + [Place { prefix: key_prefix, settled: next.settled }])
+      proof shortcuts_stay_true(@shortcuts, groups, old @places, groups + [own], @places)
+      if is_array {
+        @shortcuts.add(stop, next, proof_only(groups + [own]), @places)
       }
 
-      @places = proof_only(@places + [Place { prefix: key_prefix, settled: next.settled }])
+      proof a_new_fork_keeps_the_starts(old self, self, groups, own, key_prefix, next.settled)
       proof a_new_fork_is_listed(old self, self, groups, own, key_prefix, stop, word)
       proof a_new_group_fits_no_other(self, groups, own)
       return next_id
@@ -93,16 +102,70 @@ fn GroupIndex.find_or_add(
   }
 }
 
-// Returns the last stop that a layout reaches in the chain from another stop.
-fn GroupIndex.skip_along_chain(self, from: Stop, groups: [Group], layout: Layout) -> Stop {
-  proved require @has_true_chains(groups)
+// Returns the last stop that a layout reaches on the route from another stop to its guide.
+fn GroupIndex.skip_toward_guide(self, from: Stop, groups: [Group], layout: Layout) -> Stop {
+  proved require @shortcuts.are_true(groups, @places)
+  proved require groups.get(Int(from.group)) is some(group)
+    and agree_before(group.layout, layout, from.settled)
 
   claim never panics
+  claim result == from
+    or (result.settled > from.settled
+      and Int(result.group) < groups.size
+      and are_rivals(groups[Int(from.group)], groups[Int(result.group)])
+      and @places.get(Int(result.group))?.settled == result.settled
+      and agree_before(groups[Int(result.group)].layout, layout, result.settled))
 
-  chain = @chains.get(from.group) else return from
-  passed = chain.partition_point(stop => {
-    (first_difference(groups[Int(stop.group)].layout, layout) else layout.size) >= stop.settled
-  })
+  guide = @shortcuts.guides.get(from) else return from
+  guide_layout = groups[Int(guide)].layout
+  agreed =
+    first_difference(guide_layout, layout, from.settled) else min(guide_layout.size, layout.size)
 
-  if passed == 0 { from } else { chain[passed - 1] }
+  route = @shortcuts.routes[guide]
+  last = route.get(route.partition_point(stop => stop.settled > agreed)) else return from
+  if last.settled > from.settled { last } else { from }
+}
+
+// Records a fork to a new group, which becomes the guide of each stop whose guide it outranks. Its
+// chance of that at the nth stop back is at most 1 in n, so routes are short on average.
+fn Shortcuts.add(
+  edit self,
+  from: Stop,
+  to: Stop,
+  groups: ProofOnly<List<Group>>,
+  places: ProofOnly<List<Place>>,
+) {
+  proved require @are_true(groups, places) and from.group < to.group
+  proved require is_on_route(from, to.group, groups, places)
+  proved require is_on_route(to, to.group, groups, places)
+
+  claim never panics
+  claim terminates
+  claim @are_true(groups, places)
+
+  @parents[to.group] = from
+  var route: List<Stop> = [to], stop = from
+  loop {
+    invariant is_on_route(stop, to.group, groups, places)
+    invariant every passed in route { is_on_route(passed, to.group, groups, places) }
+    decreases Int(stop.group)
+
+    if @guides.get(stop) is some(guide) and rank(guide) > rank(to.group) { break }
+    route.push(stop)
+    stop = @parents.get(stop.group) else break
+  }
+
+  @routes[to.group] = route
+  for passed in route[1..] {
+    invariant @are_true(groups, places)
+
+    @guides[passed] = to.group
+  }
+}
+
+// These are the constants of SplitMix64. Ranks only affect how fast a search is.
+fn rank(group: GroupId) -> u64 {
+  var bits = u64(Int(group)) *% 0x9e37_79b9_7f4a_7c15
+  bits = (bits ^ (bits >> 30)) *% 0xbf58_476d_1ce4_e5b9
+  (bits ^ (bits >> 27)) *% 0x94d0_49bb_1331_11eb
 }

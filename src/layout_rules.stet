@@ -18,6 +18,11 @@ pub spec fn covers(whole: Layout, part: Layout) -> Bool {
     and every word in 0..part.size { whole.is_link(word) == part.is_link(word) }
 }
 
+// Whether two layouts both have every word before `end`, and give each the same kind.
+pub spec fn agree_before(a: Layout, b: Layout, end: Int) -> Bool {
+  end <= min(a.size, b.size) and every word in 0..end { a.is_link(word) == b.is_link(word) }
+}
+
 // The first word that two layouts disagree about.
 pub spec fn clash(a: Layout, b: Layout) -> Int? {
   opaque

@@ -121,22 +121,17 @@ pub fn Layout.first_words(self, size: Size) -> Layout {
   Layout { size, first_links: links_in(chunks, 0), chunks }
 }
 
-// Whether any word from `start` up to `end` is a link.
-pub fn Layout.has_link_between(self, start: Size, end: Size) -> Bool {
-  @chunks.any(chunk => {
-    first = chunk.number * chunk_words
-    lowest_bits(chunk.links, end - first) > lowest_bits(chunk.links, start - first)
-  })
-}
-
 // Returns the first word that's a link in one layout and plain data in the other. If there's none,
 // they're compatible. Their lengths may differ, since the shorter has no use for the words past its
-// end.
-pub fn first_difference(a: Layout, b: Layout) -> Size? {
+// end. It doesn't look again at the words before `agreed`.
+pub fn first_difference(a: Layout, b: Layout, agreed: Size = 0) -> Size? {
+  proved require agree_before(a, b, agreed)
+
   claim never panics
   claim result == clash(a, b)
 
-  number = try first_unequal_chunk(a.chunks, b.chunks)
+  first = agreed / chunk_words
+  number = try first_unequal_chunk(chunks_from(a.chunks, first), chunks_from(b.chunks, first))
   bit = first_unequal_bit(links_in(a.chunks, number), links_in(b.chunks, number))
   word = number * chunk_words + bit
   prove a.is_link(word) != b.is_link(word)
@@ -181,6 +176,18 @@ fn links_in(chunks: [Chunk], number: Size) -> u64 {
   if chunks.get(number) is some(chunk) and chunk.number == number { return chunk.links }
   at = chunks.partition_point(chunk => chunk.number < number)
   if chunks.get(at) is some(chunk) and chunk.number == number { chunk.links } else { 0 }
+}
+
+// Leaves out the chunks whose numbers are lower than `first`.
+fn chunks_from(chunks: [Chunk], first: Size) -> [Chunk] {
+  proved require are_in_order(chunks)
+
+  claim are_in_order(result)
+  claim every number: Int {
+    mask_of(result, number) == if number < first { 0 } else { mask_of(chunks, number) }
+  }
+
+  chunks[chunks.partition_point(chunk => chunk.number < first)..]
 }
 
 // Adds the links of an element, which starts after all the links so far.

@@ -31,6 +31,7 @@ test "the first difference is the one that a scan finds" (a: Example, more: Exam
   expected: Int? = if same < min(a.size, b.size) { same } else { none }
   expect first_difference(a.layout(), b.layout()) == expected
   expect first_difference(b.layout(), a.layout()) == expected
+  expect first_difference(a.layout(), b.layout(), agreed: each(same / 2, same)) == expected
 }
 
 test "elements repeat their kinds after a header" (header: Example, element: Example) {
@@ -41,11 +42,6 @@ test "elements repeat their kinds after a header" (header: Example, element: Exa
   links = element.links.filter(word => word < element.size).map(word => Int(word))
   layout = header.layout().followed_by(count, element.size, links)
   for word in -1..=kinds.size { expect layout.get(word) == kinds.get(word) }
-}
-
-test "a range has a link just if a scan finds one" (example: Example, start: Word, end: Word) {
-  expect example.layout().has_link_between(start, end)
-    == example.links.any(word => start <= word < min(end, example.size))
 }
 
 test "two ranges agree just if a scan finds the same kinds" (a: Example, b: Example, cut: Word) {

@@ -4,7 +4,7 @@ part group_index, registry_rules, proofs/registry
 
 import ./extents { Extent }
 import ./layouts {
-  Layout, clash, clashes_of_three, covers, first_difference, growing_keeps_a_clash,
+  Layout, agree_before, clash, clashes_of_three, covers, first_difference, growing_keeps_a_clash,
   same_kinds_are_equal,
 }
 import ./shapes { ArrayType, LengthRange, longer_is_no_smaller }
@@ -192,7 +192,10 @@ pub fn Registry.add_member(
   lengths: LengthRange? = none,
 ) -> MemberId {
   require WordCount.of(layout.size) is not none
+  proved require @members.size < 1 << 32
 
+  claim never panics
+  claim terminates
   claim Int(result) == old @members.size and @members.size == old @members.size + 1
   claim @members[..old @members.size] == old @members
   claim @group_of.items[..old @members.size] == old @group_of.items
@@ -202,11 +205,12 @@ pub fn Registry.add_member(
   claim keeps_kinds(old @groups, @groups)
 
   is_array = lengths is not none
-  group = @index.find_or_add(@groups, layout, is_private, is_array)
+  own = Group.new(layout, is_private, is_array)
+  group = @index.find_or_add(@groups, own)
   if Int(group) == @groups.size {
-    @groups.push(Group.new(layout, is_private, is_array))
+    @groups.push(own)
   } else if layout.size > @groups[group].layout.size {
-    @groups[group] = Group.new(layout, is_private, is_array)
+    @groups[group] = own
     proof growing_keeps_the_index(@index, old @groups, @groups)
   }
 

@@ -103,7 +103,7 @@ spec fn are_rivals(a: Group, b: Group) -> Bool {
 spec fn GroupIndex.lists(self, groups: [Group]) -> Bool {
   @has_starts(groups)
     and @has_true_forks(groups)
-    and @has_true_chains(groups)
+    and @shortcuts.are_true(groups, @places)
     and @has_every_fork(groups)
 }
 
@@ -134,15 +134,31 @@ spec fn GroupIndex.has_true_forks(self, groups: [Group]) -> Bool {
   }
 }
 
-// A search checks the stop that it skips to, so a chain's order only matters for speed.
-spec fn GroupIndex.has_true_chains(self, groups: [Group]) -> Bool {
-  @places.size == groups.size and every from, chain in @chains {
-    every stop in chain {
-      Int(from) < Int(stop.group) < groups.size
-        and are_rivals(groups[Int(from)], groups[Int(stop.group)])
-        and @places[Int(stop.group)].settled == stop.settled
+// Whether each shortcut follows the route that a search would have taken.
+spec fn Shortcuts.are_true(self, groups: [Group], places: [Place]) -> Bool {
+  opaque
+
+  (every id, parent in @parents {
+    parent.group < id and is_on_route(parent, id, groups, places)
+  })
+    and (every stop, guide in @guides {
+      @routes.has(guide) and is_on_route(stop, guide, groups, places)
+    })
+    and every guide, route in @routes {
+      every stop in route { is_on_route(stop, guide, groups, places) }
     }
-  }
+}
+
+// Whether a search for a group comes to a stop.
+spec fn is_on_route(stop: Stop, id: GroupId, groups: [Group], places: [Place]) -> Bool {
+  opaque
+
+  Int(stop.group) <= Int(id) < groups.size
+    and places.size == groups.size
+    and are_rivals(groups[Int(stop.group)], groups[Int(id)])
+    and places[Int(stop.group)].settled == stop.settled
+    and stop.settled <= places[Int(id)].settled
+    and agree_before(groups[Int(stop.group)].layout, groups[Int(id)].layout, stop.settled)
 }
 
 // Whether each group differs from its older rivals in a settled word, and there's a fork for that

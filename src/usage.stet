@@ -62,6 +62,9 @@ pub fn Usage.new() -> Usage { Usage {} }
 pub fn Usage.add_member(edit self) { @allocations.push(0) }
 
 pub fn Usage.add_group(edit self, size_class: SizeClass) {
+  proved require @group_count() < 1 << 32
+
+  claim never panics
   claim keeps_counts(old self, self)
   claim @group_count() == (old self).group_count() + 1
   claim every id: GroupId {

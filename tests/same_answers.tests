@@ -79,14 +79,37 @@ fn Pair.any_part(edit self, size: Int, may_have_links: Bool) -> PartSpec {
 fn Pair.register_array(edit self) {
   header = @any_part(header_sizes[@rng.below(header_sizes.size)], true)
   element_size = element_sizes[@rng.below(element_sizes.size)]
-  description = ArraySpec {
+  @register_array_as(ArraySpec {
     name: "Array{@ids.size}",
     header,
     element: @any_part(element_size, header.size % 8 == 0 and element_size % 8 == 0),
     max_length: max_lengths[@rng.below(max_lengths.size)],
     is_private: @rng.below(8) == 0,
+  })
+}
+
+// Its kinds repeat a pattern that other types have too, though they divide it up differently. It
+// may stray from that at one word, or by an element that's a word too long.
+fn Pair.register_lookalike(edit self, pattern: [Bool]) {
+  header_words = @rng.below(1 + 500 * @rng.below(2))
+  element_words = pattern.size * (1 + @rng.below(3)) + @rng.below(4) / 3
+  stray = @rng.below(4 * (header_words + element_words))
+
+  var header = PartSpec { size: 8 * header_words }, element = PartSpec { size: 8 * element_words }
+  for word in 0..header_words + element_words {
+    if pattern[word % pattern.size] == (word == stray) { continue }
+    if word < header_words {
+      header.links.push(word)
+    } else {
+      element.links.push(word - header_words)
+    }
   }
 
+  max_length = 1 + @rng.below(1 + 800 / element_words)
+  @register_array_as(ArraySpec { name: "Array{@ids.size}", header, element, max_length })
+}
+
+fn Pair.register_array_as(edit self, description: ArraySpec) {
   if not @plain.register_array(description) {
     expect @heap.register_array(description) fails :larger_than_heap
     return
@@ -299,4 +322,20 @@ test "even once the heap is full, or if it's too small for some lengths" {
 
 test "calls that mix in copies get them too" (seed: u64) {
   compare_calls(heap_pages, seed, 1000, has_arrays: true, has_copies: true)
+}
+
+test "and so do array types that only differ far from their starts, if at all" {
+  set_time_limit(120s)
+  var pair = Pair.new(250, u64(each(0..4)))
+  period = each(1, 2, 3, 7, 63, 64, 65, 200)
+  rarity = each(2, 50)
+  pattern = List.filled_by(period, word => word == period / 2 or pair.rng.below(rarity) == 0)
+  for _ in 0..60 { pair.register_lookalike(pattern) }
+  for _ in 0..40 {
+    pair.allocate_array()
+    pair.resize()
+    pair.copy_words()
+  }
+
+  expect pair.heap.report() == pair.plain.report()
 }

@@ -24,6 +24,7 @@ proof fn growing_keeps_the_index(index: GroupIndex, before: [Group], after: [Gro
 
   claim index.lists(after)
 
+  shortcuts_stay_true(index.shortcuts, before, index.places, after, index.places)
   prove every id, group in before {
     shared_words(after[id].layout.size, group.is_array)
       == shared_words(group.layout.size, group.is_array)
@@ -39,6 +40,26 @@ proof fn growing_keeps_the_index(index: GroupIndex, before: [Group], after: [Gro
     }
   } by {
     growing_keeps_a_clash(before[a].layout, before[b].layout, after[a].layout, after[b].layout)
+  }
+}
+
+proof fn shortcuts_stay_true(
+  shortcuts: Shortcuts,
+  groups: [Group],
+  places: [Place],
+  later_groups: [Group],
+  later_places: [Place],
+) {
+  require shortcuts.are_true(groups, places), keeps_kinds(groups, later_groups)
+  require every id, group in groups { later_groups[id].is_private == group.is_private }
+  require places.is_prefix_of(later_places), later_places.size == later_groups.size
+
+  claim shortcuts.are_true(later_groups, later_places)
+
+  prove every stop: Stop {
+    every id: GroupId {
+      if is_on_route(stop, id, groups, places) { is_on_route(stop, id, later_groups, later_places) }
+    }
   }
 }
 
@@ -80,11 +101,12 @@ proof fn a_new_start_is_listed(
   require before.lists(groups), groups.size < 1 << 32, have_their_slots(groups + [own])
   require not own.is_private, is_prefix_of(prefix, own.layout, own.is_array)
   require not before.starts.has(key), after.has_starts(groups + [own])
-  require identical(after.forks, before.forks), identical(after.chains, before.chains)
+  require identical(after.forks, before.forks), identical(after.shortcuts, before.shortcuts)
   require after.places == before.places + [Place { prefix, settled: prefix.size }]
 
   claim after.lists(groups + [own])
 
+  shortcuts_stay_true(before.shortcuts, groups, before.places, groups + [own], after.places)
   prove every id, other in groups {
     if are_rivals(other, own) {
       before.places[id].prefix.size == prefix.size
@@ -96,6 +118,22 @@ proof fn a_new_start_is_listed(
     same_slot_same_prefix(own.layout.size, other.layout.size, own.is_array)
     same_kinds_are_equal(before.places[id].prefix, prefix)
   }
+}
+
+proof fn a_new_fork_keeps_the_starts(
+  before: GroupIndex,
+  after: GroupIndex,
+  groups: [Group],
+  own: Group,
+  prefix: Layout,
+  settled: Size,
+) {
+  require before.has_starts(groups), identical(after.starts, before.starts)
+  require is_prefix_of(prefix, own.layout, own.is_array), prefix.size <= settled <= own.layout.size
+  require before.starts.has((own.size_class.slot_words, own.is_array, prefix))
+  require after.places == before.places + [Place { prefix, settled }]
+
+  claim after.has_starts(groups + [own])
 }
 
 proof fn a_new_fork_is_listed(
