@@ -4,6 +4,33 @@ import layoutheap { ArraySpec, Heap, PartSpec }
 
 data UnknownSet {}
 
+const children = ArraySpec {
+  name: "Children",
+  header: PartSpec { size: 8 },
+  element: PartSpec { size: 8, links: [0] },
+  max_length: 1_000_000,
+}
+
+fn register_longest_lists() {
+  var heap = Heap.new(pages: 524_288)
+  _ = heap.register_array(ArraySpec { ..children, max_length: 1 << 27 })
+  _ = heap.register_array(ArraySpec {
+    name: "Pairs",
+    header: PartSpec { size: 16, links: [1] },
+    element: PartSpec { size: 16, links: [0, 1] },
+    max_length: (1 << 26) - 1,
+  })
+}
+
+fn register_private_lists() {
+  var heap = Heap.new(pages: 16_384)
+  for _ in 0..1000 {
+    _ = heap.register_array(ArraySpec { ..children, is_private: true })
+  }
+
+  if heap.report().groups.size != 72_000 { panic("each has 72 groups of its own") }
+}
+
 // Each type has the links of the one with the number before, and one more.
 fn register_tables(numbers: [Int]) {
   var heap = Heap.new(pages: 8192)
@@ -17,6 +44,8 @@ fn register_tables(numbers: [Int]) {
 
 fn main() {
   match Env.args() {
+    ["longest"] => register_longest_lists()
+    ["private"] => register_private_lists()
     ["rising"] => register_tables(List.filled_by(4000, at => at + 1))
     ["falling"] => register_tables(List.filled_by(4000, at => 4000 - at))
     else => fail UnknownSet {}

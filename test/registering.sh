@@ -26,3 +26,5 @@ expect_cost() {
 
 expect_cost falling 'seconds < 2'
 expect_cost rising 'seconds < 2'
+expect_cost longest 'seconds < 0.2 && mib < 32'
+expect_cost private 'seconds < 1 && mib < 200'
