@@ -1,6 +1,6 @@
 // Checks that the cost of registering a type follows the length of its description.
 
-import layoutheap { ArraySpec, Heap, PartSpec, TypeSpec }
+import layoutheap { ArraySpec, Heap, PartSpec, TypeId, TypeSpec }
 import sim
 
 // Returns a layout's links, which spell out a number in the 16 words from `first`.
@@ -119,11 +119,46 @@ test "an array type takes time and memory for each slot size, and none for its p
   for _ in 0..1000 { _ = heap.register_array(text) }
 }
 
-test "and it takes them for its longest array's links, however often each is listed" {
+test "and it takes them for each link once, however often that's listed or repeated" {
   set_time_limit(15s)
   var heap = Heap.new(1 << 16)
   (size, max_length) = each((8, 1_000_000), (1024, 200_000))
   element = PartSpec { size, links: List.filled(100_000, 0) }
   description = ArraySpec { name: "Rows", element, max_length }
-  expect bytes_to_register_array(edit heap, description) <= 1024 * max_length
+  expect bytes_to_register_array(edit heap, description) <= 128 * element.links.size
+}
+
+fn part_with(words: Int, picks: [u32]) -> PartSpec {
+  PartSpec { size: 8 * words, links: picks.map(pick => Int(pick) % words) }
+}
+
+test "whatever its parts, it takes no memory for the elements that an array could have" (
+  header_words: u8,
+  header_picks: List<u32>,
+  element_words: u8,
+  element_picks: List<u32>,
+  is_private: Bool,
+) {
+  var heap = Heap.new(1 << 16)
+  header = part_with(1 + Int(header_words), header_picks)
+  element = part_with(1 + Int(element_words), element_picks)
+  max_length = 250_000_000 / element.size
+  description = ArraySpec { name: "Generated", header, element, max_length, is_private }
+  bytes = bytes_to_register_array(edit heap, description)
+  expect bytes
+    <= heap.report().groups.size * (4096 + 128 * (header_picks.size + element_picks.size))
+}
+
+// These agree about every word, so comparing all of their links would take a billion steps.
+test "nor any time for them, when it's compared with a type whose elements are another size" {
+  set_time_limit(15s)
+  var heap = Heap.new(1 << 20)
+  gap = each(1, 64)
+  for number in 0..200 {
+    links = List.filled_by(1 + number % 7, link => gap * link)
+    element = PartSpec { size: 8 * gap * links.size, links }
+    max_length = (1 << 32) / element.size
+    id = heap.register_array(ArraySpec { name: "Rows", element, max_length })
+    expect heap.group_for(id, max_length) == heap.group_for(TypeId(0), (1 << 29) / gap)
+  }
 }
