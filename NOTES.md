@@ -22,7 +22,8 @@ An array of any allowed length is an object, and these hold for it too.
 8. A group takes new pages, or runs out of memory, only when it has no free slot.
 9. No call changes any object but the one that it makes, frees, resizes, writes to or copies to.
 10. Registering a type takes time and memory for its links, and not for its size or for each type
-    before it. An array type takes them for each of its slot sizes, and its longest array's links.
+    before it. An array type takes them for each of its slot sizes, and for the links that headers
+    and elements list, but not for each element that an array could have.
 11. Any type that registers can be allocated in a heap where nothing has been allocated yet.
 12. A group's spare memory is whole runs, is never negative, and is all that the group holds just
     when it has no live object. The groups' amounts add up to the total.
@@ -73,6 +74,8 @@ An array of any allowed length is an object, and these hold for it too.
   `link_outside` (the header's links, then the element's) and `misaligned`.
 - An array type gets a group for each slot size that some length of it takes, smallest first. There
   it counts as its longest array of that slot size.
+- Finding an array type's groups compares it with a few earlier types. If its elements repeat links
+  that one of those lists one by one, that takes time for the earlier type's list.
 - A length is from 0 to the type's greatest, and any other is `bad_length`. A call that gives none
   means 0, and a fixed type allows only 0.
 - Resizing fails with the first of `bad_length`, `wrong_group`, `not_live` and out of memory.

@@ -1,6 +1,6 @@
 // Registers the set of array types that its argument names, for test/registering.sh to measure.
 
-import layoutheap { ArraySpec, Heap, PartSpec }
+import layoutheap { Address, ArraySpec, Heap, PartSpec, Refusal }
 
 data UnknownSet {}
 
@@ -11,15 +11,34 @@ const children = ArraySpec {
   max_length: 1_000_000,
 }
 
-fn register_longest_lists() {
+const pairs = ArraySpec {
+  name: "Pairs",
+  header: PartSpec { size: 16, links: [1] },
+  element: PartSpec { size: 16, links: [0, 1] },
+  max_length: (1 << 26) - 1,
+}
+
+fn register_longest_lists(then_allocate: Bool) {
   var heap = Heap.new(pages: 524_288)
-  _ = heap.register_array(ArraySpec { ..children, max_length: 1 << 27 })
-  _ = heap.register_array(ArraySpec {
-    name: "Pairs",
-    header: PartSpec { size: 16, links: [1] },
-    element: PartSpec { size: 16, links: [0, 1] },
-    max_length: (1 << 26) - 1,
-  })
+  longest = 1 << 27
+  lists = heap.register_array(ArraySpec { ..children, max_length: longest })
+  pair_lists = heap.register_array(pairs)
+  for (length, pair_count) in [(2001, 1000), (longest - 1, pairs.max_length)] {
+    if heap.group_for(lists, length) != heap.group_for(pair_lists, pair_count) {
+      panic("they share a group")
+    }
+  }
+
+  if not then_allocate { return }
+  list = heap.allocate_array(lists, longest)
+  if heap.read_link(list, longest) is not none { panic("a new link is none") }
+  if data_refusal(heap, list, longest) != :wrong_kind { panic("the last word is a link") }
+  if data_refusal(heap, list, longest + 1) != :no_such_word { panic("no word follows it") }
+}
+
+fn data_refusal(heap: Heap, address: Address, word: Int) -> Refusal? {
+  _ = heap.read_data(address, word) catch refusal { return refusal }
+  none
 }
 
 fn register_private_lists() {
@@ -44,7 +63,8 @@ fn register_tables(numbers: [Int]) {
 
 fn main() {
   match Env.args() {
-    ["longest"] => register_longest_lists()
+    ["longest"] => register_longest_lists(then_allocate: false)
+    ["allocated"] => register_longest_lists(then_allocate: true)
     ["private"] => register_private_lists()
     ["rising"] => register_tables(List.filled_by(4000, at => at + 1))
     ["falling"] => register_tables(List.filled_by(4000, at => 4000 - at))

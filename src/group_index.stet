@@ -5,7 +5,8 @@
 // they differ. There are only two kinds, so the next group agrees about that word. Each step gets
 // at least a word further, and at most a page of words follows a fixed type's prefix.
 //
-// Far more can follow an array's, so its search takes shortcuts. Each group has a rank, which looks
+// An array's prefix stops at 64 words, as a longer one would spell out the links of each element.
+// Far more can follow that, so its search takes shortcuts. Each group has a rank, which looks
 // random, and its guide is the group of highest rank among those that its forks lead on to. A
 // search compares its layout with the guide's, and skips along the route to it for as long as they
 // agree. On average that rules out half of the groups that were left, in whatever order they came.
@@ -38,7 +39,7 @@ spec data Place { prefix: Layout, settled: Int }
 // none, this lists the next id for that group, and returns it.
 fn GroupIndex.find_or_add(edit self, groups: [Group], own: Group) -> GroupId {
   proved require @lists(groups) and have_their_slots(groups) and groups.size < 1 << 32
-  proved require have_their_slots([own])
+  proved require have_their_slots([own]) and (own.is_array or own.layout.is_flat())
 
   claim never panics
   claim terminates
@@ -62,7 +63,8 @@ fn GroupIndex.find_or_add(edit self, groups: [Group], own: Group) -> GroupId {
     return next_id
   }
 
-  prefix_size = next_smaller_slot(layout.size, is_array)
+  common = next_smaller_slot(layout.size, is_array)
+  prefix_size = if is_array { min(common, chunk_words) } else { common }
   prefix = layout.first_words(prefix_size)
   spec key_prefix = prefix
 

@@ -5,7 +5,34 @@ part of layouts
 pub spec fn Layout.is_link(self, word: Int) -> Bool {
   opaque
 
-  has_link(@chunks, word)
+  has_link(@chunks, folded(word, @repeat_start, @period))
+}
+
+// Whether a layout stores all of its links, and no others.
+pub spec fn Layout.is_flat(self) -> Bool {
+  opaque
+
+  @repeat_start == end_of(@chunks)
+    and @period == 1
+    and @pattern == 0
+    and has_no_link_from(@chunks, @size)
+}
+
+// Whether a layout has just the links of a header, and then those of each element.
+pub spec fn has_parts(
+  layout: Layout,
+  header: Layout,
+  element_size: Int,
+  element_links: [Int],
+) -> Bool {
+  element_size >= 1 and every word in 0..layout.size {
+    layout.is_link(word)
+      == if word < header.size {
+        header.is_link(word)
+      } else {
+        element_links.has((word - header.size) % element_size)
+      }
+  }
 }
 
 pub spec fn Layout.kind_of(self, word: Int) -> Kind? {
@@ -50,4 +77,39 @@ spec fn mask_of(chunks: [Chunk], number: Int) -> u64 {
 
 spec fn has_link(chunks: [Chunk], word: Int) -> Bool {
   word >= 0 and has_bit(mask_of(chunks, word / 64), word % 64)
+}
+
+spec fn has_no_link_from(chunks: [Chunk], start: Int) -> Bool {
+  every word: Int {
+    if has_link(chunks, word) { word < start }
+  }
+}
+
+// The word that's reached by going back as many whole periods as there are since `start`.
+spec fn folded(word: Int, start: Int, period: Period) -> Int {
+  claim if word < start + period { result == word } else { start <= result < start + period }
+
+  if word < start { word } else { start + (word - start) % period }
+}
+
+// Whether the 64 words after the first period repeat it.
+spec fn begin_to_repeat(chunks: [Chunk], start: Int, period: Period) -> Bool {
+  opaque
+
+  every word in 0..start + period + 64 {
+    has_link(chunks, word) == has_link(chunks, folded(word, start, period))
+  }
+}
+
+// Whether each word from `start` on has the kind of any bit that's whole periods away from it.
+spec fn is_pattern(pattern: u64, chunks: [Chunk], start: Int, period: Period) -> Bool {
+  opaque
+
+  every word: Int {
+    every bit in 0..64 {
+      if word >= start and word % period == bit % period {
+        has_bit(pattern, bit) == has_link(chunks, folded(word, start, period))
+      }
+    }
+  }
 }

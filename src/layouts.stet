@@ -3,29 +3,44 @@
 part layout_rules, proofs/layouts
 
 // A chunk is as many words as a u64 has bits.
-const chunk_words = 64
+pub const chunk_words = 64
 
 pub type Kind = link | plain
 
 // Chunks are numbered from the start of the object. The mask has a bit for each word that's a link.
 type Chunk { number: Size, links: u64 }
 
+type Period = Int where 1 <= it <= 1 << 56
+
 // The kind of each word of an object. Only the chunks that have a link are stored, in order, so a
 // large buffer takes no more memory than a small one. Most objects fit in the first chunk, so its
 // mask is also kept at hand.
-pub type Layout { pub readonly size: Size, first_links: u64, chunks: List<Chunk> }
+//
+// From `repeat_start` on, the kinds repeat every `period` words, so a long array takes no more
+// memory than a short one either. The chunks go on for 64 words after the first period, so that any
+// 64 words in a row can be looked up together.
+//
+// `pattern` saves looking up a chunk if the period is short. From `repeat_start` on, a word has
+// the kind of any bit there that leaves the same remainder when it's divided by the period.
+pub type Layout {
+  pub readonly size: Size,
+  first_links: u64,
+  chunks: List<Chunk>,
+  repeat_start: Size,
+  period: Period,
+  pattern: u64,
+}
   claim @first_links == mask_of(@chunks, 0)
   claim are_in_order(@chunks)
-  claim every word: Int {
-    if has_link(@chunks, word) { word < @size }
-  }
+  claim begin_to_repeat(@chunks, @repeat_start, @period)
+  claim is_pattern(@pattern, @chunks, @repeat_start, @period)
 
 // The size is in words. The links may be in any order, and may be repeated.
 pub fn Layout.new(size: Size, links: [Int]) -> Layout {
   proved require every word in links { 0 <= word < size }
 
   claim never panics
-  claim result.size == size
+  claim result.size == size and result.is_flat()
   claim every word: Int { result.is_link(word) == links.has(word) }
 
   sorted = links.sorted()
@@ -36,26 +51,64 @@ pub fn Layout.new(size: Size, links: [Int]) -> Layout {
     add_link(edit chunks, word)
   }
 
-  Layout { size, first_links: links_in(chunks, 0), chunks }
+  Layout.flat(size, chunks)
+}
+
+// Returns a layout in which only the plain data after the last chunk repeats.
+fn Layout.flat(size: Size, take chunks: List<Chunk>) -> Layout {
+  proved require are_in_order(chunks) and has_no_link_from(chunks, size)
+
+  claim never panics
+  claim result.size == size and result.is_flat()
+  claim every word: Int { result.is_link(word) == has_link(old chunks, word) }
+
+  prove if chunks.last() is some(last) {
+    has_link(chunks, last.number * chunk_words + last.links.trailing_zeros())
+  }
+
+  first_links = links_in(chunks, 0)
+  Layout { size, first_links, chunks, repeat_start: end_of(chunks), period: 1, pattern: 0 }
 }
 
 // Returns the layout of a header and then `count` elements. The time that it takes doesn't depend
-// on how much plain data each has.
+// on how many there are, or on how much plain data each has.
 pub fn Layout.followed_by(self, count: Size, element_size: Size, element_links: [Int]) -> Layout {
-  proved require every word in element_links { 0 <= word < element_size }
+  proved require @is_flat() and every word in element_links { 0 <= word < element_size }
   proved require element_size >= 1 and @size + count * element_size <= 1 << 56
 
   claim never panics
   claim result.size == @size + count * element_size
-  claim every word in 0..result.size {
-    result.is_link(word)
-      == if word < @size {
-        @is_link(word)
-      } else {
-        element_links.has((word - @size) % element_size)
-      }
-  }
+  claim has_parts(result, self, element_size, element_links)
 
+  stored_count = 1 + chunk_words.ceil_div(element_size)
+  if count <= stored_count { return @spell_out(count, element_size, element_links) }
+
+  prove element_size + chunk_words <= stored_count * element_size <= count * element_size
+  stored = @spell_out(stored_count, element_size, element_links)
+    .first_words(@size + element_size + chunk_words)
+  aligned = @size.round_up(element_size)
+  pattern = stored.links_from(aligned, chunk_words)
+  proof elements_repeat(stored, self, element_size, element_links)
+  proof aligned_words_are_a_pattern(stored, @size, element_size, aligned, pattern)
+  Layout {
+    ..stored,
+    size: @size + count * element_size,
+    repeat_start: @size,
+    period: element_size,
+    pattern,
+  }
+}
+
+// Does the same as `followed_by`, but stores the links of every element.
+fn Layout.spell_out(self, count: Size, element_size: Size, element_links: [Int]) -> Layout {
+  proved require @is_flat() and every word in element_links { 0 <= word < element_size }
+  proved require element_size >= 1 and @size + count * element_size <= 1 << 56
+
+  claim never panics
+  claim result.size == @size + count * element_size and result.is_flat()
+  claim has_parts(result, self, element_size, element_links)
+
+  proof stored_words_are_right(self)
   prove every chunk in @chunks { chunk.number <= @size / chunk_words } by {
     prove has_link(@chunks, chunk.number * chunk_words + chunk.links.trailing_zeros())
   }
@@ -81,7 +134,7 @@ pub fn Layout.followed_by(self, count: Size, element_size: Size, element_links: 
     add_links(edit chunks, start, proof_only(element_size), links)
   }
 
-  Layout { size: @size + count * element_size, first_links: links_in(chunks, 0), chunks }
+  Layout.flat(@size + count * element_size, chunks)
 }
 
 // Returns the kind of a word, or none if there's no such word.
@@ -96,16 +149,44 @@ pub inline fn Layout.kind_at(self, word: Int) -> Kind {
 
   claim (result == Kind.link) == @is_link(word)
 
-  // Dividing by `chunk_words` would take extra steps, in case the word were negative.
-  links = if word < chunk_words { @first_links } else { links_in(@chunks, word >> 6) }
-  if ((links >> (word & 63)) & 1) == 1 { :link } else { :plain }
+  proof stored_words_are_right(self)
+  proof the_pattern_is_right(self, word)
+  links = if word < chunk_words {
+    @first_links >> (word & 63)
+  } else if @follows_pattern(word) {
+    @pattern >> remainder(word, @period)
+  } else {
+    // Dividing by `chunk_words` would take extra steps, in case the word were negative.
+    stored = @stored_word(word)
+    links_in(@chunks, stored >> 6) >> (stored & 63)
+  }
+
+  if (links & 1) == 1 { :link } else { :plain }
 }
+
+inline fn Layout.follows_pattern(self, word: Int) -> Bool {
+  word >= @repeat_start and @period <= chunk_words
+}
+
+// Returns the word in the first period that a later one repeats, or else the word itself.
+inline fn Layout.stored_word(self, word: Size) -> Size {
+  claim result == folded(word, @repeat_start, @period)
+
+  if word < @repeat_start { word } else { @repeat_start + (word - @repeat_start) % @period }
+}
+
+// How many words the chunks give the kinds of.
+fn Layout.stored_size(self) -> Int { @repeat_start + @period + chunk_words }
 
 pub fn Layout.first_words(self, size: Size) -> Layout {
   claim never panics
   claim result.size == size
-  claim every word: Int { result.is_link(word) == (word < size and @is_link(word)) }
+  claim every word in 0..size { result.is_link(word) == @is_link(word) }
+  claim if size <= chunk_words or (@is_flat() and size <= @size) { result.is_flat() }
 
+  if size > @stored_size() { return Layout { ..self, size } }
+
+  proof stored_words_are_right(self)
   var chunks = List<Chunk>()
   for done, chunk in @chunks {
     invariant every kept in chunks { done > 0 and kept.number <= @chunks[done - 1].number }
@@ -118,7 +199,7 @@ pub fn Layout.first_words(self, size: Size) -> Layout {
     if links != 0 { chunks.push(Chunk { ..chunk, links }) }
   }
 
-  Layout { size, first_links: links_in(chunks, 0), chunks }
+  Layout.flat(size, chunks)
 }
 
 // Returns the first word that's a link in one layout and plain data in the other. If there's none,
@@ -130,13 +211,43 @@ pub fn first_difference(a: Layout, b: Layout, agreed: Size = 0) -> Size? {
   claim never panics
   claim result == clash(a, b)
 
-  first = agreed / chunk_words
-  number = try first_unequal_chunk(chunks_from(a.chunks, first), chunks_from(b.chunks, first))
-  bit = first_unequal_bit(links_in(a.chunks, number), links_in(b.chunks, number))
-  word = number * chunk_words + bit
-  prove a.is_link(word) != b.is_link(word)
-  prove every earlier in 0..word { a.is_link(earlier) == b.is_link(earlier) }
-  if word < min(a.size, b.size) { word } else { none }
+  size = min(a.size, b.size)
+  stored = min(size, min(a.stored_size(), b.stored_size()))
+  proof stored_words_are_right(a)
+  proof stored_words_are_right(b)
+  if agreed < stored
+      and first_unequal_word(a.chunks, b.chunks, agreed) is some(word)
+      and word < stored {
+    return word
+  }
+
+  end = min(size, enough_to_compare(a, b))
+  var start = max(agreed, stored)
+  while start < end {
+    invariant start >= 0 and every word in 0..start { a.is_link(word) == b.is_link(word) }
+    decreases end - start
+
+    start = min(a.skip_plain_data(start), b.skip_plain_data(start))
+    if start >= end { break }
+
+    (in_a, in_b) = (a.links_from(start, chunk_words), b.links_from(start, chunk_words))
+    if in_a != in_b {
+      word = start + first_unequal_bit(in_a, in_b)
+      prove a.is_link(word) != b.is_link(word)
+      prove every earlier in 0..word { a.is_link(earlier) == b.is_link(earlier) }
+      return if word < size { word } else { none }
+    }
+
+    start += chunk_words
+  }
+
+  proof agreeing_goes_on(a, 0, b, 0, size)
+  none
+}
+
+// If ranges of two layouts agree about this many words, they agree about all the rest.
+fn enough_to_compare(a: Layout, b: Layout) -> Int {
+  max(a.repeat_start, b.repeat_start) + a.period + if a.period == b.period { 0 } else { b.period }
 }
 
 // Whether each word of one range is of the same kind as the word at its place in another.
@@ -146,25 +257,54 @@ pub fn ranges_agree(a: Layout, a_start: Size, b: Layout, b_start: Size, count: S
   claim never panics
   claim result == every at in 0..count { a.is_link(a_start + at) == b.is_link(b_start + at) }
 
-  for done in 0..count by chunk_words {
+  for done in 0..min(count, enough_to_compare(a, b)) by chunk_words {
     invariant every at in 0..done { a.is_link(a_start + at) == b.is_link(b_start + at) }
 
-    differences = a.links_from(a_start + done) ^ b.links_from(b_start + done)
-    if lowest_bits(differences, count - done) != 0 { return false }
+    left = count - done
+    differences = a.links_from(a_start + done, left) ^ b.links_from(b_start + done, left)
+    if lowest_bits(differences, left) != 0 { return false }
   }
 
+  proof agreeing_goes_on(a, a_start, b, b_start, count)
   true
 }
 
-// Returns the mask of the links among 64 words, which may lie across two chunks.
-fn Layout.links_from(self, start: Size) -> u64 {
-  claim every bit in 0..64 { has_bit(result, bit) == @is_link(start + bit) }
+// Returns the mask of the links among `count` words, or at most 64, which may lie across two
+// chunks. Its higher bits mean nothing.
+fn Layout.links_from(self, start: Size, count: Size) -> u64 {
+  claim every bit in 0..min(count, 64) { has_bit(result, bit) == @is_link(start + bit) }
 
-  number = start / chunk_words
-  skipped = start % chunk_words
+  if @follows_pattern(start) and @period + count <= chunk_words {
+    proof the_pattern_is_right(self, start)
+    return @pattern >> remainder(start, @period)
+  }
+
+  proof stored_words_follow_on(self, start)
+  stored = @stored_word(start)
+  number = stored / chunk_words
+  skipped = stored % chunk_words
   links = links_in(@chunks, number)
-  if skipped == 0 { return links }
+  if skipped + min(count, chunk_words) <= chunk_words { return links >> skipped }
   (links >> skipped) | (links_in(@chunks, number + 1) <<% (chunk_words - skipped))
+}
+
+// Goes on from a word to the next chunk that has a link, though it may stop where a period ends.
+fn Layout.skip_plain_data(self, start: Size) -> Int {
+  claim never panics
+  claim result >= start and every word in start..result { not @is_link(word) }
+
+  stored = @stored_word(start)
+  var end = @repeat_start + @period
+  if chunks_from(@chunks, stored / chunk_words).first() is some(chunk) {
+    end = min(end, max(stored, chunk.number * chunk_words))
+  } else if @period == 1 {
+    // Only plain data repeats, so there are no more links.
+    return 1 << 56
+  }
+
+  proof stored_words_follow_on(self, start)
+  prove every word in stored..end { not has_link(@chunks, word) }
+  start + end - stored
 }
 
 // Returns the mask of a chunk's links. It only has to search if some chunk up to this one has none.
@@ -176,6 +316,11 @@ fn links_in(chunks: [Chunk], number: Size) -> u64 {
   if chunks.get(number) is some(chunk) and chunk.number == number { return chunk.links }
   at = chunks.partition_point(chunk => chunk.number < number)
   if chunks.get(at) is some(chunk) and chunk.number == number { chunk.links } else { 0 }
+}
+
+// Returns the first word after the last chunk.
+fn end_of(chunks: [Chunk]) -> Int {
+  if chunks.last() is some(last) { (last.number + 1) * chunk_words } else { 0 }
 }
 
 // Leaves out the chunks whose numbers are lower than `first`.
@@ -222,6 +367,23 @@ fn add_link(edit chunks: List<Chunk>, word: Size) {
   chunks[chunks.size - 1].links |= u64(1) << (word % chunk_words)
 }
 
+fn first_unequal_word(a: [Chunk], b: [Chunk], agreed: Size) -> Int? {
+  proved require are_in_order(a) and are_in_order(b)
+  proved require every word in 0..agreed { has_link(a, word) == has_link(b, word) }
+
+  claim never panics
+  claim if result is some(word) {
+    has_link(a, word) != has_link(b, word)
+      and every earlier in 0..word { has_link(a, earlier) == has_link(b, earlier) }
+  } else {
+    every word: Int { has_link(a, word) == has_link(b, word) }
+  }
+
+  first = agreed / chunk_words
+  number = try first_unequal_chunk(chunks_from(a, first), chunks_from(b, first))
+  number * chunk_words + first_unequal_bit(links_in(a, number), links_in(b, number))
+}
+
 // Returns the number of the first chunk whose links differ.
 fn first_unequal_chunk(a: [Chunk], b: [Chunk]) -> Size? {
   proved require are_in_order(a) and are_in_order(b)
@@ -252,4 +414,13 @@ fn lowest_bits(mask: u64, count: Int) -> u64 {
   claim every bit in 0..64 { has_bit(result, bit) == (bit < count and has_bit(mask, bit)) }
 
   if count >= 64 { mask } else { mask & ((u64(1) << max(count, 0)) - 1) }
+}
+
+// Most elements have a power of two of words, which takes no division.
+inline fn remainder(word: Int, period: Period) -> Int {
+  proved require word >= 0 and period <= chunk_words
+
+  claim result == word % period
+
+  if (period & (period - 1)) == 0 { word & (period - 1) } else { word % period }
 }

@@ -2,6 +2,9 @@
 type Word = Int where 0 <= it < 400
 type Example { size: Word, links: List<Word> }
 
+// A heap refuses an element with no bytes.
+type Element = Example where it.size >= 1
+
 fn Example.layout(self) -> Layout {
   Layout.new(@size, @links.filter(word => word < @size).map(word => Int(word)))
 }
@@ -34,7 +37,7 @@ test "the first difference is the one that a scan finds" (a: Example, more: Exam
   expect first_difference(a.layout(), b.layout(), agreed: each(same / 2, same)) == expected
 }
 
-test "elements repeat their kinds after a header" (header: Example, element: Example) {
+test "elements repeat their kinds after a header" (header: Example, element: Element) {
   count = each(0, 1, 5)
   var kinds = header.kinds()
   for _ in 0..count { kinds += element.kinds() }
@@ -42,6 +45,55 @@ test "elements repeat their kinds after a header" (header: Example, element: Exa
   links = element.links.filter(word => word < element.size).map(word => Int(word))
   layout = header.layout().followed_by(count, element.size, links)
   for word in -1..=kinds.size { expect layout.get(word) == kinds.get(word) }
+}
+
+// Returns at least 1,000 words, which repeat a period of some kinds once the header is over.
+fn repeating(is_link: [Bool], header_size: Int, period: Int) -> Layout {
+  header_links = List.filled_by(header_size, word => word).filter(word => is_link[word])
+  links = List.filled_by(period, word => word).filter(word => is_link[header_size + word])
+  Layout.new(header_size, header_links).followed_by(1 + 1000 / period, period, links)
+}
+
+test "short elements repeat too, wherever they start and however the layout is cut" {
+  header_size = each(0, 1, 63, 64, 70)
+  period = each(1..=66)
+  is_link = List.filled_by(200, word => word * word % 7 < 2)
+  for size in [64, header_size + period + 64, header_size + period + 65, 1000] {
+    layout = repeating(is_link, header_size, period).first_words(size)
+    var expected = copy is_link[..header_size + period]
+    while expected.size < size { expected.push(expected[expected.size - period]) }
+    for word in 0..size { expect (layout.get(word) == :link) == expected[word] }
+  }
+}
+
+// A Fibonacci word's starts agree for as long as any two periods can without agreeing for good.
+test "two periods can first differ just before their sum" {
+  var is_link: List<Bool> = [false, true], shorter = 1
+  while is_link.size < 610 {
+    (is_link, shorter) = (is_link + is_link[..shorter], is_link.size)
+  }
+
+  (short, long) = each((3, 5), (34, 55), (89, 144), (233, 377))
+  (a, b) = (repeating(is_link, 0, short), repeating(is_link, 0, long))
+  expect first_difference(a, b) == short + long - 2 and first_difference(b, a) == short + long - 2
+  expect ranges_agree(a, short, b, long, short + long - 2)
+  expect not ranges_agree(a, short, b, long, short + long - 1)
+}
+
+test "a long header can stray from another layout's elements at any word" {
+  period = each(1, 3, 64, 150)
+  var is_link = List.filled_by(600, word => word % period == period - 1)
+  regular = repeating(is_link, 0, period)
+  expect first_difference(regular, repeating(is_link, 400, period)) is none
+
+  for word in 0..400 + period {
+    is_link[word] = not is_link[word]
+    strayed = repeating(is_link, 400, period)
+    expect first_difference(regular, strayed) == word
+    expect first_difference(strayed, regular, agreed: word / 2) == word
+    expect not ranges_agree(regular, period, strayed, 0, 800)
+    is_link[word] = not is_link[word]
+  }
 }
 
 test "two ranges agree just if a scan finds the same kinds" (a: Example, b: Example, cut: Word) {

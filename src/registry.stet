@@ -4,8 +4,8 @@ part group_index, registry_rules, proofs/registry
 
 import ./extents { Extent }
 import ./layouts {
-  Layout, agree_before, clash, clashes_of_three, covers, first_difference, growing_keeps_a_clash,
-  same_kinds_are_equal,
+  Layout, agree_before, chunk_words, clash, clashes_of_three, covers, first_difference,
+  growing_keeps_a_clash, same_kinds_are_equal,
 }
 import ./shapes { ArrayType, LengthRange, longer_is_no_smaller }
 import ./size_classes {
@@ -192,7 +192,7 @@ pub fn Registry.add_member(
   lengths: LengthRange? = none,
 ) -> MemberId {
   require WordCount.of(layout.size) is not none
-  proved require @members.size < 1 << 32
+  proved require @members.size < 1 << 32 and (lengths is not none or layout.is_flat())
 
   claim never panics
   claim terminates

@@ -61,9 +61,13 @@ spec fn may_share(layout: Layout, is_private: Bool, is_array: Bool, group: Group
     and (covers(layout, group.layout) or covers(group.layout, layout))
 }
 
-// Whether a prefix has just those words of a layout that every type with its slot size has.
+// Whether a prefix has just those words of a layout that every type with its slot size has, up
+// to 64 for an array.
 spec fn is_prefix_of(prefix: Layout, layout: Layout, is_array: Bool) -> Bool {
-  prefix.size == shared_words(layout.size, is_array) and covers(layout, prefix)
+  common = shared_words(layout.size, is_array)
+  prefix.size == (if is_array { min(common, 64) } else { common })
+    and prefix.is_flat()
+    and covers(layout, prefix)
 }
 
 // Whether each group still has the same slots, and every word of them that had a kind has kept it.

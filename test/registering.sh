@@ -28,3 +28,6 @@ expect_cost falling 'seconds < 2'
 expect_cost rising 'seconds < 2'
 expect_cost longest 'seconds < 0.2 && mib < 32'
 expect_cost private 'seconds < 1 && mib < 200'
+
+# The longest list's slot is 1,280 MiB.
+expect_cost allocated 'mib < 1400'

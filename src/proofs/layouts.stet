@@ -1,4 +1,4 @@
-// Lemmas on how layouts compare.
+// Lemmas on how layouts compare and repeat.
 
 part of layouts
 
@@ -20,12 +20,136 @@ pub proof fn clashes_of_three(a: Layout, middle: Layout, b: Layout) {
   }
 }
 
-// A layout can only be stored in one way, so it can be a key.
+// A flat layout can only be stored in one way, so it can be a key.
 pub proof fn same_kinds_are_equal(a: Layout, b: Layout) {
-  claim if a.size == b.size and covers(a, b) { a == b }
+  claim if a.is_flat() and b.is_flat() and a.size == b.size and covers(a, b) { a == b }
 
+  stored_words_are_right(a)
+  stored_words_are_right(b)
   if first_unequal_chunk(a.chunks, b.chunks) is some(number) {
     word = 64 * number + first_unequal_bit(mask_of(a.chunks, number), mask_of(b.chunks, number))
-    prove a.is_link(word) != b.is_link(word)
+    prove has_link(a.chunks, word) != has_link(b.chunks, word)
+  }
+}
+
+proof fn stored_words_are_right(layout: Layout) {
+  claim every word in 0..layout.stored_size() {
+    layout.is_link(word) == has_link(layout.chunks, word)
+  }
+
+  claim every word: Int {
+    if layout.is_flat() { layout.is_link(word) == has_link(layout.chunks, word) }
+  }
+}
+
+// The words after a later one repeat those after its stored word.
+proof fn stored_words_follow_on(layout: Layout, start: Size) {
+  spec stored = folded(start, layout.repeat_start, layout.period)
+  claim every word in start..start + layout.stored_size() - stored {
+    layout.is_link(word) == has_link(layout.chunks, stored + word - start)
+  } by {
+    stored_words_are_right(layout)
+    folding_twice(start, word - start, layout.repeat_start, layout.period)
+    prove layout.is_link(word) == layout.is_link(stored + word - start)
+  }
+}
+
+proof fn folding_twice(word: Int, more: Int, start: Int, period: Period) {
+  require more >= 0
+
+  claim folded(folded(word, start, period) + more, start, period)
+    == folded(word + more, start, period)
+}
+
+proof fn same_remainder_same_fold(a: Int, b: Int, start: Size, period: Period) {
+  require a >= start, b >= start, a % period == b % period
+
+  claim folded(a, start, period) == folded(b, start, period)
+
+  prove a - start == b - start + (a / period - b / period) * period
+}
+
+proof fn elements_repeat(stored: Layout, header: Layout, period: Period, element_links: [Int]) {
+  require stored.is_flat(), stored.size == header.size + period + 64
+  require has_parts(stored, header, period, element_links)
+
+  claim begin_to_repeat(stored.chunks, header.size, period)
+  claim every word: Size {
+    has_link(stored.chunks, folded(word, header.size, period))
+      == if word < header.size {
+        header.is_link(word)
+      } else {
+        element_links.has((word - header.size) % period)
+      }
+  }
+
+  stored_words_are_right(stored)
+}
+
+proof fn aligned_words_are_a_pattern(
+  stored: Layout,
+  start: Size,
+  period: Period,
+  aligned: Int,
+  pattern: u64,
+) {
+  require stored.is_flat(), stored.size == start + period + 64
+  require begin_to_repeat(stored.chunks, start, period)
+  require start <= aligned < start + period, aligned % period == 0
+  require every bit in 0..64 { has_bit(pattern, bit) == stored.is_link(aligned + bit) }
+
+  claim is_pattern(pattern, stored.chunks, start, period)
+
+  stored_words_are_right(stored)
+  prove every word: Int {
+    every bit in 0..64 {
+      if word >= start and word % period == bit % period {
+        has_bit(pattern, bit) == has_link(stored.chunks, folded(word, start, period))
+      }
+    }
+  } by {
+    prove (aligned + bit) % period == word % period
+    same_remainder_same_fold(word, aligned + bit, start, period)
+    prove has_bit(pattern, bit) == has_link(stored.chunks, aligned + bit)
+  }
+}
+
+proof fn the_pattern_is_right(layout: Layout, start: Size) {
+  spec first = start % layout.period
+  claim every at in 0..64 - first {
+    if start >= layout.repeat_start {
+      has_bit(layout.pattern, first + at) == layout.is_link(start + at)
+    }
+  } by {
+    prove (start + at) % layout.period == (first + at) % layout.period
+  }
+}
+
+proof fn a_period_back(layout: Layout, word: Int) {
+  require word >= layout.repeat_start + layout.period
+
+  claim layout.is_link(word) == layout.is_link(word - layout.period)
+}
+
+// Each later word has the kind of the one that's both periods before it, in either layout. Going
+// back by a layout's own period keeps the kind, and so does crossing to the other where they agree.
+proof fn agreeing_goes_on(a: Layout, a_start: Size, b: Layout, b_start: Size, count: Size) {
+  require every at in 0..min(count, enough_to_compare(a, b)) {
+    a.is_link(a_start + at) == b.is_link(b_start + at)
+  }
+
+  decreases count
+
+  claim every at in 0..count { a.is_link(a_start + at) == b.is_link(b_start + at) }
+
+  if count > enough_to_compare(a, b) {
+    last = count - 1
+    agreeing_goes_on(a, a_start, b, b_start, last)
+    a_period_back(a, a_start + last)
+    a_period_back(b, b_start + last)
+    if a.period != b.period {
+      a_period_back(b, b_start + last - a.period)
+      a_period_back(a, a_start + last - b.period)
+    }
   }
 }
