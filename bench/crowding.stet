@@ -1,6 +1,6 @@
-// Registers families of similar types, and times each type both after the others and in a heap of
-// its own. It exits with 1 if some family is much slower together, which test/crowding.sh relies
-// on.
+// Registers families of similar types, and times each type both among the others and as a private
+// type, which isn't compared with them. It exits with 1 if some family is much slower together,
+// which test/crowding.sh relies on.
 
 import layoutheap { ArraySpec, Heap, PartSpec }
 
@@ -30,7 +30,7 @@ fn links_for(order: Order, at: Int) -> List<Int> {
   links
 }
 
-fn time_to_register(edit heap: Heap, holder: Holder, links: [Int]) -> Duration {
+fn time_to_register(edit heap: Heap, holder: Holder, links: [Int], is_private: Bool) -> Duration {
   part = PartSpec { size: part_bytes, links }
   description = match holder {
     :header => ArraySpec {
@@ -38,8 +38,9 @@ fn time_to_register(edit heap: Heap, holder: Holder, links: [Int]) -> Duration {
       header: PartSpec { ..part, size: part_bytes - 800 },
       element: PartSpec { size: 8, links: [0] },
       max_length: 100,
+      is_private,
     }
-    :element => ArraySpec { name: "Table", element: part, max_length: 1 }
+    :element => ArraySpec { name: "Table", element: part, max_length: 1, is_private }
   }
 
   start = Clock.monotonic()
@@ -51,12 +52,12 @@ fn main() -> u8 {
   var is_slow = false
   for holder in Holder.all {
     for order in Order.all {
-      var crowded = Heap.new(pages: 8192), together = 0s, apart = 0s
+      var crowded = Heap.new(pages: 8192), separate = Heap.new(pages: 8192)
+      var together = 0s, apart = 0s
       for at in 0..type_count {
         links = links_for(order, at)
-        var empty = Heap.new(pages: 8192)
-        apart += time_to_register(edit empty, holder, links)
-        together += time_to_register(edit crowded, holder, links)
+        apart += time_to_register(edit separate, holder, links, is_private: true)
+        together += time_to_register(edit crowded, holder, links, is_private: false)
       }
 
       Console.print("{holder.name}, {order.name}: {together} together, {apart} apart")

@@ -1,7 +1,8 @@
 #!/bin/sh
 set -e
 
-# Checks that registering an array type takes about as long after thousands like it as it does alone.
+# Checks that registering an array type among thousands like it takes about as long as it would
+# if it were private.
 folder=$(mktemp -d)
 trap 'rm -rf "$folder"' EXIT
 
