@@ -1,10 +1,7 @@
 # Notes
 
 ## Open questions
-- Is `wrong_kind` the right answer to a copy that pairs a link with plain data? The ticket allows
-  objects of any types, and lists only three refusals. But such a copy would forge a link or expose
-  one as a number, against rule 1, and the target couldn't read as its source did, against rule 17.
-  So just those copies are refused, after the ticket's three reasons, even if the words are zero.
+None.
 
 ## Rules that always hold
 An array of any allowed length is an object, and these hold for it too.
@@ -42,6 +39,9 @@ An array of any allowed length is an object, and these hold for it too.
   only partly used is plain data.
 - A type fails with `larger_than_heap` if one run of its slots is longer than the whole heap, even
   if it also has a bad link. How much of the heap is in use doesn't matter.
+- `empty` always prints as "a type or an element needs at least one byte, a greatest length has to
+  be at least 1, and a header's size can't be negative", and `bad_length` as "the type doesn't allow
+  that length, or the count is negative".
 - A type's links may be listed in any order, or more than once. Two types may have the same name.
 - Slots are multiples of 16 bytes. Above 128 bytes there are four sizes to each doubling, and above
   16 KiB a fixed type's are whole pages. An array's go on at four sizes to each doubling.
@@ -98,5 +98,7 @@ An array of any allowed length is an object, and these hold for it too.
 - A copy fails with the first of `bad_length` (a negative count), `not_live` (either address),
   `no_such_word` (a read of some word in either range would be refused as that) and `wrong_kind`
   (some source word and its target word are of different kinds).
+- A copy that pairs a link with plain data is `wrong_kind`, after the other three reasons, even if
+  the words are zero.
 - A count of 0 needs two live objects, and looks at no word.
 - Shifting a long list by a copy is at least five times as fast as by reads and writes.
