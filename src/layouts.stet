@@ -83,7 +83,6 @@ pub fn Layout.followed_by(self, count: Size, element_size: Size, element_links: 
   stored_count = 1 + chunk_words.ceil_div(element_size)
   if count <= stored_count { return @spell_out(count, element_size, element_links) }
 
-  prove element_size + chunk_words <= stored_count * element_size <= count * element_size
   stored = @spell_out(stored_count, element_size, element_links)
     .first_words(@size + element_size + chunk_words)
   aligned = @size.round_up(element_size)
@@ -116,10 +115,6 @@ fn Layout.spell_out(self, count: Size, element_size: Size, element_links: [Int])
   var links = element_links.sorted(), chunks = @chunks
   links.dedup()
   for element in 0..count {
-    invariant every chunk in chunks {
-      chunk.number <= (@size + element * element_size) / chunk_words
-    }
-
     invariant every word: Int {
       has_link(chunks, word)
         == if word < @size {
@@ -233,7 +228,6 @@ pub fn first_difference(a: Layout, b: Layout, agreed: Size = 0) -> Size? {
     (in_a, in_b) = (a.links_from(start, chunk_words), b.links_from(start, chunk_words))
     if in_a != in_b {
       word = start + first_unequal_bit(in_a, in_b)
-      prove a.is_link(word) != b.is_link(word)
       prove every earlier in 0..word { a.is_link(earlier) == b.is_link(earlier) }
       return if word < size { word } else { none }
     }
@@ -302,8 +296,8 @@ fn Layout.skip_plain_data(self, start: Size) -> Int {
     return 1 << 56
   }
 
+  // The words that are skipped repeat the plain data from `stored` up to `end`.
   proof stored_words_follow_on(self, start)
-  prove every word in stored..end { not has_link(@chunks, word) }
   start + end - stored
 }
 

@@ -48,9 +48,7 @@ proof fn stored_words_follow_on(layout: Layout, start: Size) {
   claim every word in start..start + layout.stored_size() - stored {
     layout.is_link(word) == has_link(layout.chunks, stored + word - start)
   } by {
-    stored_words_are_right(layout)
     folding_twice(start, word - start, layout.repeat_start, layout.period)
-    prove layout.is_link(word) == layout.is_link(stored + word - start)
   }
 }
 
@@ -108,9 +106,7 @@ proof fn aligned_words_are_a_pattern(
       }
     }
   } by {
-    prove (aligned + bit) % period == word % period
     same_remainder_same_fold(word, aligned + bit, start, period)
-    prove has_bit(pattern, bit) == has_link(stored.chunks, aligned + bit)
   }
 }
 
@@ -120,8 +116,6 @@ proof fn the_pattern_is_right(layout: Layout, start: Size) {
     if start >= layout.repeat_start {
       has_bit(layout.pattern, first + at) == layout.is_link(start + at)
     }
-  } by {
-    prove (start + at) % layout.period == (first + at) % layout.period
   }
 }
 

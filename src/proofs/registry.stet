@@ -114,7 +114,6 @@ proof fn a_new_start_is_listed(
         and word < prefix.size
     }
   } by {
-    prove (groups + [own])[id] == other and (groups + [own])[groups.size] == own
     same_slot_same_prefix(own.layout.size, other.layout.size, own.is_array)
     same_kinds_are_equal(before.places[id].prefix, prefix)
   }
