@@ -1,10 +1,6 @@
 import sim
 import tasks
-
-const node = TypeSpec { name: "Node", size: 32, links: [0, 1] }
-const comment = TypeSpec { name: "Comment", size: 24, links: [1, 0] }
-const rectangle = TypeSpec { name: "Rectangle", size: 32 }
-const origin = TypeSpec { ..node, name: "Origin", is_private: true }
+import ./tests/sample_types { comment, node, origin, rectangle }
 
 test "a type that makes no sense is refused" {
   var heap = Heap.new(1)

@@ -1,15 +1,7 @@
 import layoutheap {
   Address, ArraySpec, BadType, Heap, LengthRange, OutOfMemory, PartSpec, TypeReport, TypeSpec,
 }
-
-const link = PartSpec { size: 8, links: [0] }
-
-const children = ArraySpec {
-  name: "Children",
-  header: PartSpec { size: 8 },
-  element: link,
-  max_length: 1000,
-}
+import ./sample_types { bytes_up_to, children }
 
 const pairs = ArraySpec {
   ..children,
@@ -18,11 +10,8 @@ const pairs = ArraySpec {
   max_length: 100,
 }
 
-const node = TypeSpec { name: "Node", size: 32, links: [1, 2, 3] }
-
-fn bytes_up_to(max_length: Int) -> ArraySpec {
-  ArraySpec { name: "Bytes", element: PartSpec { size: 1 }, max_length }
-}
+// This fixed type has the layout of a list of three children.
+const triple = TypeSpec { name: "Triple", size: 32, links: [1, 2, 3] }
 
 test "an array type gets a group for each of its slot sizes, smallest first, and no pages" {
   var heap = Heap.new(256)
@@ -44,25 +33,25 @@ test "arrays share a group with compatible arrays, but not with a fixed or a pri
     element: PartSpec { size: 16, links: [0] },
   })
 
-  nodes = heap.register(node)
+  triples = heap.register(triple)
   secrets = heap.register_array(ArraySpec { ..children, name: "Secret", is_private: true })
 
   expect heap.group_for(lists, 3) == heap.group_for(pair_lists, 1)
-  apart = [(lists, 3), (attrs, 1), (nodes, 0), (secrets, 3)]
+  apart = [(lists, 3), (attrs, 1), (triples, 0), (secrets, 3)]
   expect Set.of(apart.map(((id, length)) => heap.group_for(id, length))).size == 4
   expect [pair_lists, attrs, secrets].map(id => heap.group_for(id, 0) == heap.group_for(lists, 0))
     == [true, true, false]
-  expect heap.group_for(nodes, 0) == heap.group_of(nodes)
-  expect heap.group_for(nodes, each(-1, 1)) fails :bad_length
+  expect heap.group_for(triples, 0) == heap.group_of(triples)
+  expect heap.group_for(triples, each(-1, 1)) fails :bad_length
 }
 
 test "a fixed type allows only length 0, which is what a call with no length means" {
   var heap = Heap.new(256)
-  nodes = heap.register(node)
+  triples = heap.register(triple)
   lists = heap.register_array(children)
-  addresses = [heap.allocate(nodes), heap.allocate_array(nodes, 0), heap.allocate(lists)]
+  addresses = [heap.allocate(triples), heap.allocate_array(triples, 0), heap.allocate(lists)]
   expect addresses.map(address => heap.length_at(address)) == [0, 0, 0]
-  expect heap.allocate_array(nodes, 1) fails :bad_length
+  expect heap.allocate_array(triples, 1) fails :bad_length
   expect heap.read_link(addresses[1], 3) is none
   expect heap.read_data(addresses[2], 0) == 0
   expect heap.read_link(addresses[2], 1) fails :no_such_word
@@ -233,9 +222,9 @@ test "a list that grows to a million links, one at a time, moves 71 times and ke
 
 test "the report lists an array type in each of its groups, with its lengths there" {
   var heap = Heap.new(256)
-  nodes = heap.register(node)
+  triples = heap.register(triple)
   id = heap.register_array(children)
-  _ = heap.allocate(nodes)
+  _ = heap.allocate(triples)
   var address = heap.allocate_array(id, 3)
   for length in [2, 4] { address = heap.resize(address, id, length) }
 

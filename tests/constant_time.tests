@@ -1,4 +1,5 @@
-import layoutheap { ArraySpec, Heap, PartSpec, TypeSpec }
+import layoutheap { Heap, TypeSpec }
+import ./sample_types { bytes_up_to }
 
 // If allocation searched for the free slot, even a page at a time, this would take some 30 billion
 // steps and run out of time.
@@ -42,12 +43,7 @@ test "a hundred thousand groups don't slow allocation down" {
 test "resizing in place takes no work for the words that stay, or for the slot's spare room" {
   set_time_limit(15s)
   var heap = Heap.new(1 << 15)
-  id = heap.register_array(ArraySpec {
-    name: "Bytes",
-    element: PartSpec { size: 1 },
-    max_length: 80 << 20,
-  })
-
+  id = heap.register_array(bytes_up_to(80 << 20))
   address = heap.allocate_array(id, 65 << 20)
   for round in 0..1_000_000 {
     expect heap.resize(address, id, (65 << 20) + round % 2 * 16) == address

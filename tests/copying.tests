@@ -1,14 +1,5 @@
 import layoutheap { Address, ArraySpec, Heap, PartSpec, TypeSpec }
-
-const children = ArraySpec {
-  name: "Children",
-  header: PartSpec { size: 8 },
-  element: PartSpec { size: 8, links: [0] },
-  max_length: 1000,
-}
-
-const bytes = ArraySpec { name: "Bytes", element: PartSpec { size: 1 }, max_length: 1000 }
-const node = TypeSpec { name: "Node", size: 32, links: [0, 1] }
+import ./sample_types { bytes, children, node }
 
 fn four_nodes(edit heap: Heap) -> (Address, Address, Address, Address) {
   id = heap.register(node)

@@ -1,15 +1,7 @@
 // Checks that the text of a failure describes the mistake that was made.
 
 import layoutheap { ArraySpec, Heap, PartSpec, TypeSpec }
-
-const bytes = ArraySpec { name: "Bytes", element: PartSpec { size: 1 }, max_length: 1000 }
-
-const children = ArraySpec {
-  name: "Children",
-  header: PartSpec { size: 8 },
-  element: PartSpec { size: 8, links: [0] },
-  max_length: 1000,
-}
+import ./sample_types { bytes, children }
 
 const empty_text = "a type or an element needs at least one byte, a greatest length has to be at least 1, and a header's size can't be negative"
 const bad_length_text = "the type doesn't allow that length, or the count is negative"

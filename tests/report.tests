@@ -1,11 +1,6 @@
 import layoutheap { Address, Heap, OutOfMemory, TypeId, TypeSpec }
 import /src/size_classes { SizeClass }
-
-// 128 of any of these fill a page.
-const node = TypeSpec { name: "Node", size: 32, links: [0, 1] }
-const comment = TypeSpec { name: "Comment", size: 24, links: [0, 1] }
-const rectangle = TypeSpec { name: "Rectangle", size: 32 }
-const origin = TypeSpec { ..node, name: "Origin", is_private: true }
+import ./sample_types { comment, node, origin, rectangle }
 
 fn populate(edit heap: Heap, description: TypeSpec, count: Size) -> List<Address> {
   id = heap.register(description)

@@ -1,10 +1,11 @@
 // Checks that allocating and resizing only use what `Heap.new` reserved. That isn't proved for the
 // taking of new pages, so these tests take them in as many ways as they can.
 
-import layoutheap { Address, ArraySpec, Heap, OutOfMemory, PartSpec, TypeId, TypeSpec }
+import layoutheap { Address, Heap, OutOfMemory, TypeId, TypeSpec }
 import random
 import sim
 import /src/size_classes { SizeClass }
+import ./sample_types { bytes_up_to }
 
 // These have runs of one page and of several, with one slot and with many.
 const sizes = [16, 48, 160, 1500, 3000, 4096, 9000, 20_480, 100_000]
@@ -64,7 +65,7 @@ test "arrays fill a heap as they're made and resized, without the system's alloc
   pages = each(1, 5, 50, 513, 13_000)
   var heap = Heap.new(pages), rng = random.new(u64(each(0..4)))
   max_length = if pages < 50 { 1000 } else { 100_000 }
-  id = heap.register_array(ArraySpec { name: "Bytes", element: PartSpec { size: 1 }, max_length })
+  id = heap.register_array(bytes_up_to(max_length))
   expect sim.bytes_allocated(() => {
     loop {
       var address = heap.allocate_array(id, 1000) catch OutOfMemory(_) { break }
