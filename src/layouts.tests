@@ -54,7 +54,7 @@ fn repeating(is_link: [Bool], header_size: Int, period: Int) -> Layout {
   Layout.new(header_size, header_links).followed_by(1 + 1000 / period, period, links)
 }
 
-test "short elements repeat too, wherever they start and however the layout is cut" {
+test "short elements repeat their kinds, wherever they start and however the layout is cut" {
   header_size = each(0, 1, 63, 64, 70)
   period = each(1..=66)
   is_link = List.filled_by(200, word => word * word % 7 < 2)

@@ -1,9 +1,8 @@
 #!/bin/sh
 set -e
 
-# Runs the whole of a browser's session. What it should print was recorded before the heap was
-# tuned, and covers the data that's read, where objects go and the report's totals. Only the totals
-# for rare types are newer, as the rule for them has changed since.
+# Runs the whole of a browser's session, and checks the line that it prints for each page load. That
+# has the report's totals, and a checksum of the data that's read and of where objects go.
 folder=$(mktemp -d)
 trap 'rm -rf "$folder"' EXIT
 

@@ -32,7 +32,7 @@ test "a list's elements can be shifted toward its end" {
   expect heap.read_data(list, 0) == 7 and heap.length_at(list) == 4
 }
 
-test "they can be shifted toward its start, or copied onto themselves" {
+test "a list's elements can be shifted toward its start, or copied onto themselves" {
   var heap = Heap.new(256)
   id = heap.register_array(children)
   (a, b, c, d) = four_nodes(edit heap)

@@ -45,7 +45,7 @@ test "whatever is wrong with an array type, the text names it" {
   expect heap.register_array(description) fails reason and "{reason}".contains(mistake)
 }
 
-test "and whatever is wrong with a copy's numbers" {
+test "whatever is wrong with a copy's numbers, the text names it" {
   (target_word, count, mistake) = each(
     (1, Int.min_value(), "the count is negative"),
     (1, 3, "no such word"),

@@ -25,7 +25,7 @@ test "types that only differ in their last words are registered quickly" {
 
 // Where the types differ at their ends, each shorter one fits two groups, and has to join the
 // older.
-test "so are types of any size, wherever they differ" {
+test "similar types of any size are registered quickly, wherever they differ" {
   set_time_limit(60s)
   words = each(16, 128, 512, 2560)
   first = each(0, (words - 16) / 2, words - 16)
@@ -42,7 +42,7 @@ test "so are types of any size, wherever they differ" {
   }
 }
 
-test "and so are types that each have their own size of slot" {
+test "types that each have their own size of slot are registered quickly" {
   set_time_limit(15s)
   var heap = Heap.new(1 << 18)
   for pages in 1..=1 << 18 {
@@ -53,7 +53,7 @@ test "and so are types that each have their own size of slot" {
 
 // Each of these has plain data wherever an earlier one has its link, so a search that took one fork
 // at a time would pass them all, in two billion steps. The second of each pair finds the first.
-test "and so are large arrays whose one link comes later and later" {
+test "large array types whose one link comes later and later are registered quickly" {
   set_time_limit(15s)
   var heap = Heap.new(1024)
   for number in 0..1 << 16 {
@@ -93,7 +93,7 @@ test "a type takes memory for its links, wherever they are, and none for its siz
 }
 
 // Generated lists are too short to show what growing a list wastes.
-test "that holds for many links that are far apart" {
+test "a type takes little memory for each link, even if it has many that are far apart" {
   var heap = Heap.new(1 << 10)
   links = List.filled_by(each(1..1100), number => 100 * number)
   description = TypeSpec { name: "Table", size: 1 << 20, links }
@@ -119,7 +119,7 @@ test "an array type takes time and memory for each slot size, and none for its p
   for _ in 0..1000 { _ = heap.register_array(text) }
 }
 
-test "and it takes them for each link once, however often that's listed or repeated" {
+test "an array type takes time and memory for a link once, however often it's listed or repeated" {
   set_time_limit(15s)
   var heap = Heap.new(1 << 16)
   (size, max_length) = each((8, 1_000_000), (1024, 200_000))
@@ -132,7 +132,7 @@ fn part_with(words: Int, picks: [u32]) -> PartSpec {
   PartSpec { size: 8 * words, links: picks.map(pick => Int(pick) % words) }
 }
 
-test "whatever its parts, it takes no memory for the elements that an array could have" (
+test "no array type takes memory for the elements that an array could have" (
   header_words: u8,
   header_picks: List<u32>,
   element_words: u8,
@@ -150,7 +150,7 @@ test "whatever its parts, it takes no memory for the elements that an array coul
 }
 
 // These agree about every word, so comparing all of their links would take a billion steps.
-test "nor any time for them, when it's compared with a type whose elements are another size" {
+test "array types whose elements differ in size are compared without visiting each element" {
   set_time_limit(15s)
   var heap = Heap.new(1 << 20)
   gap = each(1, 64)

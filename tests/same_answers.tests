@@ -306,25 +306,27 @@ test "generated calls get the plain heap's answers" (seed: u64) {
   compare_calls(heap_pages, seed, 3000)
 }
 
-test "so do long runs that fill the heap" { compare_calls(heap_pages, u64(each(0..4)), 30_000) }
+test "long runs of calls that fill the heap get the plain heap's answers" {
+  compare_calls(heap_pages, u64(each(0..4)), 30_000)
+}
 
-test "and so do heaps that are too small for some types" {
+test "a heap that's too small for some types gives the plain heap's answers" {
   compare_calls(u8(each(0..=5)), u64(each(0..8)), 3000)
 }
 
-test "calls that mix in arrays get them too" (seed: u64) {
+test "calls that mix in arrays get the plain heap's answers" (seed: u64) {
   compare_calls(250, seed, 1500, has_arrays: true)
 }
 
-test "even once the heap is full, or if it's too small for some lengths" {
+test "arrays get the plain heap's answers in a heap that's full, or too small for some lengths" {
   compare_calls(each(0, 1, 2, 4, 5, heap_pages), u64(each(0..4)), 6000, has_arrays: true)
 }
 
-test "calls that mix in copies get them too" (seed: u64) {
+test "calls that mix in copies get the plain heap's answers" (seed: u64) {
   compare_calls(heap_pages, seed, 1000, has_arrays: true, has_copies: true)
 }
 
-test "and so do array types that only differ far from their starts, if at all" {
+test "array types that only differ far from their starts, if at all, get the plain heap's answers" {
   set_time_limit(120s)
   var pair = Pair.new(250, u64(each(0..4)))
   period = each(1, 2, 3, 7, 63, 64, 65, 200)

@@ -52,11 +52,15 @@ test "many groups fill a heap of any size without the system's allocator" (
 }
 
 // 512 pages make a huge page, and the largest of these heaps has 6 MB of slot records.
-test "so do the groups of a large heap" { fill(each(511, 512, 513, 65_535), 1) }
+test "many groups fill a large heap without the system's allocator" {
+  fill(each(511, 512, 513, 65_535), 1)
+}
 
-test "and those of a heap that's shorter than some runs" { fill(u16(each(1..=4)), u64(each(0..8))) }
+test "groups fill a heap that's shorter than some runs without the system's allocator" {
+  fill(u16(each(1..=4)), u64(each(0..8)))
+}
 
-// Before there were arrays, a page and its slot records took 4,192 bytes.
+// A page and its slot records take 4,192 bytes, and the rest of what's reserved is for lengths.
 test "reserving for arrays' lengths adds less than 5% to a heap" {
   expect sim.bytes_allocated(() => { _ = Heap.new(10_000) }) < 10_500 * 4192
 }
