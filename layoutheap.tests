@@ -1,6 +1,6 @@
 import sim
 import tasks
-import ./tests/sample_types { comment, node, origin, rectangle }
+import ./tests/sample_types { comment, gamepad, node, origin, point, rectangle }
 
 test "a type that makes no sense is refused" {
   var heap = Heap.new(1)
@@ -132,6 +132,17 @@ test "a word can only be used as the kind that it was registered as" {
   expect heap.write_link(address, 2, none) fails :wrong_kind
   expect heap.write_data(address, each(-1, 3, 4, Int.max_value()), 7) fails :no_such_word
   expect heap.read_link(address, 1) == address and heap.read_data(address, 2) == u64.max_value()
+}
+
+test "an object gains a word when a longer type joins its group" {
+  var heap = Heap.new(256)
+  address = heap.allocate(heap.register(point))
+  expect heap.read_link(address, 3) fails :no_such_word
+  expect heap.read_data(address, 3) fails :no_such_word
+
+  _ = heap.register(gamepad)
+  expect heap.read_link(address, 3) is none
+  expect heap.read_data(address, 3) fails :wrong_kind
 }
 
 test "a reused slot is zeroed, even past the end of a shorter type" {

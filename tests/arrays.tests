@@ -175,6 +175,55 @@ test "a resize that's refused gives the first reason, and changes nothing" {
   expect heap.resize(address, id, 17) fails :not_live
 }
 
+test "an array that's resized in place as another type has that type's length and groups" {
+  var heap = Heap.new(256)
+  element = PartSpec { size: 8 }
+  floats = heap.register_array(ArraySpec { name: "Floats", element, max_length: 1024 })
+  strings = heap.register_array(bytes_up_to(1024))
+  address = heap.allocate_array(floats, 128)
+
+  expect heap.resize(address, strings, 1000) == address
+  expect heap.length_at(address) == 1000 and heap.read_data(address, 124) == 0
+  expect heap.read_data(address, 125) fails :no_such_word
+  expect heap.free(address, heap.group_for(floats, 1000)) fails :wrong_group
+  heap.free(address, heap.group_for(strings, 1000))
+}
+
+test "bytes that are cut from a string stay in its last word, unless that word is dropped" {
+  var heap = Heap.new(256)
+  id = heap.register_array(bytes_up_to(1024))
+  address = heap.allocate_array(id, 8)
+  heap.write_data(address, 0, 0x0807_0605_0403_0201)
+
+  for length in [1, 8] { expect heap.resize(address, id, length) == address }
+  expect heap.read_data(address, 0) == 0x0807_0605_0403_0201
+  for length in [0, 8] { expect heap.resize(address, id, length) == address }
+  expect heap.read_data(address, 0) == 0
+}
+
+test "shrinking an array to another slot size can run out of memory" {
+  var heap = Heap.new(1)
+  id = heap.register_array(bytes_up_to(1024))
+  address = heap.allocate_array(id, 1000)
+  expect heap.resize(address, id, 10) fails OutOfMemory {}
+  expect heap.length_at(address) == 1000
+
+  expect heap.resize(address, id, 897) == address
+  expect heap.resize(address, id, 896) fails OutOfMemory {}
+}
+
+test "an array with no bytes has no words, but takes the slot of one element" {
+  var heap = Heap.new(256)
+  element = PartSpec { size: 64 * 1024 }
+  id = heap.register_array(ArraySpec { name: "Tiles", element, max_length: 2 })
+  address = heap.allocate_array(id, 0)
+  expect heap.report().held_bytes == 64 * 1024
+  expect heap.read_data(address, 0) fails :no_such_word
+
+  expect heap.resize(address, id, 1) == address
+  expect heap.read_data(address, 8191) == 0
+}
+
 // At length 1, the shorter type's three words begin the longer type's four. At length 2, its fourth
 // word is of the other kind.
 test "moving an array as another type can't turn plain data into a link, or the reverse" {

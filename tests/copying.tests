@@ -170,6 +170,25 @@ test "a copy changes nothing if just its last word is of the wrong kind" {
   expect heap.read_data(buffer, last - 1) == 9 and heap.read_link(buffer, last) is none
 }
 
+test "a million elements can be shifted by a whole element, but not by one word" {
+  var heap = Heap.new(16_384)
+  id = heap.register_array(ArraySpec {
+    name: "Rows",
+    header: PartSpec { size: 8 },
+    element: PartSpec { size: 24, links: [1] },
+    max_length: 1_000_000,
+  })
+
+  rows = heap.allocate_array(id, 1_000_000)
+  heap.write_link(rows, 2_999_996, rows)
+  expect heap.copy_words(rows, 1, rows, 2, 2_999_997) fails :wrong_kind
+
+  heap.copy_words(rows, 1, rows, 4, 2_999_997)
+  expect links_at(heap, rows, [2_999_996, 2_999_999]) == [none, rows]
+  expect heap.read_data(rows, 3_000_000) == 0
+  expect heap.read_data(rows, 3_000_001) fails :no_such_word
+}
+
 test "README.md's way to insert works anywhere in a list, whether or not that moves" {
   var heap = Heap.new(256)
   id = heap.register_array(children)

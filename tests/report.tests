@@ -1,6 +1,6 @@
 import layoutheap { Address, Heap, OutOfMemory, TypeId, TypeSpec }
 import /src/size_classes { SizeClass }
-import ./sample_types { comment, node, origin, rectangle }
+import ./sample_types { comment, gamepad, node, origin, point, rectangle }
 
 fn populate(edit heap: Heap, description: TypeSpec, count: Size) -> List<Address> {
   id = heap.register(description)
@@ -47,6 +47,23 @@ test "pages that a common type has left empty are a cost, but not a rare type's"
   expect report.cost_bytes() == 3 * 4096 and report.rare_cost_bytes() == 0
   expect report.groups[0].types[0].name == "Node" and report.groups[0].cost_bytes == 3 * 4096
   expect report.groups.map(group => group.live_objects) == [0, 5 * 128]
+}
+
+test "a type that's never allocated keeps two others apart just if it's registered before them" {
+  (is_gamepad_first, held_kib, cost_kib) = each((true, 80, 40), (false, 40, 0))
+  var heap = Heap.new(256)
+  if is_gamepad_first { _ = heap.register(gamepad) }
+  points = heap.register(point)
+  rectangles = heap.register(rectangle)
+  if not is_gamepad_first { _ = heap.register(gamepad) }
+
+  addresses = List.filled_by(1280, _ => heap.allocate(rectangles))
+  free_all(edit heap, addresses)
+  for _ in 0..1280 { _ = heap.allocate(points) }
+
+  report = heap.report()
+  expect report.held_bytes == 1024 * held_kib and report.cost_bytes() == 1024 * cost_kib
+  expect report.rare_cost_bytes() == 0
 }
 
 const tile = TypeSpec { name: "Tile", size: 65_536 }
