@@ -8,14 +8,13 @@ if ! env time -f '' true 2> /dev/null; then
   exit 0
 fi
 
-folder=$(mktemp -d)
-trap 'rm -rf "$folder"' EXIT
+. test/helpers/scratch.sh
 
-stet build bench/registering.stet -o "$folder/registering"
+build tests/programs/registering.stet
 
 # The arguments are a set of types, and a condition on its `seconds` and its peak `mib`.
 expect_cost() {
-  env time -f '%U %S %M' -o "$folder/cost" "$folder/registering" "$1"
+  env time -f '%U %S %M' -o "$folder/cost" "$program" "$1"
   awk -v set="$1" '{
     seconds = $1 + $2
     mib = $3 / 1024

@@ -2,8 +2,7 @@
 set -e
 
 # Checks that a copy shifts a long list at least five times as fast as reads and writes do.
-folder=$(mktemp -d)
-trap 'rm -rf "$folder"' EXIT
+. test/helpers/scratch.sh
 
-stet build bench/shift.stet -o "$folder/shift"
-"$folder/shift"
+build bench/shift.stet
+"$program"

@@ -11,14 +11,13 @@ if ! command -v valgrind > /dev/null; then
   exit 0
 fi
 
-folder=$(mktemp -d)
-trap 'rm -rf "$folder"' EXIT
+. test/helpers/scratch.sh
 
-stet build bench/work.stet -o "$folder/work"
+build tests/programs/work.stet
 
 # Callgrind writes a total at each reading of the clock, so every second total is one call's.
 valgrind -q --tool=callgrind --dump-before='*Clock_micros*' --combine-dumps=yes \
-  --callgrind-out-file="$folder/profile" "$folder/work" > "$folder/calls"
+  --callgrind-out-file="$folder/profile" "$program" > "$folder/calls"
 awk '/^totals:/ && ++seen % 2 == 0 { print $2 }' "$folder/profile" > "$folder/counts"
 
 if [ "$(wc -l < "$folder/counts")" -ne "$(wc -l < "$folder/calls")" ]; then

@@ -1,10 +1,9 @@
 # Moves to a new project that has added this package as README.md says. A release there proves the
 # package's claims again, but only those that its program needs, and without the files in proofs/.
-package=$PWD
-project=$(mktemp -d)
-trap 'rm -rf "$project"' EXIT
+. test/helpers/scratch.sh
 
-cd "$project"
+package=$PWD
+cd "$folder"
 mkdir src
 cp "$package/package.stet" .
 stet add "$package" engine/layoutheap
