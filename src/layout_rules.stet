@@ -5,17 +5,14 @@ part of layouts
 pub spec fn Layout.is_link(self, word: Int) -> Bool {
   opaque
 
-  has_link(@chunks, folded(word, @repeat_start, @period))
+  @links.has(folded(word, @repeat_start, @period))
 }
 
 // Whether a layout stores all of its links, and no others.
 pub spec fn Layout.is_flat(self) -> Bool {
   opaque
 
-  @repeat_start == end_of(@chunks)
-    and @period == 1
-    and @pattern == 0
-    and has_no_link_from(@chunks, @size)
+  @repeat_start == @links.end() and @period == 1 and @pattern == 0 and @links.ends_by(@size)
 }
 
 // Whether a layout has just the links of a header, and then those of each element.
@@ -64,27 +61,6 @@ pub spec fn clash(a: Layout, b: Layout) -> Int? {
   range_list(0, min(a.size, b.size)).find_where(word => a.is_link(word) != b.is_link(word))
 }
 
-// Whether each chunk has a link, and a higher number than those before it.
-spec fn are_in_order(chunks: [Chunk]) -> Bool {
-  every at, chunk in chunks {
-    chunk.links != 0 and every earlier in 0..at { chunks[earlier].number < chunk.number }
-  }
-}
-
-spec fn mask_of(chunks: [Chunk], number: Int) -> u64 {
-  if chunks.find_where(chunk => chunk.number == number) is some(at) { chunks[at].links } else { 0 }
-}
-
-spec fn has_link(chunks: [Chunk], word: Int) -> Bool {
-  word >= 0 and has_bit(mask_of(chunks, word / 64), word % 64)
-}
-
-spec fn has_no_link_from(chunks: [Chunk], start: Int) -> Bool {
-  every word: Int {
-    if has_link(chunks, word) { word < start }
-  }
-}
-
 // The word that's reached by going back as many whole periods as there are since `start`.
 spec fn folded(word: Int, start: Int, period: Period) -> Int {
   claim if word < start + period { result == word } else { start <= result < start + period }
@@ -93,22 +69,20 @@ spec fn folded(word: Int, start: Int, period: Period) -> Int {
 }
 
 // Whether the 64 words after the first period repeat it.
-spec fn begin_to_repeat(chunks: [Chunk], start: Int, period: Period) -> Bool {
+spec fn begin_to_repeat(links: LinkSet, start: Int, period: Period) -> Bool {
   opaque
 
-  every word in 0..start + period + 64 {
-    has_link(chunks, word) == has_link(chunks, folded(word, start, period))
-  }
+  every word in 0..start + period + 64 { links.has(word) == links.has(folded(word, start, period)) }
 }
 
 // Whether each word from `start` on has the kind of any bit that's whole periods away from it.
-spec fn is_pattern(pattern: u64, chunks: [Chunk], start: Int, period: Period) -> Bool {
+spec fn is_pattern(pattern: u64, links: LinkSet, start: Int, period: Period) -> Bool {
   opaque
 
   every word: Int {
     every bit in 0..64 {
       if word >= start and word % period == bit % period {
-        has_bit(pattern, bit) == has_link(chunks, folded(word, start, period))
+        has_bit(pattern, bit) == links.has(folded(word, start, period))
       }
     }
   }

@@ -4,9 +4,10 @@ part group_index, registry_rules, proofs/registry
 
 import ./extents { Extent }
 import ./layouts {
-  Layout, agree_before, chunk_words, clash, clashes_of_three, covers, first_difference,
-  growing_keeps_a_clash, same_kinds_are_equal,
+  Layout, agree_before, clash, clashes_of_three, covers, first_difference, growing_keeps_a_clash,
+  same_kinds_are_equal,
 }
+import ./link_sets { chunk_words }
 import ./shapes { ArrayType, LengthRange, longer_is_no_smaller }
 import ./size_classes {
   SizeClass, WordCount, next_smaller_slot, same_slot_same_prefix, shared_words, slot_size,

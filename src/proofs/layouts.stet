@@ -26,19 +26,14 @@ pub proof fn same_kinds_are_equal(a: Layout, b: Layout) {
 
   stored_words_are_right(a)
   stored_words_are_right(b)
-  if first_unequal_chunk(a.chunks, b.chunks) is some(number) {
-    word = 64 * number + first_unequal_bit(mask_of(a.chunks, number), mask_of(b.chunks, number))
-    prove has_link(a.chunks, word) != has_link(b.chunks, word)
-  }
+  same_links_are_equal(a.links, b.links)
 }
 
 proof fn stored_words_are_right(layout: Layout) {
-  claim every word in 0..layout.stored_size() {
-    layout.is_link(word) == has_link(layout.chunks, word)
-  }
+  claim every word in 0..layout.stored_size() { layout.is_link(word) == layout.links.has(word) }
 
   claim every word: Int {
-    if layout.is_flat() { layout.is_link(word) == has_link(layout.chunks, word) }
+    if layout.is_flat() { layout.is_link(word) == layout.links.has(word) }
   }
 }
 
@@ -46,7 +41,7 @@ proof fn stored_words_are_right(layout: Layout) {
 proof fn stored_words_follow_on(layout: Layout, start: Size) {
   spec stored = folded(start, layout.repeat_start, layout.period)
   claim every word in start..start + layout.stored_size() - stored {
-    layout.is_link(word) == has_link(layout.chunks, stored + word - start)
+    layout.is_link(word) == layout.links.has(stored + word - start)
   } by {
     folding_twice(start, word - start, layout.repeat_start, layout.period)
   }
@@ -71,9 +66,9 @@ proof fn elements_repeat(stored: Layout, header: Layout, period: Period, element
   require stored.is_flat(), stored.size == header.size + period + 64
   require has_parts(stored, header, period, element_links)
 
-  claim begin_to_repeat(stored.chunks, header.size, period)
+  claim begin_to_repeat(stored.links, header.size, period)
   claim every word: Size {
-    has_link(stored.chunks, folded(word, header.size, period))
+    stored.links.has(folded(word, header.size, period))
       == if word < header.size {
         header.is_link(word)
       } else {
@@ -92,17 +87,17 @@ proof fn aligned_words_are_a_pattern(
   pattern: u64,
 ) {
   require stored.is_flat(), stored.size == start + period + 64
-  require begin_to_repeat(stored.chunks, start, period)
+  require begin_to_repeat(stored.links, start, period)
   require start <= aligned < start + period, aligned % period == 0
   require every bit in 0..64 { has_bit(pattern, bit) == stored.is_link(aligned + bit) }
 
-  claim is_pattern(pattern, stored.chunks, start, period)
+  claim is_pattern(pattern, stored.links, start, period)
 
   stored_words_are_right(stored)
   prove every word: Int {
     every bit in 0..64 {
       if word >= start and word % period == bit % period {
-        has_bit(pattern, bit) == has_link(stored.chunks, folded(word, start, period))
+        has_bit(pattern, bit) == stored.links.has(folded(word, start, period))
       }
     }
   } by {
