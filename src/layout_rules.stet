@@ -5,14 +5,14 @@ part of layouts
 pub spec fn Layout.is_link(self, word: Int) -> Bool {
   opaque
 
-  @links.has(folded(word, @repeat_start, @period))
+  @links.has(@repeat?.folded(word) else word)
 }
 
 // Whether a layout stores all of its links, and no others.
 pub spec fn Layout.is_flat(self) -> Bool {
   opaque
 
-  @repeat_start == @links.end() and @period == 1 and @pattern == 0 and @links.ends_by(@size)
+  @repeat is none
 }
 
 // Whether a layout has just the links of a header, and then those of each element.
@@ -61,28 +61,32 @@ pub spec fn clash(a: Layout, b: Layout) -> Int? {
   range_list(0, min(a.size, b.size)).find_where(word => a.is_link(word) != b.is_link(word))
 }
 
-// The word that's reached by going back as many whole periods as there are since `start`.
-spec fn folded(word: Int, start: Int, period: Period) -> Int {
-  claim if word < start + period { result == word } else { start <= result < start + period }
+// The word that's reached by going back as many whole periods as there are since the start.
+spec fn Repeat.folded(self, word: Int) -> Int {
+  claim if word < @start + @period { result == word } else { @start <= result < @start + @period }
 
-  if word < start { word } else { start + (word - start) % period }
+  if word < @start { word } else { @start + (word - @start) % @period }
+}
+
+spec fn Repeat.describes(self, links: LinkSet) -> Bool {
+  @begins_in(links) and @has_pattern_of(links)
 }
 
 // Whether the 64 words after the first period repeat it.
-spec fn begin_to_repeat(links: LinkSet, start: Int, period: Period) -> Bool {
+spec fn Repeat.begins_in(self, links: LinkSet) -> Bool {
   opaque
 
-  every word in 0..start + period + 64 { links.has(word) == links.has(folded(word, start, period)) }
+  every word in 0..@start + @period + 64 { links.has(word) == links.has(@folded(word)) }
 }
 
-// Whether each word from `start` on has the kind of any bit that's whole periods away from it.
-spec fn is_pattern(pattern: u64, links: LinkSet, start: Int, period: Period) -> Bool {
+// Whether each word from the start on has the kind of any bit that's whole periods away from it.
+spec fn Repeat.has_pattern_of(self, links: LinkSet) -> Bool {
   opaque
 
   every word: Int {
     every bit in 0..64 {
-      if word >= start and word % period == bit % period {
-        has_bit(pattern, bit) == links.has(folded(word, start, period))
+      if word >= @start and word % @period == bit % @period {
+        has_bit(@pattern, bit) == links.has(@folded(word))
       }
     }
   }

@@ -99,17 +99,15 @@ pub fn LinkSet.end(self) -> Size {
   if @chunks.last() is some(last) { (last.number + 1) * chunk_words } else { 0 }
 }
 
-// Returns the first word from `start` on whose chunk has a link, or none if there's no such word.
-pub fn LinkSet.skip_empty_chunks(self, start: Size) -> Size? {
-  claim never panics
-  claim if result is some(next) {
-    next >= start and every word in start..next { not @has(word) }
-  } else {
-    @ends_by(start)
-  }
+// Returns the first word from `start` on whose chunk has a link, or `end` if that comes sooner.
+pub fn LinkSet.skip_empty_chunks(self, start: Size, end: Int) -> Int {
+  proved require start <= end
 
-  chunk = try chunks_from(@chunks, start / chunk_words).first()
-  max(start, chunk.number * chunk_words)
+  claim never panics
+  claim start <= result <= end and every word in start..result { not @has(word) }
+
+  chunk = chunks_from(@chunks, start / chunk_words).first() else return end
+  min(max(start, chunk.number * chunk_words), end)
 }
 
 // Returns the first word that only one of two sets has. It doesn't look again at the chunks before

@@ -38,86 +38,80 @@ proof fn stored_words_are_right(layout: Layout) {
 }
 
 // The words after a later one repeat those after its stored word.
-proof fn stored_words_follow_on(layout: Layout, start: Size) {
-  spec stored = folded(start, layout.repeat_start, layout.period)
-  claim every word in start..start + layout.stored_size() - stored {
-    layout.is_link(word) == layout.links.has(stored + word - start)
+proof fn stored_words_follow_on(repeat: Repeat, links: LinkSet, first: Size) {
+  require repeat.begins_in(links)
+
+  spec stored = repeat.folded(first)
+  claim every word in first..first + repeat.stored_size() - stored {
+    links.has(repeat.folded(word)) == links.has(stored + word - first)
   } by {
-    folding_twice(start, word - start, layout.repeat_start, layout.period)
+    folding_twice(repeat, first, word - first)
   }
 }
 
-proof fn folding_twice(word: Int, more: Int, start: Int, period: Period) {
+proof fn folding_twice(repeat: Repeat, word: Int, more: Int) {
   require more >= 0
 
-  claim folded(folded(word, start, period) + more, start, period)
-    == folded(word + more, start, period)
+  claim repeat.folded(repeat.folded(word) + more) == repeat.folded(word + more)
 }
 
-proof fn same_remainder_same_fold(a: Int, b: Int, start: Size, period: Period) {
-  require a >= start, b >= start, a % period == b % period
+proof fn same_remainder_same_fold(repeat: Repeat, a: Int, b: Int) {
+  require a >= repeat.start, b >= repeat.start, a % repeat.period == b % repeat.period
 
-  claim folded(a, start, period) == folded(b, start, period)
+  claim repeat.folded(a) == repeat.folded(b)
 
+  Repeat { start, period, .. } = repeat
   prove a - start == b - start + (a / period - b / period) * period
 }
 
-proof fn elements_repeat(stored: Layout, header: Layout, period: Period, element_links: [Int]) {
-  require stored.is_flat(), stored.size == header.size + period + 64
-  require has_parts(stored, header, period, element_links)
+proof fn elements_repeat(stored: Layout, header: Layout, repeat: Repeat, element_links: [Int]) {
+  require stored.is_flat(), repeat.start == header.size, stored.size == repeat.stored_size()
+  require has_parts(stored, header, repeat.period, element_links)
 
-  claim begin_to_repeat(stored.links, header.size, period)
+  claim repeat.begins_in(stored.links)
   claim every word: Size {
-    stored.links.has(folded(word, header.size, period))
+    stored.links.has(repeat.folded(word))
       == if word < header.size {
         header.is_link(word)
       } else {
-        element_links.has((word - header.size) % period)
+        element_links.has((word - header.size) % repeat.period)
       }
   }
 
   stored_words_are_right(stored)
 }
 
-proof fn aligned_words_are_a_pattern(
-  stored: Layout,
-  start: Size,
-  period: Period,
-  aligned: Int,
-  pattern: u64,
-) {
-  require stored.is_flat(), stored.size == start + period + 64
-  require begin_to_repeat(stored.links, start, period)
-  require start <= aligned < start + period, aligned % period == 0
-  require every bit in 0..64 { has_bit(pattern, bit) == stored.is_link(aligned + bit) }
+proof fn aligned_words_are_a_pattern(repeat: Repeat, links: LinkSet, aligned: Int) {
+  require repeat.begins_in(links)
+  require repeat.start <= aligned < repeat.first_period_end(), aligned % repeat.period == 0
+  require every bit in 0..64 { has_bit(repeat.pattern, bit) == links.has(aligned + bit) }
 
-  claim is_pattern(pattern, stored.links, start, period)
+  claim repeat.has_pattern_of(links)
 
-  stored_words_are_right(stored)
   prove every word: Int {
     every bit in 0..64 {
-      if word >= start and word % period == bit % period {
-        has_bit(pattern, bit) == stored.links.has(folded(word, start, period))
+      if word >= repeat.start and word % repeat.period == bit % repeat.period {
+        has_bit(repeat.pattern, bit) == links.has(repeat.folded(word))
       }
     }
   } by {
-    same_remainder_same_fold(word, aligned + bit, start, period)
+    same_remainder_same_fold(repeat, word, aligned + bit)
   }
 }
 
-proof fn the_pattern_is_right(layout: Layout, start: Size) {
-  spec first = start % layout.period
-  claim every at in 0..64 - first {
-    if start >= layout.repeat_start {
-      has_bit(layout.pattern, first + at) == layout.is_link(start + at)
-    }
+proof fn the_pattern_is_right(repeat: Repeat, links: LinkSet, first: Size) {
+  require repeat.has_pattern_of(links), first >= repeat.start
+
+  spec first_bit = first % repeat.period
+  claim every at in 0..64 - first_bit {
+    has_bit(repeat.pattern, first_bit + at) == links.has(repeat.folded(first + at))
   }
 }
 
-proof fn a_period_back(layout: Layout, word: Int) {
-  require word >= layout.repeat_start + layout.period
+proof fn a_period_back(layout: Layout, repeat: Repeat, word: Int) {
+  require layout.repeat == repeat, word >= repeat.first_period_end()
 
-  claim layout.is_link(word) == layout.is_link(word - layout.period)
+  claim layout.is_link(word) == layout.is_link(word - repeat.period)
 }
 
 // Each later word has the kind of the one that's both periods before it, in either layout. Going
@@ -134,11 +128,11 @@ proof fn agreeing_goes_on(a: Layout, a_start: Size, b: Layout, b_start: Size, co
   if count > enough_to_compare(a, b) {
     last = count - 1
     agreeing_goes_on(a, a_start, b, b_start, last)
-    a_period_back(a, a_start + last)
-    a_period_back(b, b_start + last)
-    if a.period != b.period {
-      a_period_back(b, b_start + last - a.period)
-      a_period_back(a, a_start + last - b.period)
+    if a.repeat is some(in_a) { a_period_back(a, in_a, a_start + last) }
+    if b.repeat is some(in_b) { a_period_back(b, in_b, b_start + last) }
+    if a.repeat is some(in_a) and b.repeat is some(in_b) and in_a.period != in_b.period {
+      a_period_back(b, in_b, b_start + last - in_a.period)
+      a_period_back(a, in_a, a_start + last - in_b.period)
     }
   }
 }
