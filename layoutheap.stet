@@ -524,7 +524,7 @@ pub fn Heap.length_at(self, address: Address) -> Int fails Refusal {
   }
 
   group = @slots.live_owner(address.slot) else fail :not_live
-  @extent_at(address, group).length
+  if @registry.groups[group].is_array { @extent_at(address, group).length } else { 0 }
 }
 
 pub fn Heap.read_link(self, address: Address, word: Int) -> Address? fails Refusal {
@@ -822,7 +822,7 @@ fn Heap.resize_in_place(edit self, address: Address, group: GroupId, extent: Ext
   claim stays(address, old self, self)
 
   start = address.first_word()
-  kept = min(@extent_at(address, group).words, extent.words)
+  kept = min(@word_count(address, group), extent.words)
   @words[start + kept..start + extent.words].fill(0)
   @extents.set(address.slot, @registry.groups[group].size_class.slot_words, extent)
 }
@@ -854,7 +854,7 @@ fn Heap.move(
 
   claim if succeeds { moves_to(result, member, address, old self, self) }
 
-  kept = min(@extent_at(address, group).words, extent.words)
+  kept = min(@word_count(address, group), extent.words)
   moved = @create_with_extent(member, extent)
   proof others_keep_clear(self, moved, @registry.group_of[member])
   prove address.first_word() + kept <= @end_of(address)
@@ -908,33 +908,47 @@ fn copy_kept_words(
 inline fn Heap.locate(self, address: Address, word: Int, kind: Kind) -> Int fails Refusal {
   group = @slots.live_owner(address.slot) else fail :not_live
 
-  // A negative word wraps to a huge one, so a fixed object's words take just one comparison.
-  if u64.wrap(word) < u64(@registry.groups[group].fixed_words) {
-    if @registry.groups[group].layout.kind_at(word) != kind { fail :wrong_kind }
+  // This is a shortcut past `check_word`, for a word that every object of the group has. A negative
+  // word wraps to a huge one, so it takes just one comparison.
+  Group { assured_words, layout, .. } = @registry.groups[group]
+  number = u64.wrap(word)
+  if number < u64(assured_words) {
+    if layout.flat_kind_at(Int(number)) != kind { fail :wrong_kind }
   } else {
-    @check_array_word(address, group, word, kind)
+    @check_word(address, group, word, kind)
   }
 
   address.first_word() + word
 }
 
-// This is apart from `locate` so that reads and writes stay small enough to be inlined.
-fn Heap.check_array_word(self, address: Address, group: GroupId, word: Int, kind: Kind)
-    fails Refusal {
+// Refuses a word that a live object doesn't have, or has as the other kind. This is apart from
+// `locate` so that reads and writes stay small enough to be inlined.
+fn Heap.check_word(self, address: Address, group: GroupId, word: Int, kind: Kind) fails Refusal {
   proved require @is_live(address) and @group_at(address) == group
 
-  if not 0 <= word < @extent_at(address, group).words { fail :no_such_word }
+  if not 0 <= word < @word_count(address, group) { fail :no_such_word }
   if @registry.groups[group].layout.kind_at(word) != kind { fail :wrong_kind }
 }
 
-// Returns the extent of a live object. A fixed one has no length, and only its group's fixed words.
-fn Heap.extent_at(self, address: Address, group: GroupId) -> Extent {
+// Returns how many words a live object has. A fixed one has all of its group's.
+inline fn Heap.word_count(self, address: Address, group: GroupId) -> Int {
   proved require @is_live(address) and @group_at(address) == group
 
   claim never panics
-  claim result == (@extent_of(address) else Extent { length: 0, words: 0 })
+  claim result == (@extent_of(address)?.words else @registry.groups[group].layout.size)
 
-  if not @registry.groups[group].is_array { return Extent { length: 0, words: 0 } }
+  Group { is_array, layout, .. } = @registry.groups[group]
+  if is_array { @extent_at(address, group).words } else { layout.size }
+}
+
+// Returns the extent of a live array.
+inline fn Heap.extent_at(self, address: Address, group: GroupId) -> Extent {
+  proved require @is_live(address) and @group_at(address) == group
+  proved require @registry.groups[group].is_array
+
+  claim never panics
+  claim result == @extent_of(address)
+
   @extents.get(address.slot, @registry.groups[group].size_class.slot_words)
 }
 
@@ -945,8 +959,7 @@ fn Heap.has_words(self, address: Address, group: GroupId, first: Int, count: Int
   claim never panics
   claim result == @can_read(address, first, count)
 
-  Group { is_array, fixed_words, .. } = @registry.groups[group]
-  size = if is_array { @extent_at(address, group).words } else { fixed_words }
+  size = @word_count(address, group)
 
   // A range that doesn't fit has this word.
   spec outside = if first < 0 { first } else { max(first, size) }

@@ -49,22 +49,48 @@ pub fn first_difference(a: Layout, b: Layout, agreed: Size = 0) -> Size? {
 }
 
 // Whether each word of one range is of the same kind as the word at its place in another.
-pub fn ranges_agree(a: Layout, a_start: Size, b: Layout, b_start: Size, count: Size) -> Bool {
+// Without `inline`, a short copy takes up to half as long again.
+pub inline fn ranges_agree(
+  a: Layout,
+  a_start: Size,
+  b: Layout,
+  b_start: Size,
+  count: Size,
+) -> Bool {
   proved require a_start + count <= a.size and b_start + count <= b.size
 
   claim never panics
   claim result == every at in 0..count { a.is_link(a_start + at) == b.is_link(b_start + at) }
 
-  for done in 0..min(count, enough_to_compare(a, b)) by chunk_words {
-    invariant every at in 0..done { a.is_link(a_start + at) == b.is_link(b_start + at) }
+  compared = min(count, enough_to_compare(a, b))
+  var done = 0
+  while compared - done > chunk_words {
+    invariant done >= 0
+      and every at in 0..done { a.is_link(a_start + at) == b.is_link(b_start + at) }
+    decreases compared - done
 
-    left = min(count - done, chunk_words)
-    differences = a.links_from(a_start + done, left) ^ b.links_from(b_start + done, left)
-    if lowest_bits(differences, left) != 0 { return false }
+    if not masks_agree(a, a_start + done, b, b_start + done, chunk_words) { return false }
+    done += chunk_words
   }
+
+  left = compared - done
+  if left > 0 and not masks_agree(a, a_start + done, b, b_start + done, left) { return false }
 
   proof agreeing_goes_on(a, a_start, b, b_start, count)
   true
+}
+
+// Does the same as `ranges_agree`, for no more words than one mask has.
+inline fn masks_agree(
+  a: Layout,
+  a_start: Size,
+  b: Layout,
+  b_start: Size,
+  count: MaskWords,
+) -> Bool {
+  claim result == every at in 0..count { a.is_link(a_start + at) == b.is_link(b_start + at) }
+
+  lowest_bits(a.links_from(a_start, count) ^ b.links_from(b_start, count), count) == 0
 }
 
 // If ranges of two layouts agree about this many words, they agree about all the rest. A flat
@@ -72,9 +98,9 @@ pub fn ranges_agree(a: Layout, a_start: Size, b: Layout, b_start: Size, count: S
 // sum.
 fn enough_to_compare(a: Layout, b: Layout) -> Int {
   match (a.repeat, b.repeat) {
-    (none, none) => max(a.links.end(), b.links.end())
-    (none, some(repeat)) => max(a.links.end(), repeat.start) + repeat.period
-    (some(repeat), none) => max(repeat.start, b.links.end()) + repeat.period
+    (none, none) => max(a.links.end, b.links.end)
+    (none, some(repeat)) => max(a.links.end, repeat.start) + repeat.period
+    (some(repeat), none) => max(repeat.start, b.links.end) + repeat.period
     (some(in_a), some(in_b)) => {
       periods = if in_a.period == in_b.period { in_a.period } else { in_a.period + in_b.period }
       max(in_a.start, in_b.start) + periods

@@ -50,6 +50,16 @@ pub inline fn Layout.kind_at(self, word: Size) -> Kind {
   first_kind(@links_from(word, 1))
 }
 
+// Does the same for a flat layout, without the code for repeats. With that code a read is too large
+// to be inlined, and bench/session.stet takes a third longer to walk its trees.
+pub inline fn Layout.flat_kind_at(self, word: Size) -> Kind {
+  proved require @is_flat()
+
+  claim (result == Kind.link) == @is_link(word)
+
+  first_kind(@links.mask_from(word, 1))
+}
+
 // Returns the mask of the links among `count` words. Its higher bits mean nothing.
 inline fn Layout.links_from(self, start: Size, count: MaskWords) -> u64 {
   claim every bit in 0..count { has_bit(result, bit) == @is_link(start + bit) }

@@ -18,10 +18,10 @@ type ChunkNumber = Int where 0 <= it < max_words / chunk_words
 // The mask has a bit for each word that's a link.
 type Chunk { number: ChunkNumber, links: u64 }
 
-// Only the chunks that have a link are stored, in order. Most objects fit in the first chunk, so
-// its mask is also kept at hand.
-pub type LinkSet { first_links: u64, chunks: List<Chunk> }
-  claim @first_links == mask_of(@chunks, 0)
+// Only the chunks that have a link are stored, in order. Most words are in the first chunk or after
+// the last, so the first's mask and the last's end are also kept at hand.
+pub type LinkSet { first_links: u64, pub readonly end: Size, chunks: List<Chunk> }
+  claim @first_links == mask_of(@chunks, 0) and @end == end_of(@chunks)
   claim are_in_order(@chunks)
 
 // The words may be in any order, and may be listed more than once.
@@ -39,7 +39,7 @@ pub fn LinkSet.new(words: [Int]) -> LinkSet {
     add_link(edit chunks, word)
   }
 
-  LinkSet { first_links: links_in(chunks, 0), chunks }
+  LinkSet.of_chunks(chunks)
 }
 
 // Adds some words, which count from `start`. That has to be after all the links so far.
@@ -55,12 +55,15 @@ pub fn LinkSet.append(edit self, start: Size, words: [Int]) {
   proof chunks_end_with_their_links(self, start)
   for word in words { add_link(edit @chunks, start + word) }
   @first_links = links_in(@chunks, 0)
+  @end = end_of(@chunks)
 }
 
 // Returns the links that come before a word.
 pub fn LinkSet.before(self, end: Size) -> LinkSet {
   claim never panics
   claim every word: Int { result.has(word) == (word < end and @has(word)) }
+
+  if end >= @end { return self }
 
   var chunks = List<Chunk>()
   for done, chunk in @chunks {
@@ -74,7 +77,7 @@ pub fn LinkSet.before(self, end: Size) -> LinkSet {
     if links != 0 { chunks.push(Chunk { ..chunk, links }) }
   }
 
-  LinkSet { first_links: links_in(chunks, 0), chunks }
+  LinkSet.of_chunks(chunks)
 }
 
 // Returns the mask of the links among `count` words, which may lie across two chunks. Its higher
@@ -82,21 +85,18 @@ pub fn LinkSet.before(self, end: Size) -> LinkSet {
 pub inline fn LinkSet.mask_from(self, start: Size, count: MaskWords) -> u64 {
   claim every bit in 0..count { has_bit(result, bit) == @has(start + bit) }
 
-  if start <= chunk_words - count { return @first_links >> start }
-
-  number = start / chunk_words
   skipped = start % chunk_words
-  links = links_in(@chunks, number) >> skipped
+  links = @chunk_around(start) >> skipped
   if skipped <= chunk_words - count { return links }
-  links | (links_in(@chunks, number + 1) <<% (chunk_words - skipped))
+  links | (links_in(@chunks, start / chunk_words + 1) <<% (chunk_words - skipped))
 }
 
-// Returns the first word after the last chunk.
-pub fn LinkSet.end(self) -> Size {
-  claim never panics
-  claim @ends_by(result)
+// Returns the mask of the chunk that a word is in.
+inline fn LinkSet.chunk_around(self, word: Size) -> u64 {
+  claim result == mask_of(@chunks, word / chunk_words)
 
-  if @chunks.last() is some(last) { (last.number + 1) * chunk_words } else { 0 }
+  if word < chunk_words { return @first_links }
+  if word < @end { links_in(@chunks, word / chunk_words) } else { 0 }
 }
 
 // Returns the first word from `start` on whose chunk has a link, or `end` if that comes sooner.
@@ -112,7 +112,7 @@ pub fn LinkSet.skip_empty_chunks(self, start: Size, end: Int) -> Int {
 
 // Returns the first word that only one of two sets has. It doesn't look again at the chunks before
 // `agreed`.
-pub fn first_unequal_word(a: LinkSet, b: LinkSet, agreed: Size) -> Size? {
+pub inline fn first_unequal_word(a: LinkSet, b: LinkSet, agreed: Size) -> Size? {
   proved require every word in 0..agreed { a.has(word) == b.has(word) }
 
   claim never panics
@@ -125,6 +125,17 @@ pub fn first_unequal_word(a: LinkSet, b: LinkSet, agreed: Size) -> Size? {
   first = agreed / chunk_words
   number = try first_unequal_chunk(chunks_from(a.chunks, first), chunks_from(b.chunks, first))
   number * chunk_words + first_unequal_bit(links_in(a.chunks, number), links_in(b.chunks, number))
+}
+
+inline fn LinkSet.of_chunks(take chunks: List<Chunk>) -> LinkSet {
+  proved require are_in_order(chunks)
+
+  LinkSet { first_links: links_in(chunks, 0), end: end_of(chunks), chunks }
+}
+
+// Returns the first word after the last chunk.
+fn end_of(chunks: [Chunk]) -> Size {
+  if chunks.last() is some(last) { (last.number + 1) * chunk_words } else { 0 }
 }
 
 // Returns the mask of a chunk's links. It only has to search if some chunk up to this one has none.

@@ -40,15 +40,16 @@ pub data Member {
 
 // A group's layout is that of its longest member.
 pub type Group {
-  // How many words any object here can use, whatever its length: all of a fixed layout, or else
-  // none. It lets a fixed object's words be used without first asking whether it's an array.
-  pub readonly fixed_words: Size,
+  // Every object here has at least this many words, so those can be used without looking up its
+  // length. An array may have none.
+  pub readonly assured_words: Size,
   pub readonly layout: Layout,
   pub readonly is_private: Bool,
   pub readonly is_array: Bool,
   pub readonly size_class: SizeClass,
 }
-  claim @fixed_words == if @is_array { 0 } else { @layout.size }
+  claim @assured_words == if @is_array { 0 } else { @layout.size }
+  claim @is_array or @layout.is_flat()
 
 pub type Registry {
   pub readonly types: List<ObjectType> = [],
@@ -143,13 +144,13 @@ pub fn ObjectType.extent_for(self, length: Int) -> Extent? {
 pub fn member_count(array: Box<ArrayType>?) -> Size { array?.ranges.size else 1 }
 
 inline fn Group.new(layout: Layout, is_private: Bool, is_array: Bool) -> Group {
-  proved require WordCount.of(layout.size) is not none
+  proved require WordCount.of(layout.size) is not none and (is_array or layout.is_flat())
 
   claim never panics
   claim terminates
 
   Group {
-    fixed_words: if is_array { 0 } else { layout.size },
+    assured_words: if is_array { 0 } else { layout.size },
     layout,
     is_private,
     is_array,
