@@ -1,9 +1,9 @@
 // An allocator that reuses memory only among types with compatible layouts, so that a stale
-// reference can never mistake plain data for a link.
+// reference can never mistake plain data for a link. This file has its public types and calls.
 
 pub module
 
-part src/heap_rules, src/proofs/heap
+part src/heap_steps, src/heap_words, src/link_encoding, src/heap_rules, src/proofs/heap
 
 import ./src/extents { Extent, Extents }
 import ./src/layouts { Kind, Layout, first_difference, ranges_agree }
@@ -18,6 +18,7 @@ import ./src/size_classes {
 }
 import ./src/slots { Granule, Slots, keeps_owners, keeps_slots }
 import ./src/usage { Usage, changes_count, keeps_counts, tracks_peaks }
+import ./src/zeroing { zero_slot }
 
 pub type TypeId = registry.TypeId
 pub type GroupId = registry.GroupId
@@ -28,8 +29,6 @@ pub type GroupReport = reports.GroupReport
 pub type TypeReport = reports.TypeReport
 
 pub const page_bytes = size_classes.page_bytes
-
-const cache_line_words = 8
 
 // An id has 32 bits. An array type counts once for each of its groups.
 const max_types = 1 << 32
@@ -646,401 +645,4 @@ pub fn Heap.report(self) -> Report {
     == result.groups.sum(row => if row.is_rare { row.cost_bytes } else { 0 })
 
   reports.build(@registry, @slots, @usage)
-}
-
-fn check_links(size: Int, links: [Int]) fails BadType {
-  for word in links {
-    if not 0 <= word < size / word_bytes { fail :link_outside(word) }
-  }
-}
-
-fn too_many_types() -> never { panic("a heap can't have more than 2^32 types") }
-
-// Puts the type that's being registered in a group, and starts that group's records if it's new.
-fn Heap.add_member(
-  edit self,
-  name: Str,
-  layout: Layout,
-  is_private: Bool,
-  lengths: LengthRange?,
-) -> MemberId {
-  proved require @registry.members.size < max_types and WordCount.of(layout.size) is not none
-  proved require lengths is not none or layout.is_flat()
-  proved require not is_run_over(slot_size(layout.size, lengths is not none), @slots.page_count)
-
-  claim never panics
-  claim terminates
-  claim only_adds_members(old self, self)
-  claim Int(result) == old @registry.members.size and @registry.members.size == Int(result) + 1
-  claim @registry.members[result].layout == layout
-    and @registry.members[result].is_private == is_private
-  claim @registry.members[result].name == name
-    and @registry.members[result].lengths?.value == lengths
-  claim Int(@registry.members[result].type_id) == @registry.types.size
-
-  member = @registry.add_member(name, layout, is_private, lengths)
-  @usage.add_member()
-  group = @registry.group_of[member]
-  proof runs_are_shortest(@registry.groups[group].size_class, @slots.page_count)
-  if @slots.pools.get(group) is none {
-    @slots.add_group(@registry.groups[group].size_class)
-    @usage.add_group(@registry.groups[group].size_class)
-  }
-
-  member
-}
-
-// Unlike `create`, this isn't inline, so that arrays don't slow down the allocation of fixed types.
-fn Heap.create_with_extent(edit self, member: MemberId, extent: Extent?) -> Address
-    fails OutOfMemory {
-  proved require @registry.group_of.get(member) is some(group)
-    and @registry.groups[group].admits(extent)
-
-  claim never panics except [usage.too_many_allocations]
-  claim fails == (old self).is_out_of_memory(@registry.group_of[member])
-  claim if fails {
-    identical(self, old self)
-  } else {
-    allocates(member, extent, result, old self, self)
-  }
-
-  claim if succeeds { counts_one_more(@registry.group_of[member], old self, self) }
-
-  @create(member, @registry.group_of[member], extent)
-}
-
-// Makes an object in a member's group, which first takes more pages if it has no free slot.
-inline fn Heap.create(edit self, member: MemberId, group: GroupId, extent: Extent?) -> Address
-    fails OutOfMemory {
-  proved require @registry.group_of.get(member) == group and @registry.groups[group].admits(extent)
-
-  claim never panics except [usage.too_many_allocations]
-  claim fails == (old self).is_out_of_memory(group)
-  claim if fails {
-    identical(self, old self)
-  } else {
-    allocates(member, extent, result, old self, self)
-  }
-
-  claim if succeeds { counts_one_more(group, old self, self) }
-
-  // Without this, the proof that the group has a pool is slow to find.
-  prove Int(group) < @slots.pools.items.size
-  if not @slots.has_vacancy(group) {
-    if not @slots.has_pages_for(group) { fail OutOfMemory {} }
-    @add_run(group)
-  }
-
-  @fill_vacancy(member, group, extent)
-}
-
-// Gives a group more pages. They fit in the capacity that `new` reserved, so nothing is moved.
-fn Heap.add_run(edit self, group: GroupId) {
-  proved require Int(group) < @slots.pools.items.size and @slots.has_pages_for(group)
-
-  claim never panics
-  claim @slots.has_vacancy(group)
-  claim @slots.assigned_pages
-    == old @slots.assigned_pages + @registry.groups[group].size_class.run_pages
-  claim keeps_owners(old @slots, @slots) and keeps_slots(old @slots, @slots)
-  claim every address: Address { is_unchanged(address, old self, self) }
-  claim every at, bits in @words { bits == ((old @words).get(at) else 0) }
-
-  proof one_more_run(
-    @slots.pools[group].size_class,
-    @slots.pools[group].pages,
-    @slots.slot_count(group),
-  )
-  @slots.assign_run(group)
-  @words.grow_to(@slots.assigned_pages * page_words, 0)
-
-  // An array's extent is in the record of the page that it starts on.
-  Group { is_array, size_class, .. } = @registry.groups[group]
-  starting_pages = if size_class.run_slots == 1 { 1 } else { size_class.run_pages }
-  @extents.add_pages(size_class.run_pages, if is_array { starting_pages } else { 0 })
-}
-
-// Makes an object in one of its group's free slots.
-inline fn Heap.fill_vacancy(
-  edit self,
-  member: MemberId,
-  group: GroupId,
-  extent: Extent?,
-) -> Address {
-  proved require @registry.group_of.get(member) == group and @slots.has_vacancy(group)
-  proved require @registry.groups[group].admits(extent)
-
-  claim never panics except [usage.too_many_allocations]
-  claim never allocates
-  claim never frees
-  claim allocates(member, extent, result, old self, self)
-  claim counts_one_more(group, old self, self)
-
-  slot = @slots.acquire(group)
-  @usage.count_allocation(member, group)
-
-  slot_words = @slots.pools[group].size_class.slot_words
-  if extent is some(array) { @extents.set(slot, slot_words, array) }
-
-  address = Address { slot }
-  start = address.first_word()
-  end = start + slot_words
-
-  // The group's next objects will probably go just after this one.
-  for line in 3..5 { @words.prefetch(start + line * cache_line_words) }
-  prove 0 <= start <= end <= @words.size
-  zero_slot(edit @words[start..end])
-  proof others_keep_clear(old self, address, group)
-  address
-}
-
-inline fn Heap.release(edit self, address: Address, group: GroupId) {
-  proved require @is_live(address) and @group_at(address) == group
-
-  claim never panics
-  claim every other: Address {
-    @is_live(other) == (other != address and (old self).is_live(other))
-  }
-
-  claim every other: Address { @group_at(other) == (old self).group_at(other) }
-  claim keeps_owners(old @slots, @slots) and keeps_slots(old @slots, @slots)
-  claim tracks_peaks(old @usage, @usage) and changes_count(old @usage, @usage, group, -1)
-
-  @slots.release(group, address.slot)
-  @usage.count_free(group)
-}
-
-// Words that are dropped can't be reached, so they're only zeroed if they're added again.
-fn Heap.resize_in_place(edit self, address: Address, group: GroupId, extent: Extent) {
-  proved require @is_live(address) and @group_at(address) == group
-  proved require @registry.groups[group].admits(extent)
-
-  claim never panics
-  claim never allocates
-  claim never frees
-  claim @extent_of(address) == extent and keeps_words(address, address, old self, self)
-  claim stays(address, old self, self)
-
-  start = address.first_word()
-  kept = min(@word_count(address, group), extent.words)
-  @words[start + kept..start + extent.words].fill(0)
-  @extents.set(address.slot, @registry.groups[group].size_class.slot_words, extent)
-}
-
-fn Heap.move(
-  edit self,
-  address: Address,
-  group: GroupId,
-  member: MemberId,
-  extent: Extent,
-) -> Address fails OutOfMemory {
-  proved require @is_live(address)
-    and @group_at(address) == group
-    and @registry.groups[group].is_array
-  proved require @registry.group_of.get(member) is some(target)
-    and @registry.groups[target].admits(extent)
-
-  proved require @registry.groups[@registry.group_of[member]].size_class
-    != @registry.groups[group].size_class
-
-  claim never panics except [usage.too_many_allocations]
-  claim fails == (old self).is_out_of_memory(@registry.group_of[member])
-  claim if fails { identical(self, old self) }
-  claim tracks_peaks(old @usage, @usage)
-  claim keeps_owners(old @slots, @slots) and keeps_slots(old @slots, @slots)
-  claim if succeeds {
-    @extent_of(result) == extent and keeps_words(address, result, old self, self)
-  }
-
-  claim if succeeds { moves_to(result, member, address, old self, self) }
-
-  kept = min(@word_count(address, group), extent.words)
-  moved = @create_with_extent(member, extent)
-  proof others_keep_clear(self, moved, @registry.group_of[member])
-  prove address.first_word() + kept <= @end_of(address)
-    and moved.first_word() + extent.words <= @end_of(moved)
-  prove every other: Address {
-    if (old self).is_live(other) { @end_of(other) == (old self).end_of(other) }
-  }
-
-  copy_kept_words(
-    edit @words,
-    address.first_word(),
-    @registry.groups[group].layout,
-    moved.first_word(),
-    @registry.groups[@registry.group_of[member]].layout,
-    kept,
-  )
-  @release(address, group)
-  moved
-}
-
-// Copies an array's first words to a new one. It may have been made as a longer type than it's
-// being resized as, and then the two groups can disagree about its last words. Those stay zero,
-// since copying them would turn plain data into a link, or the reverse.
-fn copy_kept_words(
-  edit words: [u64],
-  from: Size,
-  from_layout: Layout,
-  to: Size,
-  to_layout: Layout,
-  count: Size,
-) {
-  proved require count <= min(from_layout.size, to_layout.size)
-  proved require min(from, to) + count <= max(from, to) <= words.size - count
-
-  claim never panics
-  claim words.size == old words.size and every at, bits in words {
-    word = at - to
-    is_copied = 0 <= word < count and from_layout.kind_of(word) == to_layout.kind_of(word)
-    bits == (old words)[if is_copied { from + word } else { at }]
-  }
-
-  agreed = min(first_difference(from_layout, to_layout) else count, count)
-  words.copy_items(from, to, agreed)
-  for word in agreed..count {
-    if from_layout.get(word) == to_layout.get(word) { words[to + word] = words[from + word] }
-  }
-}
-
-// Finds a word of an object. The page says what kind it is, so nothing here trusts the caller.
-// Without `inline`, the session benchmark takes about a fifth longer.
-inline fn Heap.locate(self, address: Address, word: Int, kind: Kind) -> Int fails Refusal {
-  group = @slots.live_owner(address.slot) else fail :not_live
-
-  // This is a shortcut past `check_word`, for a word that every object of the group has. A negative
-  // word wraps to a huge one, so it takes just one comparison.
-  Group { assured_words, layout, .. } = @registry.groups[group]
-  number = u64.wrap(word)
-  if number < u64(assured_words) {
-    if layout.flat_kind_at(Int(number)) != kind { fail :wrong_kind }
-  } else {
-    @check_word(address, group, word, kind)
-  }
-
-  address.first_word() + word
-}
-
-// Refuses a word that a live object doesn't have, or has as the other kind. This is apart from
-// `locate` so that reads and writes stay small enough to be inlined.
-fn Heap.check_word(self, address: Address, group: GroupId, word: Int, kind: Kind) fails Refusal {
-  proved require @is_live(address) and @group_at(address) == group
-
-  if not 0 <= word < @word_count(address, group) { fail :no_such_word }
-  if @registry.groups[group].layout.kind_at(word) != kind { fail :wrong_kind }
-}
-
-// Returns how many words a live object has. A fixed one has all of its group's.
-inline fn Heap.word_count(self, address: Address, group: GroupId) -> Int {
-  proved require @is_live(address) and @group_at(address) == group
-
-  claim never panics
-  claim result == (@extent_of(address)?.words else @registry.groups[group].layout.size)
-
-  Group { is_array, layout, .. } = @registry.groups[group]
-  if is_array { @extent_at(address, group).words } else { layout.size }
-}
-
-// Returns the extent of a live array.
-inline fn Heap.extent_at(self, address: Address, group: GroupId) -> Extent {
-  proved require @is_live(address) and @group_at(address) == group
-  proved require @registry.groups[group].is_array
-
-  claim never panics
-  claim result == @extent_of(address)
-
-  @extents.get(address.slot, @registry.groups[group].size_class.slot_words)
-}
-
-// Whether a live object has every word of a range. It subtracts, since adding might overflow.
-fn Heap.has_words(self, address: Address, group: GroupId, first: Int, count: Int) -> Bool {
-  proved require @is_live(address) and @group_at(address) == group and count >= 1
-
-  claim never panics
-  claim result == @can_read(address, first, count)
-
-  size = @word_count(address, group)
-
-  // A range that doesn't fit has this word.
-  spec outside = if first < 0 { first } else { max(first, size) }
-  prove not @allows(address, outside, :link) and not @allows(address, outside, :plain)
-  0 <= first <= size - count
-}
-
-// A link that's read is usually followed, and the object's neighbors were probably made just after
-// it, so they'll be wanted soon too. The address may be stale or foreign, as this is only a hint.
-fn Heap.prefetch(self, address: Address) {
-  @slots.prefetch(address.slot)
-  for line in 0..6 {
-    @words.prefetch(address.first_word() + line * cache_line_words)
-  }
-}
-
-// The size of the next slot is hard to predict. So all the small ones get the same stores, which
-// overlap as needed, and so do all the medium ones. That's faster than a loop up to the size.
-fn zero_slot(edit words: [u64]) {
-  claim every word in words { word == 0 }
-
-  if 2 <= words.size <= 16 {
-    // The sums of any of these three steps reach every pair of words.
-    short = min(2, words.size - 2)
-    middle = min(4, words.size - 2 - short)
-    long = words.size - 2 - short - middle
-    zero_two_pairs(edit words, 0, short)
-    zero_two_pairs(edit words, middle, short)
-    zero_two_pairs(edit words, long, short)
-    zero_two_pairs(edit words, long + middle, short)
-  } else if 16 <= words.size <= 64 {
-    for part in 0..4 {
-      at = min(16 * part, words.size - 16)
-      words[at..][..16].fill(0)
-    }
-  } else {
-    words.fill(0)
-  }
-}
-
-inline fn zero_two_pairs(edit words: [u64], at: Int, gap: Int) {
-  words[at..][..2].fill(0)
-  words[at + gap..][..2].fill(0)
-}
-
-// A link is stored as one more than its slot, so that a zeroed word is none.
-fn encode_link(target: Address?) -> u64 {
-  claim decode_link(result) == target
-  claim (result == 0) == (target is none)
-
-  if target is some(address) { u64(address.slot) + 1 } else { 0 }
-}
-
-fn decode_link(bits: u64) -> Address? {
-  if bits == 0 { none } else { Address { slot: Int(bits - 1) } }
-}
-
-// A word of memory can be reached through only one address, so it has only that address's kind.
-pub proof fn addresses_share_no_word(heap: Heap, a: Address, a_word: Int, b: Address, b_word: Int) {
-  require heap.slots.is_slot(a.slot), heap.kind_at(a, a_word) is not none
-  require heap.slots.is_slot(b.slot), heap.kind_at(b, b_word) is not none
-
-  claim a == b or a.first_word() + a_word != b.first_word() + b_word
-}
-
-// No word of a private type's slot is on the same page as a word of another type's.
-pub proof fn private_types_share_no_page(
-  heap: Heap,
-  secret: TypeId,
-  a: Address,
-  other: TypeId,
-  b: Address,
-) {
-  require Int(secret) < heap.registry.types.size, heap.first_member(secret).is_private
-  require Int(other) < heap.registry.types.size, other != secret
-  require heap.slots.is_slot(a.slot),
-    heap.group_at(a) is some(a_group) and heap.registry.has_group(secret, a_group)
-  require heap.slots.is_slot(b.slot),
-    heap.group_at(b) is some(b_group) and heap.registry.has_group(other, b_group)
-
-  claim every a_word in a.first_word()..heap.end_of(a) {
-    every b_word in b.first_word()..heap.end_of(b) { a_word / 512 != b_word / 512 }
-  }
 }

@@ -189,15 +189,6 @@ test "another heap's address can't reach the middle of an object, or past the la
   expect heap.free(foreign[256], heap.group_of(nodes)) fails :wrong_group
 }
 
-test "zeroing a slot of any size clears all of it, and nothing beside it" {
-  size = each(1..=70)
-  var words = [u64(7); 72]
-  zero_slot(edit words[1..=size])
-  for at, word in words {
-    expect word == if 1 <= at <= size { 0 } else { 7 }
-  }
-}
-
 test "filling the heap and emptying it again never calls the system's allocator" {
   var heap = Heap.new(300), addresses = List<Address>()
   id = heap.register(TypeSpec { ..node, size: each(16, 3000, 3 * 4096) })
