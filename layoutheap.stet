@@ -222,10 +222,7 @@ pub fn Heap.register(edit self, description: TypeSpec) -> TypeId fails BadType {
     @usage.allocations.items == old @usage.allocations.items + [0]
   }
 
-  claim @slots.assigned_pages == old @slots.assigned_pages
-  claim @words == old @words
-  claim every address: Address { @is_live(address) == (old self).is_live(address) }
-  claim every address: Address { @extent_of(address) == (old self).extent_of(address) }
+  claim keeps_objects(old self, self)
 
   if @registry.members.size >= max_types { too_many_types() }
   if description.size < 1 { fail :empty }
@@ -352,46 +349,22 @@ pub fn Heap.allocate(edit self, id: TypeId) -> Address fails OutOfMemory {
 
   claim never panics except [usage.too_many_allocations]
   claim terminates
-  claim if fails { identical(self, old self) }
 
   // A group takes one run of pages, or runs out of memory, just when it has no free slot.
-  spec new_pages = (old self).pages_needed((old self).group_of(id))
-  claim fails == (old @slots.assigned_pages + new_pages > @slots.page_count)
+  claim fails == (old self).is_out_of_memory(@group_of(id))
+  claim if fails { identical(self, old self) }
   claim if succeeds {
-    @slots.assigned_pages == old @slots.assigned_pages + new_pages
+    described = @registry.types[id]
+    allocates(described.first_member, described.extent_for(0), result, old self, self)
   }
 
   // Only allocating assigns pages, so a heap's first allocation succeeds whatever its type.
   claim if old @slots.assigned_pages == 0 { succeeds }
 
-  claim if succeeds { @group_at(result) == @group_of(id) }
-  claim if succeeds { not (old self).is_live(result) and @is_live(result) }
   claim if succeeds {
     every word in 0..@first_member(id).layout.size {
       @kind_at(result, word) == @first_member(id).layout.kind_of(word)
     }
-  }
-
-  claim if succeeds {
-    every word in 0..@registry.groups[@group_of(id)].size_class.slot_words {
-      @words[result.first_word() + word] == 0
-    }
-  }
-
-  // Nothing else is written, even to a free slot.
-  claim if succeeds {
-    every at, bits in @words {
-      result.first_word() <= at < @end_of(result) or bits == ((old @words).get(at) else 0)
-    }
-  }
-
-  claim if succeeds { @extent_of(result) == @registry.types[id].extent_for(0) }
-  claim if succeeds { changes_only(result, old self, self) }
-  claim if succeeds {
-    @usage.allocations.items == (old @usage.allocations.items).with_item_at(
-      Int(@registry.types[id].first_member),
-      (old @usage.allocations)[@registry.types[id].first_member] + 1,
-    )
   }
 
   member = @registry.types[id].first_member
