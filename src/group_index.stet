@@ -1,7 +1,7 @@
 // Finds the oldest group that a layout fits, without comparing it with every group.
 //
 // A search starts at the oldest group with the same slot size and prefix, which is the words that
-// every type of that size has. If that one doesn't fit, it takes the fork at the first word where
+// every member of that size has. If that one doesn't fit, it takes the fork at the first word where
 // they differ. There are only two kinds, so the next group agrees about that word. Each step gets
 // at least a word further, and at most a page of words follows a fixed type's prefix.
 //
@@ -18,7 +18,7 @@ type GroupIndex {
   starts: Map<(Int, Bool, Layout), GroupId> = Map(),
   forks: Map<(GroupId, Int), GroupId> = Map(),
   shortcuts: Shortcuts = Shortcuts {},
-  places: ProofOnly<List<Place>> = proof_only([]),
+  listings: ProofOnly<List<Listing>> = proof_only([]),
 }
 
 type Shortcuts {
@@ -32,10 +32,11 @@ type Shortcuts {
 // A point in a search. The group is the oldest of those that begin with its first `settled` words.
 type Stop { group: GroupId, settled: Size }
 
-// The prefix that a search for one group starts from, and the words that are settled when it ends.
-spec data Place { prefix: Layout, settled: Int }
+// How a group is listed in the index, which only proofs need to know. It's under `prefix`, and its
+// first `depth` words tell it from every older group there.
+spec data Listing { prefix: Layout, depth: Int }
 
-// Returns the oldest group that a type fits. `own` is the group that it would start. If it fits
+// Returns the oldest group that a member fits. `own` is the group that it would start. If it fits
 // none, this lists the next id for that group, and returns it.
 fn GroupIndex.find_or_add(edit self, groups: [Group], own: Group) -> GroupId {
   proved require @lists(groups) and have_their_slots(groups) and groups.size < 1 << 32
@@ -58,8 +59,8 @@ fn GroupIndex.find_or_add(edit self, groups: [Group], own: Group) -> GroupId {
   Group { layout, is_private, is_array, size_class, .. } = own
   next_id = GroupId(groups.size)
   if is_private {
-    @places = proof_only(@places + [Place { prefix: layout, settled: 0 }])
-    proof shortcuts_stay_true(@shortcuts, groups, old @places, groups + [own], @places)
+    @listings = proof_only(@listings + [Listing { prefix: layout, depth: 0 }])
+    proof shortcuts_stay_true(@shortcuts, groups, old @listings, groups + [own], @listings)
     return next_id
   }
 
@@ -70,7 +71,7 @@ fn GroupIndex.find_or_add(edit self, groups: [Group], own: Group) -> GroupId {
 
   start = copy @starts.get_or_insert((size_class.slot_words, is_array, prefix), next_id)
   if start == next_id {
-    @places = proof_only(@places + [Place { prefix: key_prefix, settled: prefix_size }])
+    @listings = proof_only(@listings + [Listing { prefix: key_prefix, depth: prefix_size }])
     proof a_new_start_is_listed(old self, self, groups, own, key_prefix)
     proof a_new_group_fits_no_other(self, groups, own)
     return next_id
@@ -88,10 +89,10 @@ fn GroupIndex.find_or_add(edit self, groups: [Group], own: Group) -> GroupId {
       first_difference(groups[Int(stop.group)].layout, layout, stop.settled) else return stop.group
     next = Stop { group: @forks.get_or_insert((stop.group, word), next_id), settled: word + 1 }
     if next.group == next_id {
-      @places = proof_only(@places + [Place { prefix: key_prefix, settled: next.settled }])
-      proof shortcuts_stay_true(@shortcuts, groups, old @places, groups + [own], @places)
+      @listings = proof_only(@listings + [Listing { prefix: key_prefix, depth: next.settled }])
+      proof shortcuts_stay_true(@shortcuts, groups, old @listings, groups + [own], @listings)
       if is_array {
-        @shortcuts.add(stop, next, proof_only(groups + [own]), @places)
+        @shortcuts.add(stop, next, proof_only(groups + [own]), @listings)
       }
 
       proof a_new_fork_keeps_the_starts(old self, self, groups, own, key_prefix, next.settled)
@@ -106,7 +107,7 @@ fn GroupIndex.find_or_add(edit self, groups: [Group], own: Group) -> GroupId {
 
 // Returns the last stop that a layout reaches on the route from another stop to its guide.
 fn GroupIndex.skip_toward_guide(self, from: Stop, groups: [Group], layout: Layout) -> Stop {
-  proved require @shortcuts.are_true(groups, @places)
+  proved require @shortcuts.are_true(groups, @listings)
   proved require groups.get(Int(from.group)) is some(group)
     and agree_before(group.layout, layout, from.settled)
 
@@ -115,7 +116,7 @@ fn GroupIndex.skip_toward_guide(self, from: Stop, groups: [Group], layout: Layou
     or (result.settled > from.settled
       and Int(result.group) < groups.size
       and are_rivals(groups[Int(from.group)], groups[Int(result.group)])
-      and @places.get(Int(result.group))?.settled == result.settled
+      and @listings.get(Int(result.group))?.depth == result.settled
       and agree_before(groups[Int(result.group)].layout, layout, result.settled))
 
   guide = @shortcuts.guides.get(from) else return from
@@ -135,21 +136,21 @@ fn Shortcuts.add(
   from: Stop,
   to: Stop,
   groups: ProofOnly<List<Group>>,
-  places: ProofOnly<List<Place>>,
+  listings: ProofOnly<List<Listing>>,
 ) {
-  proved require @are_true(groups, places) and from.group < to.group
-  proved require is_on_route(from, to.group, groups, places)
-  proved require is_on_route(to, to.group, groups, places)
+  proved require @are_true(groups, listings) and from.group < to.group
+  proved require is_on_route(from, to.group, groups, listings)
+  proved require is_on_route(to, to.group, groups, listings)
 
   claim never panics
   claim terminates
-  claim @are_true(groups, places)
+  claim @are_true(groups, listings)
 
   @parents[to.group] = from
   var route: List<Stop> = [to], stop = from
   loop {
-    invariant is_on_route(stop, to.group, groups, places)
-    invariant every passed in route { is_on_route(passed, to.group, groups, places) }
+    invariant is_on_route(stop, to.group, groups, listings)
+    invariant every passed in route { is_on_route(passed, to.group, groups, listings) }
     decreases Int(stop.group)
 
     if @guides.get(stop) is some(guide) and rank(guide) > rank(to.group) { break }
@@ -159,7 +160,7 @@ fn Shortcuts.add(
 
   @routes[to.group] = route
   for passed in route[1..] {
-    invariant @are_true(groups, places)
+    invariant @are_true(groups, listings)
 
     @guides[passed] = to.group
   }

@@ -10,7 +10,7 @@ fn check_links(size: Int, links: [Int]) fails BadType {
 
 fn too_many_types() -> never { panic("a heap can't have more than 2^32 types") }
 
-// Puts the type that's being registered in a group, and starts that group's records if it's new.
+// Puts a member of the next type in a group, and starts that group's records if it's new.
 fn Heap.add_member(
   edit self,
   name: Str,

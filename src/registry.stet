@@ -1,4 +1,4 @@
-// Keeps the registered types, and sorts them into groups whose members can safely share slots.
+// Keeps the registered types, and sorts their members into groups that can safely share slots.
 
 part group_index, registry_rules, proofs/registry
 
@@ -10,8 +10,7 @@ import ./layouts {
 import ./link_sets { chunk_words }
 import ./shapes { ArrayType, LengthRange, longer_is_no_smaller }
 import ./size_classes {
-  SizeClass, WordCount, next_smaller_slot, same_slot_same_prefix, shared_words, slot_size,
-  slot_words_for,
+  SizeClass, WordCount, next_smaller_slot, sizes_that_share_a_slot, shared_words, slot_size,
 }
 
 pub type TypeId = index of Registry.types
@@ -65,32 +64,32 @@ pub type Registry {
       and @group_of.get(described.first_member) == described.first_group
   }
 
-  // A type agrees with its group about each of its words.
+  // A member agrees with its group about each of its words.
   claim every i, member in @members {
     Int(@group_of.items[i]) < @groups.size
       and covers(@groups[@group_of.items[i]].layout, member.layout)
       and @groups[@group_of.items[i]].is_private == member.is_private
   }
 
-  // An array never shares a group with a fixed type.
+  // An array type's member never shares a group with a fixed type's.
   claim every i, member in @members { @groups[@group_of.items[i]].is_array == member.is_array() }
 
-  // A private type has its group to itself.
+  // A private member has its group to itself.
   claim every i, a in @members {
     every j in 0..@members.size {
       if a.is_private and i != j { @group_of.items[i] != @group_of.items[j] }
     }
   }
 
-  // A type is in the first group that it fits, so it only starts one if it fits none.
+  // A member is in the first group that it fits, so it only starts one if it fits none.
   claim every i, member in @members {
     every earlier in 0..Int(@group_of.items[i]) {
       not may_share(member.layout, member.is_private, member.is_array(), @groups[earlier])
     }
   }
 
-  // Each group has a type with its whole layout, and no two of those could share a group. So there
-  // couldn't be fewer groups.
+  // Each group has a member with its whole layout, and no two of those could share a group. So
+  // there couldn't be fewer groups.
   claim every id, group in @groups {
     (any i, member in @members {
       Int(@group_of.items[i]) == id and member.layout == group.layout
@@ -100,7 +99,7 @@ pub type Registry {
       }
   }
 
-  // The index leads to every group that a new type might fit.
+  // The index leads to every group that a new member might fit.
   claim @index.lists(@groups)
 
   // A slot holds its group's layout, and isn't much larger than any member needs.
@@ -184,8 +183,9 @@ pub fn Registry.add_type(edit self, first_member: MemberId, take array: Box<Arra
   TypeId(@types.size - 1)
 }
 
-// Puts the next type in the first group that it fits, or in a new one. A group only ever holds
-// layouts that begin one another, so this makes the fewest groups possible, in any order.
+// Puts a member of the next type in the first group that it fits, or in a new one. A group only
+// ever holds layouts that begin one another, so this makes the fewest groups possible, in any
+// order.
 pub fn Registry.add_member(
   edit self,
   name: Str,
@@ -248,7 +248,7 @@ pub fn Registry.add_member(
   MemberId(@members.size - 1)
 }
 
-// No two types that can be given the same slot disagree about a word of it.
+// No two members that can be given the same slot disagree about a word of it.
 pub proof fn members_agree(registry: Registry, a: MemberId, b: MemberId, word: Size) {
   require Int(a) < registry.members.size, Int(b) < registry.members.size
   require registry.group_of[a] == registry.group_of[b]
@@ -257,8 +257,8 @@ pub proof fn members_agree(registry: Registry, a: MemberId, b: MemberId, word: S
   claim registry.members[a].layout.kind_of(word) == registry.members[b].layout.kind_of(word)
 }
 
-// Two fixed types with one layout are always in one group, whatever was registered between them,
-// and so are two arrays.
+// Two members with one layout are in one group, whatever was registered between them, unless one is
+// private or just one is an array's.
 pub proof fn twins_share_a_group(registry: Registry, a: MemberId, b: MemberId) {
   require Int(a) < registry.members.size, Int(b) < registry.members.size
   require not registry.members[a].is_private, not registry.members[b].is_private

@@ -50,7 +50,7 @@ pub spec fn Registry.has_group(self, id: TypeId, group: GroupId) -> Bool {
   any length: Int { @group_of_length(id, length) == group }
 }
 
-// Whether a type with some layout could be in a group.
+// Whether a member with some layout could be in a group.
 spec fn may_share(layout: Layout, is_private: Bool, is_array: Bool, group: Group) -> Bool {
   opaque
 
@@ -61,9 +61,9 @@ spec fn may_share(layout: Layout, is_private: Bool, is_array: Bool, group: Group
     and (covers(layout, group.layout) or covers(group.layout, layout))
 }
 
-// Whether a prefix has just those words of a layout that every type with its slot size has, up
+// Whether a prefix has just those words of a layout that every member with its slot size has, up
 // to 64 for an array.
-spec fn is_prefix_of(prefix: Layout, layout: Layout, is_array: Bool) -> Bool {
+spec fn is_search_prefix(prefix: Layout, layout: Layout, is_array: Bool) -> Bool {
   common = shared_words(layout.size, is_array)
   prefix.size == (if is_array { min(common, 64) } else { common })
     and prefix.is_flat()
@@ -107,73 +107,73 @@ spec fn are_rivals(a: Group, b: Group) -> Bool {
 spec fn GroupIndex.lists(self, groups: [Group]) -> Bool {
   @has_starts(groups)
     and @has_true_forks(groups)
-    and @shortcuts.are_true(groups, @places)
+    and @shortcuts.are_true(groups, @listings)
     and @has_every_fork(groups)
 }
 
 // Whether each shared group's prefix has a start, and each start has the prefix that leads to it.
 spec fn GroupIndex.has_starts(self, groups: [Group]) -> Bool {
-  @places.size == groups.size
+  @listings.size == groups.size
     and (every key, id in @starts {
       is_shared(groups, id, key.0, key.1)
-        and @places[Int(id)].prefix == key.2
-        and @places[Int(id)].settled == key.2.size
+        and @listings[Int(id)].prefix == key.2
+        and @listings[Int(id)].depth == key.2.size
     })
     and every id, group in groups {
-      Place { prefix, settled } = @places[id]
+      Listing { prefix, depth } = @listings[id]
       group.is_private
-        or (is_prefix_of(prefix, group.layout, group.is_array)
-          and prefix.size <= settled <= group.layout.size
+        or (is_search_prefix(prefix, group.layout, group.is_array)
+          and prefix.size <= depth <= group.layout.size
           and @starts.has((group.size_class.slot_words, group.is_array, prefix)))
     }
 }
 
 // Whether each fork leads to a later rival, which first differs at the fork's word.
 spec fn GroupIndex.has_true_forks(self, groups: [Group]) -> Bool {
-  @places.size == groups.size and every key, id in @forks {
+  @listings.size == groups.size and every key, id in @forks {
     Int(key.0) < Int(id) < groups.size
       and are_rivals(groups[Int(key.0)], groups[Int(id)])
       and clash(groups[Int(key.0)].layout, groups[Int(id)].layout) == key.1
-      and @places[Int(id)].settled == key.1 + 1
+      and @listings[Int(id)].depth == key.1 + 1
   }
 }
 
 // Whether each shortcut follows the route that a search would have taken.
-spec fn Shortcuts.are_true(self, groups: [Group], places: [Place]) -> Bool {
+spec fn Shortcuts.are_true(self, groups: [Group], listings: [Listing]) -> Bool {
   opaque
 
   (every id, parent in @parents {
-    parent.group < id and is_on_route(parent, id, groups, places)
+    parent.group < id and is_on_route(parent, id, groups, listings)
   })
     and (every stop, guide in @guides {
-      @routes.has(guide) and is_on_route(stop, guide, groups, places)
+      @routes.has(guide) and is_on_route(stop, guide, groups, listings)
     })
     and every guide, route in @routes {
-      every stop in route { is_on_route(stop, guide, groups, places) }
+      every stop in route { is_on_route(stop, guide, groups, listings) }
     }
 }
 
 // Whether a search for a group comes to a stop.
-spec fn is_on_route(stop: Stop, id: GroupId, groups: [Group], places: [Place]) -> Bool {
+spec fn is_on_route(stop: Stop, id: GroupId, groups: [Group], listings: [Listing]) -> Bool {
   opaque
 
   Int(stop.group) <= Int(id) < groups.size
-    and places.size == groups.size
+    and listings.size == groups.size
     and are_rivals(groups[Int(stop.group)], groups[Int(id)])
-    and places[Int(stop.group)].settled == stop.settled
-    and stop.settled <= places[Int(id)].settled
+    and listings[Int(stop.group)].depth == stop.settled
+    and stop.settled <= listings[Int(id)].depth
     and agree_before(groups[Int(stop.group)].layout, groups[Int(id)].layout, stop.settled)
 }
 
 // Whether each group differs from its older rivals in a settled word, and there's a fork for that
 // word at each of them that a search for it reaches.
 spec fn GroupIndex.has_every_fork(self, groups: [Group]) -> Bool {
-  @places.size == groups.size and groups.size <= 1 << 32 and every id, group in groups {
+  @listings.size == groups.size and groups.size <= 1 << 32 and every id, group in groups {
     every older in 0..id {
       if are_rivals(groups[older], group) {
         clash(groups[older].layout, group.layout) is some(word)
-          and word < @places[id].settled
-          and (word < @places[older].settled or @forks.has((GroupId(older), word)))
+          and word < @listings[id].depth
+          and (word < @listings[older].depth or @forks.has((GroupId(older), word)))
       }
     }
   }
@@ -183,6 +183,6 @@ spec fn GroupIndex.has_every_fork(self, groups: [Group]) -> Bool {
 spec fn GroupIndex.leads_to(self, stop: Stop, own: Group, groups: [Group]) -> Bool {
   groups.get(Int(stop.group)) is some(group)
     and are_rivals(group, own)
-    and @places.get(Int(stop.group))?.settled == stop.settled
+    and @listings.get(Int(stop.group))?.depth == stop.settled
     and (clash(group.layout, own.layout) else own.layout.size) >= stop.settled
 }

@@ -4,7 +4,7 @@ part shape_rules, proofs/shapes
 
 import ./layouts { Layout }
 import ./size_classes {
-  SizeClass, is_run_over, max_pages, page_bytes, runs_are_shortest, same_slot_same_prefix,
+  SizeClass, is_run_over, max_pages, page_bytes, runs_are_shortest, sizes_that_share_a_slot,
   slot_size, word_bytes,
 }
 

@@ -50,7 +50,7 @@ pub fn next_smaller_slot(words: WordCount, is_array: Bool = false) -> Size {
   slot_words_for(words, is_array) - step_for(words, is_array)
 }
 
-pub fn slot_words_for(words: WordCount, is_array: Bool) -> WordCount {
+fn slot_words_for(words: WordCount, is_array: Bool) -> WordCount {
   claim never panics
   claim words <= result <= 2 * words and result % granule_words == 0
   claim result == slot_size(words, is_array)
@@ -139,7 +139,7 @@ pub spec fn shared_words(words: Int, is_array: Bool) -> Int {
 
 // An object has the same slot size as another just if it's too long for the next smaller one, and
 // fits in that one.
-pub proof fn same_slot_same_prefix(a: WordCount, b: WordCount, is_array: Bool) {
+pub proof fn sizes_that_share_a_slot(a: WordCount, b: WordCount, is_array: Bool) {
   claim (slot_size(a, is_array) == slot_size(b, is_array))
     == (shared_words(a, is_array) < b <= slot_size(a, is_array))
   claim if slot_size(a, is_array) == slot_size(b, is_array) {

@@ -24,12 +24,12 @@ proof fn growing_keeps_the_index(index: GroupIndex, before: [Group], after: [Gro
 
   claim index.lists(after)
 
-  shortcuts_stay_true(index.shortcuts, before, index.places, after, index.places)
+  shortcuts_stay_true(index.shortcuts, before, index.listings, after, index.listings)
   prove every id, group in before {
     shared_words(after[id].layout.size, group.is_array)
       == shared_words(group.layout.size, group.is_array)
   } by {
-    same_slot_same_prefix(after[id].layout.size, group.layout.size, group.is_array)
+    sizes_that_share_a_slot(after[id].layout.size, group.layout.size, group.is_array)
   }
 
   prove every a in 0..before.size {
@@ -46,19 +46,21 @@ proof fn growing_keeps_the_index(index: GroupIndex, before: [Group], after: [Gro
 proof fn shortcuts_stay_true(
   shortcuts: Shortcuts,
   groups: [Group],
-  places: [Place],
+  listings: [Listing],
   later_groups: [Group],
-  later_places: [Place],
+  later_listings: [Listing],
 ) {
-  require shortcuts.are_true(groups, places), keeps_kinds(groups, later_groups)
+  require shortcuts.are_true(groups, listings), keeps_kinds(groups, later_groups)
   require every id, group in groups { later_groups[id].is_private == group.is_private }
-  require places.is_prefix_of(later_places), later_places.size == later_groups.size
+  require listings.is_prefix_of(later_listings), later_listings.size == later_groups.size
 
-  claim shortcuts.are_true(later_groups, later_places)
+  claim shortcuts.are_true(later_groups, later_listings)
 
   prove every stop: Stop {
     every id: GroupId {
-      if is_on_route(stop, id, groups, places) { is_on_route(stop, id, later_groups, later_places) }
+      if is_on_route(stop, id, groups, listings) {
+        is_on_route(stop, id, later_groups, later_listings)
+      }
     }
   }
 }
@@ -99,23 +101,23 @@ proof fn a_new_start_is_listed(
   spec key = (own.size_class.slot_words, own.is_array, prefix)
 
   require before.lists(groups), groups.size < 1 << 32, have_their_slots(groups + [own])
-  require not own.is_private, is_prefix_of(prefix, own.layout, own.is_array)
+  require not own.is_private, is_search_prefix(prefix, own.layout, own.is_array)
   require not before.starts.has(key), after.has_starts(groups + [own])
   require identical(after.forks, before.forks), identical(after.shortcuts, before.shortcuts)
-  require after.places == before.places + [Place { prefix, settled: prefix.size }]
+  require after.listings == before.listings + [Listing { prefix, depth: prefix.size }]
 
   claim after.lists(groups + [own])
 
-  shortcuts_stay_true(before.shortcuts, groups, before.places, groups + [own], after.places)
+  shortcuts_stay_true(before.shortcuts, groups, before.listings, groups + [own], after.listings)
   prove every id, other in groups {
     if are_rivals(other, own) {
-      before.places[id].prefix.size == prefix.size
+      before.listings[id].prefix.size == prefix.size
         and clash(other.layout, own.layout) is some(word)
         and word < prefix.size
     }
   } by {
-    same_slot_same_prefix(own.layout.size, other.layout.size, own.is_array)
-    same_kinds_are_equal(before.places[id].prefix, prefix)
+    sizes_that_share_a_slot(own.layout.size, other.layout.size, own.is_array)
+    same_kinds_are_equal(before.listings[id].prefix, prefix)
   }
 }
 
@@ -128,9 +130,10 @@ proof fn a_new_fork_keeps_the_starts(
   settled: Size,
 ) {
   require before.has_starts(groups), identical(after.starts, before.starts)
-  require is_prefix_of(prefix, own.layout, own.is_array), prefix.size <= settled <= own.layout.size
+  require is_search_prefix(prefix, own.layout, own.is_array),
+    prefix.size <= settled <= own.layout.size
   require before.starts.has((own.size_class.slot_words, own.is_array, prefix))
-  require after.places == before.places + [Place { prefix, settled }]
+  require after.listings == before.listings + [Listing { prefix, depth: settled }]
 
   claim after.has_starts(groups + [own])
 }
@@ -148,7 +151,7 @@ proof fn a_new_fork_is_listed(
   require clash(groups[Int(stop.group)].layout, own.layout) == word
   require not before.forks.has((stop.group, word)), after.forks.has((stop.group, word))
   require every key, _ in before.forks { after.forks.has(key) }
-  require after.places == before.places + [Place { prefix, settled: word + 1 }]
+  require after.listings == before.listings + [Listing { prefix, depth: word + 1 }]
 
   claim after.has_every_fork(groups + [own])
 
@@ -156,7 +159,7 @@ proof fn a_new_fork_is_listed(
     if are_rivals(other, own) {
       clash(other.layout, own.layout) is some(first)
         and first <= word
-        and (first < before.places[id].settled or after.forks.has((GroupId(id), first)))
+        and (first < before.listings[id].depth or after.forks.has((GroupId(id), first)))
     }
   } by {
     clashes_of_three(other.layout, groups[Int(stop.group)].layout, own.layout)

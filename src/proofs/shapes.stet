@@ -23,6 +23,6 @@ proof fn lengths_that_fit(shape: Shape, least: Int) {
   prove every length in first..=shape.max_length {
     if length <= most { shape.slot_words(length) == slot }
   } by {
-    same_slot_same_prefix(shape.word_count(first), shape.word_count(length), true)
+    sizes_that_share_a_slot(shape.word_count(first), shape.word_count(length), true)
   }
 }
