@@ -39,16 +39,12 @@ spec data Listing { prefix: Layout, depth: Int }
 // Returns the oldest group that a member fits. `own` is the group that it would start. If it fits
 // none, this lists the next id for that group, and returns it.
 fn GroupIndex.find_or_add(edit self, groups: [Group], own: Group) -> GroupId {
-  proved require @lists(groups) and have_their_slots(groups) and groups.size < 1 << 32
-  proved require have_their_slots([own]) and (own.is_array or own.layout.is_flat())
+  proved require @can_add(groups, own)
 
   claim never panics
   claim terminates
   claim Int(result) <= groups.size
-  claim every earlier in 0..Int(result) {
-    not may_share(own.layout, own.is_private, own.is_array, groups[earlier])
-  }
-
+  claim fits_none_before(own, groups, Int(result))
   claim if Int(result) < groups.size {
     may_share(own.layout, own.is_private, own.is_array, groups[Int(result)])
       and identical(self, old self)
@@ -56,53 +52,118 @@ fn GroupIndex.find_or_add(edit self, groups: [Group], own: Group) -> GroupId {
     @lists(groups + [own])
   }
 
-  Group { layout, is_private, is_array, size_class, .. } = own
   next_id = GroupId(groups.size)
-  if is_private {
-    @listings = proof_only(@listings + [Listing { prefix: layout, depth: 0 }])
-    proof shortcuts_stay_true(@shortcuts, groups, old @listings, groups + [own], @listings)
+  if own.is_private {
+    @add_private(proof_only(groups), proof_only(own))
     return next_id
   }
 
-  common = next_smaller_slot(layout.size, is_array)
-  prefix_size = if is_array { min(common, chunk_words) } else { common }
-  prefix = layout.first_words(prefix_size)
-  spec key_prefix = prefix
+  start = @find_or_add_start(groups, own) else return next_id
+  (last, difference) = @search_from(start, groups, own)
+  word = difference else return last.group
+  @add_fork(last, word, groups, own)
+  next_id
+}
 
-  start = copy @starts.get_or_insert((size_class.slot_words, is_array, prefix), next_id)
-  if start == next_id {
-    @listings = proof_only(@listings + [Listing { prefix: key_prefix, depth: prefix_size }])
-    proof a_new_start_is_listed(old self, self, groups, own, key_prefix)
-    proof a_new_group_fits_no_other(self, groups, own)
-    return next_id
+// No search may find a private group, so only the proofs' list has it.
+fn GroupIndex.add_private(edit self, groups: ProofOnly<List<Group>>, own: ProofOnly<Group>) {
+  proved require @can_add(groups, own) and own.is_private
+
+  claim never panics
+  claim @lists(groups + [own])
+
+  @listings = proof_only(@listings + [Listing { prefix: own.layout, depth: 0 }])
+  proof shortcuts_stay_true(@shortcuts, groups, old @listings, groups + [own], @listings)
+}
+
+// Returns the stop where a search for `own` starts. If no group has its slot size and prefix, this
+// lists it as the start for those, and returns none.
+fn GroupIndex.find_or_add_start(edit self, groups: [Group], own: Group) -> Stop? {
+  proved require @can_add(groups, own) and not own.is_private
+
+  claim never panics
+  claim terminates
+  claim if result is some(stop) {
+    identical(self, old self) and @leads_to(stop, own, groups)
+  } else {
+    @lists(groups + [own]) and fits_none_before(own, groups, groups.size)
   }
 
-  var stop = Stop { group: start, settled: prefix_size }
+  next_id = GroupId(groups.size)
+  prefix = own.search_prefix()
+  depth = prefix.size
+  spec listing = Listing { prefix, depth }
+  start = copy @starts.get_or_insert((own.size_class.slot_words, own.is_array, prefix), next_id)
+  if start != next_id { return Stop { group: start, settled: depth } }
+
+  @listings = proof_only(@listings + [listing])
+  proof a_new_start_is_listed(old self, self, groups, own, listing.prefix)
+  proof a_new_group_fits_no_other(self, groups, own)
+  none
+}
+
+// Returns the words that every member with a group's slot size has, up to 64 for an array.
+fn Group.search_prefix(self) -> Layout {
+  proved require WordCount.of(@layout.size) is not none
+
+  claim never panics
+  claim terminates
+  claim is_search_prefix(result, @layout, @is_array)
+
+  common = next_smaller_slot(@layout.size, @is_array)
+  @layout.first_words(if @is_array { min(common, chunk_words) } else { common })
+}
+
+// Takes forks for as long as it can. Returns the stop where that ends, and the first word where its
+// group differs from `own`, or none if `own` fits that group.
+fn GroupIndex.search_from(self, start: Stop, groups: [Group], own: Group) -> (Stop, Size?) {
+  proved require @can_add(groups, own) and @leads_to(start, own, groups)
+
+  claim never panics
+  claim terminates
+  claim @leads_to(result.0, own, groups) and fits_none_before(own, groups, Int(result.0.group))
+  claim result.1 == clash(groups[Int(result.0.group)].layout, own.layout)
+  claim if result.1 is some(fork) { not @forks.has((result.0.group, fork)) }
+
+  var stop = start
   loop {
-    invariant identical(self, old self) and @leads_to(stop, own, groups)
-    invariant prefix_size <= stop.settled <= layout.size
-    decreases layout.size - stop.settled
+    invariant @leads_to(stop, own, groups)
+    decreases own.layout.size - stop.settled
 
-    if is_array { stop = @skip_toward_guide(stop, groups, layout) }
+    if own.is_array { stop = @skip_toward_guide(stop, groups, own.layout) }
     proof older_groups_clash(self, groups, own, stop)
-    word =
-      first_difference(groups[Int(stop.group)].layout, layout, stop.settled) else return stop.group
-    next = Stop { group: @forks.get_or_insert((stop.group, word), next_id), settled: word + 1 }
-    if next.group == next_id {
-      @listings = proof_only(@listings + [Listing { prefix: key_prefix, depth: next.settled }])
-      proof shortcuts_stay_true(@shortcuts, groups, old @listings, groups + [own], @listings)
-      if is_array {
-        @shortcuts.add(stop, next, proof_only(groups + [own]), @listings)
-      }
 
-      proof a_new_fork_keeps_the_starts(old self, self, groups, own, key_prefix, next.settled)
-      proof a_new_fork_is_listed(old self, self, groups, own, key_prefix, stop, word)
-      proof a_new_group_fits_no_other(self, groups, own)
-      return next_id
-    }
-
-    stop = next
+    reached = groups[Int(stop.group)].layout
+    word = first_difference(reached, own.layout, stop.settled) else return (stop, none)
+    next = @forks.get((stop.group, word)) else return (stop, word)
+    stop = Stop { group: next, settled: word + 1 }
   }
+}
+
+// Lists `own` as the group that a search goes on to if it differs from a stop's at some word.
+fn GroupIndex.add_fork(edit self, from: Stop, word: Size, groups: [Group], own: Group) {
+  proved require @can_add(groups, own) and @leads_to(from, own, groups)
+  proved require clash(groups[Int(from.group)].layout, own.layout) == word
+  proved require not @forks.has((from.group, word))
+
+  claim never panics
+  claim terminates
+  claim @lists(groups + [own]) and fits_none_before(own, groups, groups.size)
+
+  to = Stop { group: GroupId(groups.size), settled: word + 1 }
+  spec listing = Listing { prefix: @listings[Int(from.group)].prefix, depth: to.settled }
+  @listings = proof_only(@listings + [listing])
+  proof shortcuts_stay_true(@shortcuts, groups, old @listings, groups + [own], @listings)
+
+  @forks[(from.group, word)] = to.group
+  if own.is_array {
+    @shortcuts.add(from, to, proof_only(groups + [own]), @listings)
+  }
+
+  proof a_search_keeps_its_prefix(old self, groups, own, from)
+  proof a_new_fork_keeps_the_starts(old self, self, groups, own, listing.prefix, to.settled)
+  proof a_new_fork_is_listed(old self, self, groups, own, listing.prefix, from, word)
+  proof a_new_group_fits_no_other(self, groups, own)
 }
 
 // Returns the last stop that a layout reaches on the route from another stop to its guide.

@@ -61,6 +61,13 @@ spec fn may_share(layout: Layout, is_private: Bool, is_array: Bool, group: Group
     and (covers(layout, group.layout) or covers(group.layout, layout))
 }
 
+// Whether the member that would start `own` could be in none of the groups before `end`.
+spec fn fits_none_before(own: Group, groups: [Group], end: Int) -> Bool {
+  end <= groups.size and every earlier in 0..end {
+    not may_share(own.layout, own.is_private, own.is_array, groups[earlier])
+  }
+}
+
 // Whether a prefix has just those words of a layout that every member with its slot size has, up
 // to 64 for an array.
 spec fn is_search_prefix(prefix: Layout, layout: Layout, is_array: Bool) -> Bool {
@@ -109,6 +116,11 @@ spec fn GroupIndex.lists(self, groups: [Group]) -> Bool {
     and @has_true_forks(groups)
     and @shortcuts.are_true(groups, @listings)
     and @has_every_fork(groups)
+}
+
+// Whether the index is up to date, and `own` could be the next group.
+spec fn GroupIndex.can_add(self, groups: [Group], own: Group) -> Bool {
+  @lists(groups) and groups.size < 1 << 32 and have_their_slots(groups) and have_their_slots([own])
 }
 
 // Whether each shared group's prefix has a start, and each start has the prefix that leads to it.

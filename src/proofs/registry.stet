@@ -121,19 +121,31 @@ proof fn a_new_start_is_listed(
   }
 }
 
+// Each group that a search reaches has the prefix that it started from.
+proof fn a_search_keeps_its_prefix(index: GroupIndex, groups: [Group], own: Group, stop: Stop) {
+  require index.has_starts(groups), index.leads_to(stop, own, groups)
+  require have_their_slots(groups), have_their_slots([own])
+
+  spec prefix = index.listings[Int(stop.group)].prefix
+  claim is_search_prefix(prefix, own.layout, own.is_array) and prefix.size <= stop.settled
+  claim index.starts.has((own.size_class.slot_words, own.is_array, prefix))
+
+  sizes_that_share_a_slot(own.layout.size, groups[Int(stop.group)].layout.size, own.is_array)
+}
+
 proof fn a_new_fork_keeps_the_starts(
   before: GroupIndex,
   after: GroupIndex,
   groups: [Group],
   own: Group,
   prefix: Layout,
-  settled: Size,
+  depth: Size,
 ) {
   require before.has_starts(groups), identical(after.starts, before.starts)
   require is_search_prefix(prefix, own.layout, own.is_array),
-    prefix.size <= settled <= own.layout.size
+    prefix.size <= depth <= own.layout.size
   require before.starts.has((own.size_class.slot_words, own.is_array, prefix))
-  require after.listings == before.listings + [Listing { prefix, depth: settled }]
+  require after.listings == before.listings + [Listing { prefix, depth }]
 
   claim after.has_starts(groups + [own])
 }
