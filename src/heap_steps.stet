@@ -14,7 +14,7 @@ fn too_many_types() -> never { panic("a heap can't have more than 2^32 types") }
 fn Heap.add_member(
   edit self,
   name: Str,
-  layout: Layout,
+  take layout: Layout,
   is_private: Bool,
   lengths: LengthRange?,
 ) -> MemberId {
@@ -26,7 +26,7 @@ fn Heap.add_member(
   claim terminates
   claim only_adds_members(old self, self)
   claim Int(result) == old @registry.members.size and @registry.members.size == Int(result) + 1
-  claim @registry.members[result].layout == layout
+  claim @registry.members[result].layout == old layout
     and @registry.members[result].is_private == is_private
   claim @registry.members[result].name == name
     and @registry.members[result].lengths?.value == lengths

@@ -32,7 +32,7 @@ fn Heap.check_word(self, address: Address, group: GroupId, word: Int, kind: Kind
 }
 
 // Returns how many words a live object has. A fixed one has all of its group's.
-inline fn Heap.word_count(self, address: Address, group: GroupId) -> Int {
+fn Heap.word_count(self, address: Address, group: GroupId) -> Int {
   proved require @is_live(address) and @group_at(address) == group
 
   claim never panics
@@ -43,7 +43,7 @@ inline fn Heap.word_count(self, address: Address, group: GroupId) -> Int {
 }
 
 // Returns the extent of a live array.
-inline fn Heap.extent_at(self, address: Address, group: GroupId) -> Extent {
+fn Heap.extent_at(self, address: Address, group: GroupId) -> Extent {
   proved require @is_live(address) and @group_at(address) == group
   proved require @registry.groups[group].is_array
 

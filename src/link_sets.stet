@@ -86,9 +86,19 @@ pub inline fn LinkSet.mask_from(self, start: Size, count: MaskWords) -> u64 {
   claim every bit in 0..count { has_bit(result, bit) == @has(start + bit) }
 
   skipped = start % chunk_words
-  links = @chunk_around(start) >> skipped
-  if skipped <= chunk_words - count { return links }
-  links | (links_in(@chunks, start / chunk_words + 1) <<% (chunk_words - skipped))
+  if skipped <= chunk_words - count { return @chunk_around(start) >> skipped }
+  @mask_across_chunks(start)
+}
+
+// Returns the mask of the links among 64 words, which start partway through a chunk.
+fn LinkSet.mask_across_chunks(self, start: Size) -> u64 {
+  proved require start % chunk_words != 0
+
+  claim every bit in 0..64 { has_bit(result, bit) == @has(start + bit) }
+
+  (number, skipped) = (start / chunk_words, start % chunk_words)
+  (low, high) = (links_in(@chunks, number), links_in(@chunks, number + 1))
+  (low >> skipped) | (high <<% (chunk_words - skipped))
 }
 
 // Returns the mask of the chunk that a word is in.
@@ -139,7 +149,8 @@ fn end_of(chunks: [Chunk]) -> Size {
 }
 
 // Returns the mask of a chunk's links. It only has to search if some chunk up to this one has none.
-fn links_in(chunks: [Chunk], number: Size) -> u64 {
+// Without `inline`, a tight loop over a small object's words takes about a tenth longer.
+inline fn links_in(chunks: [Chunk], number: Size) -> u64 {
   proved require are_in_order(chunks)
 
   claim result == mask_of(chunks, number)
@@ -158,6 +169,7 @@ fn chunks_from(chunks: [Chunk], first: Size) -> [Chunk] {
     mask_of(result, number) == if number < first { 0 } else { mask_of(chunks, number) }
   }
 
+  if first == 0 { return chunks }
   chunks[chunks.partition_point(chunk => chunk.number < first)..]
 }
 

@@ -142,19 +142,15 @@ pub fn ObjectType.extent_for(self, length: Int) -> Extent? {
 
 pub fn member_count(array: Box<ArrayType>?) -> Size { array?.ranges.size else 1 }
 
-inline fn Group.new(layout: Layout, is_private: Bool, is_array: Bool) -> Group {
+inline fn Group.new(take layout: Layout, is_private: Bool, is_array: Bool) -> Group {
   proved require WordCount.of(layout.size) is not none and (is_array or layout.is_flat())
 
   claim never panics
   claim terminates
 
-  Group {
-    assured_words: if is_array { 0 } else { layout.size },
-    layout,
-    is_private,
-    is_array,
-    size_class: SizeClass.for_words(layout.size, is_array),
-  }
+  assured_words = if is_array { 0 } else { layout.size }
+  size_class = SizeClass.for_words(layout.size, is_array)
+  Group { assured_words, layout, is_private, is_array, size_class }
 }
 
 pub fn Registry.new() -> Registry { Registry {} }
@@ -189,7 +185,7 @@ pub fn Registry.add_type(edit self, first_member: MemberId, take array: Box<Arra
 pub fn Registry.add_member(
   edit self,
   name: Str,
-  layout: Layout,
+  take layout: Layout,
   is_private: Bool,
   lengths: LengthRange? = none,
 ) -> MemberId {
@@ -201,7 +197,7 @@ pub fn Registry.add_member(
   claim Int(result) == old @members.size and @members.size == old @members.size + 1
   claim @members[..old @members.size] == old @members
   claim @group_of.items[..old @members.size] == old @group_of.items
-  claim @members[result].layout == layout and @members[result].is_private == is_private
+  claim @members[result].layout == old layout and @members[result].is_private == is_private
   claim Int(@members[result].type_id) == @types.size and @members[result].name == name
   claim @members[result].lengths?.value == lengths
   claim keeps_kinds(old @groups, @groups)
@@ -211,7 +207,7 @@ pub fn Registry.add_member(
   group = @index.find_or_add(@groups, own)
   if Int(group) == @groups.size {
     @groups.push(own)
-  } else if layout.size > @groups[group].layout.size {
+  } else if own.layout.size > @groups[group].layout.size {
     @groups[group] = own
     proof growing_keeps_the_index(@index, old @groups, @groups)
   }
@@ -233,13 +229,13 @@ pub fn Registry.add_member(
   }
 
   prove every earlier in 0..Int(group) {
-    not may_share(layout, is_private, is_array, @groups[earlier])
+    not may_share(old layout, is_private, is_array, @groups[earlier])
   }
 
   @members.push(Member {
     type_id: TypeId(@types.size),
     name,
-    layout: proof_only(layout),
+    layout: proof_only(old layout),
     is_private,
     lengths: lengths.map(range => Box.of(range)),
   })
