@@ -14,8 +14,8 @@
 part of registry
 
 type GroupIndex {
-  // The key is the words in a slot, whether it's for arrays, and the prefix.
-  starts: Map<(Int, Bool, Layout), GroupId> = Map(),
+  // The key is the words in a slot, whether it's for arrays, and the prefix's links.
+  starts: Map<(Int, Bool, LinkSet), GroupId> = Map(),
   forks: Map<(GroupId, Int), GroupId> = Map(),
   shortcuts: Shortcuts = Shortcuts {},
   listings: ProofOnly<List<Listing>> = proof_only([]),
@@ -93,8 +93,12 @@ fn GroupIndex.find_or_add_start(edit self, groups: [Group], own: Group) -> Stop?
   prefix = own.search_prefix()
   depth = prefix.size
   spec listing = Listing { prefix, depth }
-  start = copy @starts.get_or_insert((own.size_class.slot_words, own.is_array, prefix), next_id)
-  if start != next_id { return Stop { group: start, settled: depth } }
+  key = (own.size_class.slot_words, own.is_array, prefix.into_links())
+  start = copy @starts.get_or_insert(key, next_id)
+  if start != next_id {
+    proof sizes_that_share_a_slot(own.layout.size, groups[Int(start)].layout.size, own.is_array)
+    return Stop { group: start, settled: depth }
+  }
 
   @listings = proof_only(@listings + [listing])
   proof a_new_start_is_listed(old self, self, groups, own, listing.prefix)

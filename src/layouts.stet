@@ -11,7 +11,7 @@ import ./link_sets {
 pub type Kind = link | plain
 
 // The size is in words. A flat layout has no `repeat`.
-pub type Layout { pub readonly size: Size, links: LinkSet, repeat: Repeat? = none }
+pub type Layout { pub readonly size: Size, pub readonly links: LinkSet, repeat: Repeat? = none }
   claim if @repeat is some(repeat) { repeat.describes(@links) } else { @links.ends_by(@size) }
 
 // The links may be in any order, and may be listed more than once.
@@ -36,6 +36,8 @@ pub fn Layout.first_words(self, size: Size) -> Layout {
   proof stored_words_are_right(self)
   Layout { size, links: @links.before(size) }
 }
+
+pub fn Layout.into_links(take self) -> LinkSet { take @links }
 
 // Returns the kind of a word, or none if there's no such word.
 pub inline fn Layout.get(self, word: Int) -> Kind? {

@@ -7,7 +7,7 @@ import ./layouts {
   Layout, agree_before, clash, clashes_of_three, covers, first_difference, growing_keeps_a_clash,
   same_kinds_are_equal,
 }
-import ./link_sets { chunk_words }
+import ./link_sets { LinkSet, chunk_words }
 import ./shapes { ArrayType, LengthRange, longer_is_no_smaller }
 import ./size_classes {
   SizeClass, WordCount, next_smaller_slot, sizes_that_share_a_slot, shared_words, slot_size,

@@ -128,15 +128,15 @@ spec fn GroupIndex.has_starts(self, groups: [Group]) -> Bool {
   @listings.size == groups.size
     and (every key, id in @starts {
       is_shared(groups, id, key.0, key.1)
-        and @listings[Int(id)].prefix == key.2
-        and @listings[Int(id)].depth == key.2.size
+        and @listings[Int(id)].prefix.links == key.2
+        and @listings[Int(id)].depth == @listings[Int(id)].prefix.size
     })
     and every id, group in groups {
       Listing { prefix, depth } = @listings[id]
       group.is_private
         or (is_search_prefix(prefix, group.layout, group.is_array)
           and prefix.size <= depth <= group.layout.size
-          and @starts.has((group.size_class.slot_words, group.is_array, prefix)))
+          and @starts.has((group.size_class.slot_words, group.is_array, prefix.links)))
     }
 }
 

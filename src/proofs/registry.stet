@@ -98,7 +98,7 @@ proof fn a_new_start_is_listed(
   own: Group,
   prefix: Layout,
 ) {
-  spec key = (own.size_class.slot_words, own.is_array, prefix)
+  spec key = (own.size_class.slot_words, own.is_array, prefix.links)
 
   require before.lists(groups), groups.size < 1 << 32, have_their_slots(groups + [own])
   require not own.is_private, is_search_prefix(prefix, own.layout, own.is_array)
@@ -128,7 +128,7 @@ proof fn a_search_keeps_its_prefix(index: GroupIndex, groups: [Group], own: Grou
 
   spec prefix = index.listings[Int(stop.group)].prefix
   claim is_search_prefix(prefix, own.layout, own.is_array) and prefix.size <= stop.settled
-  claim index.starts.has((own.size_class.slot_words, own.is_array, prefix))
+  claim index.starts.has((own.size_class.slot_words, own.is_array, prefix.links))
 
   sizes_that_share_a_slot(own.layout.size, groups[Int(stop.group)].layout.size, own.is_array)
 }
@@ -144,7 +144,7 @@ proof fn a_new_fork_keeps_the_starts(
   require before.has_starts(groups), identical(after.starts, before.starts)
   require is_search_prefix(prefix, own.layout, own.is_array),
     prefix.size <= depth <= own.layout.size
-  require before.starts.has((own.size_class.slot_words, own.is_array, prefix))
+  require before.starts.has((own.size_class.slot_words, own.is_array, prefix.links))
   require after.listings == before.listings + [Listing { prefix, depth }]
 
   claim after.has_starts(groups + [own])
