@@ -1,13 +1,22 @@
 #!/bin/sh
 set -e
 
-# Builds README.md's example in a separate project, which is allowed less than the demo is, and
-# compares what it prints with what README.md shows.
+# Builds each of README.md's examples in a separate project, which is allowed less than the demo is,
+# and compares what it prints with the text that follows it there.
 . test/helpers/caller.sh
 
-code_block() { sed -n '/^```'"$1"'$/,/^```$/p' "$package/README.md" | grep -v '^```'; }
+awk '
+  /^```stet$/ { file = "example" ++count ".source"; next }
+  /^```text$/ { file = "example" count ".text"; next }
+  /^```$/ { file = "" }
+  file { print > file }
+' "$package/README.md"
 
-code_block stet > src/main.stet
-build src/main.stet
-"$program" > actual
-{ code_block text; echo; } | diff - actual
+for source in example*.source; do
+  cp "$source" src/main.stet
+  build src/main.stet
+
+  # This drops the blank line at the end of a printed report, which README.md doesn't show.
+  printed=$("$program")
+  printf '%s\n' "$printed" | diff "${source%.source}.text" -
+done
