@@ -181,6 +181,10 @@ pub proof fn small_groups_are_rare(
 
   claim if row.held_bytes == 4096 * registered.groups[row.id].size_class.run_pages { row.is_rare }
   claim if 1 <= pages.slot_count(row.id) <= 16 { row.is_rare }
+
+  // Without this, a new search doesn't always find the second proof.
+  size_class = registered.groups[row.id].size_class
+  slots_fill_their_runs(size_class, pages.pools[row.id].pages, pages.slot_count(row.id), 16)
 }
 
 // Describes each group, and for now charges it for all that it holds.

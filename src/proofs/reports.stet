@@ -1,4 +1,4 @@
-// Lemmas on why no group's cost is negative.
+// Lemmas on why no group's cost is negative, and why a small group is rare.
 
 part of reports
 
@@ -13,6 +13,12 @@ proof fn runs_hold_their_objects(size_class: SizeClass, pages: Int, slots: Int, 
   require size_class.cuts(pages, slots), objects <= slots
 
   claim bytes_for(size_class, objects) <= 4096 * pages
+}
+
+proof fn slots_fill_their_runs(size_class: SizeClass, pages: Int, slots: Int, objects: Int) {
+  require size_class.cuts(pages, slots)
+
+  claim if slots <= objects { 4096 * pages <= bytes_for(size_class, objects) }
 }
 
 proof fn groups_hold_their_peaks(
