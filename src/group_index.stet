@@ -165,7 +165,6 @@ fn GroupIndex.add_fork(edit self, from: Stop, word: Size, groups: [Group], own: 
   }
 
   proof a_search_keeps_its_prefix(old self, groups, own, from)
-  proof a_new_fork_keeps_the_starts(old self, self, groups, own, listing.prefix, to.settled)
   proof a_new_fork_is_listed(old self, self, groups, own, listing.prefix, from, word)
   proof a_new_group_fits_no_other(self, groups, own)
 }

@@ -37,7 +37,6 @@ pub fn first_difference(a: Layout, b: Layout, agreed: Size = 0) -> Size? {
     (in_a, in_b) = (a.links_from(start, chunk_words), b.links_from(start, chunk_words))
     if in_a != in_b {
       word = start + first_unequal_bit(in_a, in_b)
-      prove every earlier in 0..word { a.is_link(earlier) == b.is_link(earlier) }
       return if word < size { word } else { none }
     }
 
@@ -65,6 +64,7 @@ pub inline fn ranges_agree(
   compared = min(count, enough_to_compare(a, b))
   var done = 0
   while compared - done > chunk_words {
+    // The words so far agree.
     invariant done >= 0
       and every at in 0..done { a.is_link(a_start + at) == b.is_link(b_start + at) }
     decreases compared - done
@@ -115,12 +115,12 @@ fn Layout.skip_plain_data(self, start: Size) -> Int {
   claim never panics
   claim result >= start and every word in start..result { not @is_link(word) }
 
-  proof stored_words_are_right(self)
   repeat = @repeat else return @links.skip_empty_chunks(start, @size)
   if start < repeat.start {
     return @links.skip_empty_chunks(start, repeat.first_period_end())
   }
 
+  // The words that are skipped repeat the plain data from `stored` on.
   proof stored_words_follow_on(repeat, @links, start)
   stored = repeat.stored_word(start)
   start + @links.skip_empty_chunks(stored, repeat.first_period_end()) - stored

@@ -32,8 +32,6 @@ pub fn Layout.first_words(self, size: Size) -> Layout {
   claim if size <= chunk_words or @is_flat() { result.is_flat() }
 
   if size > @stored_size() { return Layout { ..self, size } }
-
-  proof stored_words_are_right(self)
   Layout { size, links: @links.before(size) }
 }
 
@@ -71,7 +69,6 @@ inline fn Layout.links_from(self, start: Size, count: MaskWords) -> u64 {
     return repeat.mask_from(@links, start, count)
   }
 
-  proof stored_words_are_right(self)
   @links.mask_from(start, count)
 }
 

@@ -24,8 +24,6 @@ pub proof fn clashes_of_three(a: Layout, middle: Layout, b: Layout) {
 pub proof fn same_kinds_are_equal(a: Layout, b: Layout) {
   claim if a.is_flat() and b.is_flat() and a.size == b.size and covers(a, b) { a == b }
 
-  stored_words_are_right(a)
-  stored_words_are_right(b)
   same_links_are_equal(a.links, b.links)
 }
 
@@ -44,15 +42,7 @@ proof fn stored_words_follow_on(repeat: Repeat, links: LinkSet, first: Size) {
   spec stored = repeat.folded(first)
   claim every word in first..first + repeat.stored_size() - stored {
     links.has(repeat.folded(word)) == links.has(stored + word - first)
-  } by {
-    folding_twice(repeat, first, word - first)
   }
-}
-
-proof fn folding_twice(repeat: Repeat, word: Int, more: Int) {
-  require more >= 0
-
-  claim repeat.folded(repeat.folded(word) + more) == repeat.folded(word + more)
 }
 
 proof fn same_remainder_same_fold(repeat: Repeat, a: Int, b: Int) {
