@@ -604,6 +604,11 @@ pub fn Heap.copy_words(
     fail :wrong_kind
   }
 
+  // Each target word can hold the bits that it's about to get.
+  prove every word in target_word..target_word + count {
+    can_hold(@kind_at(target, word), @words.get(from + word - target_word) else 0)
+  }
+
   @words.copy_items(source.first_word() + source_word, target.first_word() + target_word, count)
 }
 
