@@ -3,6 +3,8 @@
 
 part link_set_rules, proofs/link_sets
 
+import hint
+
 // A chunk is as many words as a u64 has bits.
 pub const chunk_words = 64
 
@@ -106,6 +108,9 @@ inline fn LinkSet.chunk_around(self, word: Size) -> u64 {
   claim result == mask_of(@chunks, word / chunk_words)
 
   if word < chunk_words { return @first_links }
+
+  // This keeps the registers for small objects, which saves the session benchmark about 1%.
+  hint.cold_path()
   if word < @end { links_in(@chunks, word / chunk_words) } else { 0 }
 }
 
