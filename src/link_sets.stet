@@ -3,8 +3,6 @@
 
 part link_set_rules, proofs/link_sets
 
-import hint
-
 // A chunk is as many words as a u64 has bits.
 pub const chunk_words = 64
 
@@ -89,16 +87,8 @@ pub inline fn LinkSet.mask_from(self, start: Size, count: MaskWords) -> u64 {
 
   skipped = start % chunk_words
   if skipped <= chunk_words - count { return @chunk_around(start) >> skipped }
-  @mask_across_chunks(start)
-}
 
-// Returns the mask of the links among 64 words, which start partway through a chunk.
-fn LinkSet.mask_across_chunks(self, start: Size) -> u64 {
-  proved require start % chunk_words != 0
-
-  claim every bit in 0..64 { has_bit(result, bit) == @has(start + bit) }
-
-  (number, skipped) = (start / chunk_words, start % chunk_words)
+  number = start / chunk_words
   (low, high) = (links_in(@chunks, number), links_in(@chunks, number + 1))
   (low >> skipped) | (high <<% (chunk_words - skipped))
 }
@@ -108,9 +98,6 @@ inline fn LinkSet.chunk_around(self, word: Size) -> u64 {
   claim result == mask_of(@chunks, word / chunk_words)
 
   if word < chunk_words { return @first_links }
-
-  // This keeps the registers for small objects, which saves the session benchmark about 1%.
-  hint.cold_path()
   if word < @end { links_in(@chunks, word / chunk_words) } else { 0 }
 }
 
@@ -154,8 +141,7 @@ fn end_of(chunks: [Chunk]) -> Size {
 }
 
 // Returns the mask of a chunk's links. It only has to search if some chunk up to this one has none.
-// Without `inline`, a tight loop over a small object's words takes about a tenth longer.
-inline fn links_in(chunks: [Chunk], number: Size) -> u64 {
+fn links_in(chunks: [Chunk], number: Size) -> u64 {
   proved require are_in_order(chunks)
 
   claim result == mask_of(chunks, number)
